@@ -1,0 +1,81 @@
+// Inspects one lot: draws beans in stages until a grade is settled or the samples run out.
+import ./beans { BeanCount, Beans }
+import ./grades { Finding, Grades, Margin, is_best, judge }
+
+// What a lot is graded against. `ranking` has the defects, beginning with the highest-ranked one.
+pub data Standard { ranking: List<Text>, grades: Grades }
+
+// `total` includes the beans of the earlier draws, since the counts carry over.
+pub data Draw { total: BeanCount, margin: Margin }
+
+// Each draw adds beans. The last has no borderline band, so it always settles a grade.
+pub type Plan = List<Draw>
+  where it.size > 0
+    and it[0].total > 0
+    and it[it.size - 1].margin == Margin {}
+    and every at in 1..it.size { it[at - 1].total < it[at].total }
+
+pub type Verdict = passed | failed | undecided
+
+pub data Inspection {
+  findings: List<Finding>,  // one for each draw that could be completed
+  cut: BeanCount,
+  missing: BeanCount,  // how many more beans the draw that ran out needed
+  rank: Size?,         // the position of the lot's grade, if it has one
+  verdict: Verdict,
+}
+
+fn finding_at(draw: Draw, standard: Standard, beans: Beans) -> Finding {
+  judge(standard.grades, beans.count(standard.ranking, draw.total), draw.margin)
+}
+
+pub fn inspect(beans: Beans, standard: Standard, plan: Plan) -> Inspection {
+  claim 0 <= result.cut <= beans.supplied
+  claim result.findings.size <= plan.size
+  claim every at, finding in result.findings { finding == finding_at(plan[at], standard, beans) }
+
+  // Cutting goes on while the grade is borderline, and stops at the first draw that settles it.
+  claim every at, finding in result.findings {
+    finding.is_settled == (result.rank is not none and at == result.findings.size - 1)
+  }
+
+  claim if result.rank is some(rank) {
+    result.findings.size > 0
+      and result.findings[result.findings.size - 1].rank == rank
+      and result.cut == plan[result.findings.size - 1].total
+      and result.missing == 0
+  }
+
+  // A graded lot has the best grade that its cut beans meet, and passes only if that grade does.
+  claim if result.rank is some(rank) {
+    is_best(beans.count(standard.ranking, result.cut), standard.grades, rank, 0)
+      and result.verdict is not :undecided
+      and (result.verdict is :passed) == standard.grades[rank].passes
+  }
+
+  // A lot has no grade only if its next draw needs more beans than there are, and it never passes.
+  claim if result.rank is none {
+    result.verdict is :undecided
+      and result.cut == beans.supplied
+      and result.missing > 0
+      and result.findings.size < plan.size
+      and result.cut + result.missing == plan[result.findings.size].total
+  }
+
+  var findings = List<Finding>()
+  for draw in plan {
+    if draw.total > beans.supplied {
+      missing = draw.total - beans.supplied
+      return Inspection { findings, cut: beans.supplied, missing, rank: none, verdict: :undecided }
+    }
+
+    finding = finding_at(draw, standard, beans)
+    findings.push(finding)
+    if finding.is_settled {
+      verdict: Verdict = if standard.grades[finding.rank].passes { :passed } else { :failed }
+      return Inspection { findings, cut: draw.total, missing: 0, rank: finding.rank, verdict }
+    }
+  }
+
+  panic("the last draw always settles a grade")
+}
