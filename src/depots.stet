@@ -1,0 +1,109 @@
+// A depot's record, and the rules that switch it between light and strict inspection.
+import ./inspection { Verdict }
+
+pub type Level = light | strict
+
+// The lots that a rule counts. A rule can't relax a depot for anything but passes, so there's no
+// way to write one under which an undecided lot does a depot good.
+pub table Counted | words: Str       | switches_to: Level {
+  passed          | "passed"         | :light
+  failed          | "failed"         | :strict
+  undecided       | "were undecided" | :strict
+  not_passed      | "did not pass"   | :strict
+}
+
+table includes(counted: Counted, verdict: Verdict) -> Bool {
+  :passed     | :passed               => true
+  :failed     | :failed               => true
+  :undecided  | :undecided            => true
+  :not_passed | :failed or :undecided => true
+  _           | _                     => false
+}
+
+// Switch when at least this many of the depot's last `window` lots are of the counted kind.
+pub data Rule { at_least: Int, window: Int, counted: Counted } where 1 <= at_least <= window
+
+// A finished inspection. `level` is the one that it began under.
+pub data Entry { lot: Text, level: Level, verdict: Verdict }
+
+// The rule that switched a depot, and the lots that met it.
+pub data Switch { rule: Rule, lots: List<Text> }
+
+// `record` has the lots that finished since the last switch, oldest first.
+pub type Depot { pub readonly level: Level, record: List<Entry> }
+  // A strict depot gets no credit for a lot that only passed a light inspection.
+  claim if @level is :strict {
+    every entry in @record { entry.verdict is not :passed or entry.level is :strict }
+  }
+
+pub fn Depot.new(level: Level) -> Depot { Depot { level, record: [] } }
+
+// A rule is only met by a lot that it counts, so that a switch never follows a contrary result.
+spec fn is_met(rule: Rule, record: [Entry]) -> Bool {
+  record.last() is some(latest)
+    and includes(rule.counted, latest.verdict)
+    and record[max(record.size - rule.window, 0)..].count(
+      entry => includes(rule.counted, entry.verdict)
+    ) >= rule.at_least
+}
+
+fn Rule.apply(self, record: [Entry]) -> Switch? {
+  claim (result is not none) == is_met(self, record)
+  claim if result is some(switch) { switch.rule == self and switch.lots.size >= @at_least }
+  claim if result is not none and @counted is :passed {
+    record.count(entry => entry.verdict is :passed) >= @at_least
+  }
+
+  latest = try record.last()
+  if not includes(@counted, latest.verdict) { return none }
+  matching = record.last_items(@window).filter(entry => includes(@counted, entry.verdict))
+  if matching.size < @at_least { return none }
+  spec start = max(record.size - @window, 0)
+  prove if @counted is :passed {
+    record[start..].count(entry => entry.verdict is :passed) == matching.size
+  }
+
+  prove record == record[..start] + record[start..]
+  Switch { rule: self, lots: matching.map(entry => entry.lot) }
+}
+
+// Whether this is a pass under light inspection, at a depot that went strict in the meantime.
+pub fn Depot.disregards(self, entry: Entry) -> Bool {
+  @level is :strict and entry.level is :light and entry.verdict is :passed
+}
+
+// Adds a lot to the record, and switches if the record then meets a rule.
+pub fn Depot.add(edit self, entry: Entry, rules: [Rule]) -> Switch? {
+  claim (result is not none) == (@level != old @level)
+  claim if (old self).disregards(entry) {
+    self == old self
+  } else {
+    (result is not none) == any rule in rules {
+      rule.counted.switches_to != old @level and is_met(rule, old @record + [entry])
+    } and @record == if result is none { old @record + [entry] } else { [] }
+  }
+
+  // Only a pass under strict inspection relaxes a depot, and no pass ever tightens one.
+  claim if old @level is :strict and @level is :light {
+    entry.verdict is :passed and entry.level is :strict
+  }
+
+  claim if old @level is :light and @level is :strict { entry.verdict is not :passed }
+
+  // Failed and undecided lots never make up the number of passes that relaxes a depot.
+  claim if @level is :light and result is some(switch) {
+    rules.has(switch.rule)
+      and (old @record + [entry]).count(lot => lot.verdict is :passed) >= switch.rule.at_least
+  }
+
+  if @disregards(entry) { return none }
+  @record.push(entry)
+  for rule in rules {
+    if rule.counted.switches_to != @level and rule.apply(@record) is some(switch) {
+      self = Depot(rule.counted.switches_to)
+      return switch
+    }
+  }
+
+  none
+}

@@ -1,0 +1,54 @@
+const two_of_five_fail = Rule { at_least: 2, window: 5, counted: :failed }
+const three_pass = Rule { at_least: 3, window: 3, counted: :passed }
+
+table verdict_of(letter: u8) -> Verdict {
+  'p'  => :passed
+  'f'  => :failed
+  else => :undecided
+}
+
+// Takes a letter for each lot's verdict, and returns the initial of the level after each lot.
+fn levels(start: Level, verdicts: Str, rules: [Rule] = [two_of_five_fail, three_pass]) -> Text {
+  var depot = Depot(start), initials = ""
+  for letter in verdicts.bytes {
+    _ = depot.add(Entry { lot: "a", level: depot.level, verdict: verdict_of(letter) }, rules)
+    initials.add(depot.level.name.first_bytes(1))
+  }
+
+  initials
+}
+
+test "failures tighten a depot only while they're in the window" {
+  expect levels(:light, "ff") == "ls"
+  expect levels(:light, "fpppf") == "lllls"
+  expect levels(:light, "fppppf") == "llllll"
+}
+
+test "an undecided lot breaks a run of passes" {
+  expect levels(:strict, "ppp") == "ssl"
+  expect levels(:strict, "ppuppp") == "sssssl"
+  expect levels(:strict, "uuuu") == "ssss"
+}
+
+test "an undecided lot tightens a depot only if a rule counts it" {
+  expect levels(:light, "fu") == "ll"
+  expect levels(:light, "fu", [Rule { ..two_of_five_fail, counted: :not_passed }]) == "ls"
+  expect levels(:light, "fuu", [Rule { ..two_of_five_fail, counted: :undecided }]) == "lls"
+}
+
+test "a switch starts a fresh record" { expect levels(:light, "ffpppff") == "lssslls" }
+
+test "a switch names the lots that caused it" {
+  var depot = Depot(:light)
+  expect depot.add(Entry { lot: "a", level: :light, verdict: :failed }, [two_of_five_fail]) is none
+  expect depot.add(Entry { lot: "b", level: :light, verdict: :passed }, [two_of_five_fail]) is none
+  expect depot.add(Entry { lot: "c", level: :light, verdict: :failed }, [two_of_five_fail])
+    == Switch { rule: two_of_five_fail, lots: ["a", "c"] }
+}
+
+test "light passes don't relax a depot that has since gone strict" {
+  var depot = Depot(:strict)
+  for _ in 0..3 {
+    expect depot.add(Entry { lot: "a", level: :light, verdict: :passed }, [three_pass]) is none
+  }
+}
