@@ -14,3 +14,5 @@ pub fn cocoa_grades() -> Grades {
     Grade { name: "substandard", passes: false, limits: [] },
   ]
 }
+
+pub const staged: Str = embed "../examples/staged.cut"

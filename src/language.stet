@@ -1,0 +1,214 @@
+// Reads a procedure from its text. README.md describes the language. Every name has to be defined
+// before it's used, so one pass finds all the mistakes.
+import ./depots { Counted, Level, Rule }
+import ./grades { Grade, Grades, Limit, Margin, Tally }
+import ./inspection { Draw, Plan, Standard }
+import ./procedures { Edition, Procedure }
+import ./words { Words }
+
+type Parser {
+  words: Words,
+  tallies: Map<Text, Tally> = Map(),  // each defect is here too
+  plans: Map<Level, Plan> = Map(),
+}
+
+// Fails with a scan.ParseError at the first mistake.
+pub fn parse(text: Str) -> Procedure {
+  var parser = Parser { words: Words(text) }
+  parser.procedure()
+}
+
+fn Parser.procedure(edit self) -> Procedure {
+  @words.need("defects")
+  ranking = @ranking()
+  while @words.eat("tally") { @tally() }
+  if not @words.eat("grade") { fail @words.expected("\"tally\" or \"grade\"") }
+  standard = Standard { ranking, grades: @grades() }
+  @inspections()
+  if not @words.eat("start") { fail @words.expected("\"inspection\" or \"start\"") }
+  start = @defined_level()
+  rules = @rules()
+  original = Edition { standard, plans: @plans, rules }
+  if not @words.is_at_end() { fail @words.expected("\"switch to\" or the end of the file") }
+  Procedure { start, original }
+}
+
+fn Parser.new_name(edit self, wanted: Str) -> Text {
+  mark = @words.mark()
+  name = @words.name(wanted)
+  if @tallies.has(name) { fail @words.error_at(mark, "\"{name}\" is already defined") }
+  name
+}
+
+// defects mouldy > slaty > flat
+fn Parser.ranking(edit self) -> List<Text> {
+  var ranking = List<Text>()
+  loop {
+    name = @new_name("the name of a defect")
+    @tallies[name] = Tally { name, defects: [name] }
+    ranking.push(name)
+    if not @words.eat_sign(">") { return ranking }
+  }
+}
+
+fn Parser.defined_tally(edit self) -> Tally {
+  mark = @words.mark()
+  name = @words.name("a defect or a tally")
+  @tallies.get(name) else fail @words.error_at(mark, "no defect or tally is named \"{name}\"")
+}
+
+// tally other = insect + flat
+fn Parser.tally(edit self) {
+  name = @new_name("the name of a tally")
+  @words.need_sign("=")
+  var defects = List<Text>()
+  loop {
+    for defect in @defined_tally().defects { _ = defects.push_unique(defect) }
+    if not @words.eat_sign("+") { break }
+  }
+
+  @tallies[name] = Tally { name, defects }
+}
+
+// grade I passes if mouldy <= 3% and slaty <= 3%
+// grade substandard fails otherwise
+fn Parser.grades(edit self) -> Grades {
+  var grades = List<Grade>()
+  loop {
+    mark = @words.mark()
+    name = @words.name("the name of a grade")
+    if grades.any(grade => grade.name == name) {
+      fail @words.error_at(mark, "grade {name} is already defined")
+    }
+
+    passes = @words.eat("passes")
+    if not passes and not @words.eat("fails") { fail @words.expected("\"passes\" or \"fails\"") }
+    if passes and grades.any(grade => not grade.passes) {
+      fail @words.error_at(mark, "grades go from best to worst, but {name} follows one that fails")
+    }
+
+    if @words.eat("otherwise") { return grades + [Grade { name, passes, limits: [] }] }
+    if not @words.eat("if") { fail @words.expected("\"if\" or \"otherwise\"") }
+    grades.push(Grade { name, passes, limits: @limits() })
+    if not @words.eat("grade") {
+      fail @words.expected("\"and\" or another grade (the last one ends in \"otherwise\")")
+    }
+  }
+}
+
+fn Parser.limits(edit self) -> List<Limit> {
+  var limits = List<Limit>()
+  loop {
+    mark = @words.mark()
+    tally = @defined_tally()
+    if limits.any(limit => limit.tally.name == tally.name) {
+      fail @words.error_at(mark, "this grade already has a limit on {tally.name}")
+    }
+
+    @words.need_sign("<=")
+    limits.push(Limit { tally, most: @words.percent() })
+    if not @words.eat("and") { return limits }
+  }
+}
+
+fn Parser.level(edit self) -> Level {
+  for level in Level.all {
+    if @words.eat(level.name) { return level }
+  }
+
+  fail @words.expected("\"light\" or \"strict\"")
+}
+
+fn Parser.defined_level(edit self) -> Level {
+  mark = @words.mark()
+  level = @level()
+  if not @plans.has(level) {
+    fail @words.error_at(mark, "there is no \"inspection {level.name}\"")
+  }
+
+  level
+}
+
+// inspection light
+//   draw 100 and decide if clear by 2%
+//   draw 200 and decide
+fn Parser.inspections(edit self) {
+  var stated = List<Level>()
+  while @words.eat("inspection") {
+    mark = @words.mark()
+    level = @level()
+    if stated.has(level) {
+      fail @words.error_at(mark, "inspection {level.name} is already defined")
+    }
+
+    stated.push(level)
+    @plans[level] = @plan()
+  }
+}
+
+fn Parser.plan(edit self) -> Plan {
+  var draws = List<Draw>(), total = 0
+  @words.need("draw")
+  loop {
+    mark = @words.mark()
+    total = total.checked_add(@words.count("beans"))
+      else fail @words.error_at(mark, "that's more beans than can be counted")
+    @words.need("and decide")
+    margin = if @words.eat("if") { @margin() } else { Margin {} }
+    draws.push(Draw { total, margin })
+    if margin == Margin {} { break }
+    if not @words.eat("draw") {
+      fail @words.expected("another draw, for the borderline lots")
+    }
+  }
+
+  mark = @words.mark()
+  if @words.eat("draw") {
+    fail @words.error_at(mark, "the draw before this one always decides")
+  }
+
+  draws
+}
+
+// clear by 2%
+// clear by 1% under and 2% over
+fn Parser.margin(edit self) -> Margin {
+  @words.need("clear by")
+  under = @words.percent()
+  if not @words.eat("under") { return Margin { under, over: under } }
+  @words.need("and")
+  over = @words.percent()
+  @words.need("over")
+  Margin { under, over }
+}
+
+// switch to strict when 2 of the last 5 lots failed
+fn Parser.rules(edit self) -> List<Rule> {
+  var rules = List<Rule>()
+  while @words.eat("switch to") {
+    level = @defined_level()
+    @words.need("when")
+    mark = @words.mark()
+    at_least = @words.count("lots")
+    @words.need("of the last")
+    window = @words.count("lots")
+    if at_least > window {
+      fail @words.error_at(mark, "{at_least} of the last {window} can never happen")
+    }
+
+    if not @words.eat("lot") { @words.need("lots") }
+    rules.push(Rule { at_least, window, counted: @counted(level) })
+  }
+
+  rules
+}
+
+fn Parser.counted(edit self, level: Level) -> Counted {
+  allowed = Counted.all.filter(counted => counted.switches_to == level)
+  for counted in allowed {
+    if @words.eat(counted.words) { return counted }
+  }
+
+  choices = allowed.map(counted => "\"{counted.words}\"").join(" or ")
+  fail @words.expected("{choices} in a switch to {level.name}")
+}
