@@ -16,3 +16,5 @@ pub fn cocoa_grades() -> Grades {
 }
 
 pub const staged: Str = embed "../examples/staged.cut"
+
+pub const header = "date,depot,lot,beans,defects\n"

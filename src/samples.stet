@@ -1,0 +1,174 @@
+// Reads a season's samples from CSV, and joins each lot's samples into one run of beans.
+import csv
+import time
+import unicode
+import ./beans { BeanCount, Beans, Flaw }
+
+pub data Mistake { line: Int, message: Text }
+
+// A lot's inspection begins with its first sample.
+pub data Lot { depot: Text, name: Text, began: time.Date, beans: Beans }
+
+// This sample has the beans numbered `first` to `last` of the lot at position `lot`.
+pub data Sample { date: time.Date, lot: Size, first: Int, last: Int }
+
+pub data Season {
+  lots: List<Lot>,          // in the order in which they began
+  samples: List<Sample>,    // by date, and on the same date in the file's order
+  defects: Map<Text, Int>,  // the first line that mentions each defect
+}
+
+const columns: List<Text> = ["date", "depot", "lot", "beans", "defects"]
+
+// Its flaws are numbered within the row's own sample.
+data Row { line: Int, date: time.Date, depot: Text, lot: Text, beans: Beans }
+
+pub fn read_season(text: Str) -> Season {
+  var rows = read_rows(text) catch csv.ParseError(e) {
+    fail Mistake { line: e.line, message: "{e.kind.message()}" }
+  }
+
+  check_spellings(rows)
+  check_total(rows)
+  var defects = Map<Text, Int>()
+  for row in rows {
+    for flaw in row.beans.flaws {
+      for defect in flaw.defects { _ = defects.get_or_insert(defect, row.line) }
+    }
+  }
+
+  rows.sort_by(row => row.date)
+  var season = Season { lots: [], samples: [], defects }
+  var positions = Map<(Text, Text), Size>()
+  for row in take rows {
+    position = copy positions.get_or_insert((row.depot, row.lot), season.lots.size)
+    season.add(position, row)
+  }
+
+  season
+}
+
+fn Season.add(edit self, position: Size, take row: Row) {
+  if position == @lots.size {
+    beans = Beans { supplied: 0, flaws: [] }
+    @lots.push(Lot { depot: row.depot, name: row.lot, began: row.date, beans })
+  }
+
+  edit beans = @lots[position].beans
+  earlier = copy beans.supplied
+  beans.supplied += row.beans.supplied
+  for flaw in row.beans.flaws {
+    beans.flaws.push(Flaw { ..flaw, number: earlier + flaw.number })
+  }
+
+  @samples.push(Sample { date: row.date, lot: position, first: earlier + 1, last: beans.supplied })
+}
+
+fn read_rows(text: Str) -> List<Row> {
+  var reader = csv.named_reader(text, ',')
+  reader.rename_columns(name => name.trim().lower_ascii())
+  if columns.first_where(column => not reader.names.has(column)) is some(missing) {
+    fail Mistake { line: reader.line, message: "the header has no column named \"{missing}\"" }
+  }
+
+  var rows = List<Row>()
+  while reader.next() {
+    // A spreadsheet saves an empty row as a line of commas.
+    if not reader.row.all(cell => cell.is_blank()) { rows.push(read_row(reader)) }
+  }
+
+  rows
+}
+
+fn cell(reader: csv.Reader, column: Str) -> Text {
+  unicode.trim(reader.get(column) else panic("the header was checked for every column"))
+}
+
+fn read_row(reader: csv.Reader) -> Row {
+  line = reader.line
+  date = time.Date.read(cell(reader, "date"))
+    else fail Mistake { line, message: "the date has to be a real one, written like 2026-10-05" }
+  supplied = positive(cell(reader, "beans"))
+    else fail Mistake { line, message: "the number of beans has to be a whole number, from 1 up" }
+  beans = Beans { supplied, flaws: read_flaws(cell(reader, "defects"), supplied, line) }
+  Row { line, date, depot: read_name(reader, "depot"), lot: read_name(reader, "lot"), beans }
+}
+
+fn positive(text: Str) -> BeanCount? {
+  number = try text.parse_digits(10)
+  if number >= 1 { number } else { none }
+}
+
+// A name is printed in reports, where a line break or an escape code could forge a result.
+fn read_name(reader: csv.Reader, column: Str) -> Text {
+  name = cell(reader, column)
+  if name.is_empty() or name.char_list().any(char => char.is_unsafe_to_print()) {
+    fail Mistake { line: reader.line, message: "the {column} needs a name that can be printed" }
+  }
+
+  name
+}
+
+// Reads "#7 mouldy; #23 slaty + flat".
+fn read_flaws(text: Str, supplied: BeanCount, line: Int) -> List<Flaw> {
+  var flaws = List<Flaw>(), numbers = Set<Int>()
+  for part in text.split(';') {
+    entry = part.trim()
+    if entry.is_empty() { continue }
+    flaw = read_flaw(entry) else fail Mistake {
+      line,
+      message: "expected a bean like \"#7 mouldy\", but found \"{entry}\"",
+    }
+
+    if flaw.number > supplied {
+      fail Mistake { line, message: "there is no bean #{flaw.number} in a sample of {supplied}" }
+    }
+
+    // It may be a slip for another bean's number, and merging the two would then hide a defect.
+    if not numbers.add(flaw.number) {
+      fail Mistake { line, message: "bean #{flaw.number} is listed twice; join its defects with +" }
+    }
+
+    flaws.push(flaw)
+  }
+
+  flaws.sort_by(flaw => flaw.number)
+  flaws
+}
+
+fn read_flaw(entry: Str) -> Flaw? {
+  (digits, names) = (try entry.strip_prefix("#")).cut(' ')
+  var defects = List<Text>()
+  for name in (try names).split('+') {
+    if name.is_blank() { return none }
+    _ = defects.push_unique(name.trim())
+  }
+
+  Flaw { number: try positive(digits), defects }
+}
+
+// A second spelling would split a depot's record, or a lot's beans, without anyone noticing.
+fn check_spellings(rows: [Row]) {
+  var depots = Map<Text, Size>(), lots = Map<(Text, Text), Size>()
+  for at, row in rows {
+    first_of_depot = rows[depots.get_or_insert(unicode.name_key(row.depot), at)]
+    check_spelling(row.depot, row.line, first_of_depot.depot, first_of_depot.line)
+    first_of_lot = rows[lots.get_or_insert((row.depot, unicode.name_key(row.lot)), at)]
+    check_spelling(row.lot, row.line, first_of_lot.lot, first_of_lot.line)
+  }
+}
+
+fn check_spelling(name: Str, line: Int, first: Str, first_line: Int) {
+  if name != first {
+    fail Mistake { line, message: "\"{name}\" is spelled \"{first}\" on line {first_line}" }
+  }
+}
+
+// Every later sum of supplied or cut beans is a part of this one, so none of them can overflow.
+fn check_total(rows: [Row]) {
+  var total = 0
+  for row in rows {
+    total = total.checked_add(row.beans.supplied)
+      else fail Mistake { line: row.line, message: "that's more beans than can be counted" }
+  }
+}

@@ -1,0 +1,86 @@
+import ./fixtures { header }
+
+fn mistake(rows: Str) -> Text {
+  _ = read_season(header + rows) catch e { return "{e.line}: {e.message}" }
+  "no mistake"
+}
+
+test "a lot's samples are joined by date, and then in the file's order" {
+  season = read_season(
+    header + """
+      2026-10-06,Tafo,1,50,#1 flat
+      2026-10-05,Tafo,2,10,
+      2026-10-05,Tafo,1,100,#100 slaty + mouldy + slaty; #7 flat;
+      2026-10-05,Tafo,1,20,#20 slaty
+      """
+  )
+  expect season.lots.map(lot => "{lot.name} {lot.began}") == ["2 2026-10-05", "1 2026-10-05"]
+  expect season.lots[1].beans == Beans {
+    supplied: 170,
+    flaws: [
+      Flaw { number: 7, defects: ["flat"] },
+      Flaw { number: 100, defects: ["slaty", "mouldy"] },
+      Flaw { number: 120, defects: ["slaty"] },
+      Flaw { number: 121, defects: ["flat"] },
+    ],
+  }
+
+  expect season.samples.map(sample => (sample.lot, sample.first, sample.last))
+    == [(0, 1, 10), (1, 1, 100), (1, 101, 120), (1, 121, 170)]
+  expect season.defects.get("flat") == 2
+}
+
+test "two depots may use the same lot number" {
+  expect read_season(header + "2026-10-05,Tafo,1,5,\n2026-10-05,Ho,1,5,").lots.size == 2
+}
+
+test "a spreadsheet's file is read" {
+  text = "\u{FEFF}Lot,Grader, Depot ,Date,Beans,Defects\r\n,,,,,\r\n1,Ama,\"Ho, East\", 2026-10-05,5,\r\n"
+  expect read_season(text).lots.map(lot => lot.depot) == ["Ho, East"]
+}
+
+test "a header needs every column" {
+  expect read_season("") fails Mistake { line: 1, .. }
+  expect read_season("date,depot,lot,beans\n") fails Mistake {
+    line: 1,
+    message: `the header has no column named "defects"`,
+  }
+
+  expect read_season(header).lots.is_empty()
+}
+
+test "a bad date, name or size is refused" {
+  expect mistake("2026-02-30,Ho,1,5,")
+    == "2: the date has to be a real one, written like 2026-10-05"
+  expect mistake("2026-10-05, ,1,5,") == "2: the depot needs a name that can be printed"
+  expect mistake("2026-10-05,Ho,\"1\n2\",5,") == "2: the lot needs a name that can be printed"
+  expect mistake("2026-10-05,Ho,1,{each("0", "-5", "", "1.5")},")
+    == "2: the number of beans has to be a whole number, from 1 up"
+  expect mistake("2026-10-05,Ho,1,9223372036854775807,\n2026-10-05,Ho,2,1,")
+    == "3: that's more beans than can be counted"
+  expect mistake("2026-10-05,Ho,1,5").starts_with("2: ")
+}
+
+test "a bad bean is refused" {
+  entry = each("3 flat", "#3", "#0 flat", "#x flat", "#3 flat +")
+  expect mistake("2026-10-05,Ho,1,5,{entry}")
+    == "2: expected a bean like \"#7 mouldy\", but found \"{entry}\""
+  expect mistake("2026-10-05,Ho,1,5,#6 flat") == "2: there is no bean #6 in a sample of 5"
+  expect mistake("2026-10-05,Ho,1,5,#3 flat; #3 slaty")
+    == "2: bean #3 is listed twice; join its defects with +"
+}
+
+test "a second spelling of a name is refused" {
+  expect mistake("2026-10-05,Ho,a,5,\n2026-10-05,HO,b,5,") == `3: "HO" is spelled "Ho" on line 2`
+  expect mistake("2026-10-05,Ho,a,5,\n2026-10-05,Ho,A,5,") == `3: "A" is spelled "a" on line 2`
+}
+
+test "damaged samples are read or refused, and never panic" (position: u8, new_byte: u8?) {
+  var bytes = concat([header, "2026-10-05,Ho,1,50,#7 flat + slaty; #9 flat\n2026-10-06,Ho,1,5,\n"])
+  at = Int(position) % bytes.size
+  if new_byte is some(byte) { bytes[at] = byte } else { bytes.truncate(at) }
+  _ = read_season(bytes.utf8_lossy()) catch e {
+    expect e.line >= 1
+    return
+  }
+}
