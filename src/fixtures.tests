@@ -18,3 +18,19 @@ pub fn cocoa_grades() -> Grades {
 pub const staged: Str = embed "../examples/staged.cut"
 
 pub const header = "date,depot,lot,beans,defects\n"
+
+// A procedure that's small enough to follow by hand. One bad bean in the first ten is borderline.
+pub const small = """
+  defects mouldy > slaty
+  grade A passes if mouldy <= 10% and slaty <= 20%
+  grade B fails otherwise
+  inspection light
+    draw 10 and decide if clear by 5%
+    draw 10 and decide
+  inspection strict
+    draw 30 and decide
+  start light
+  switch to strict when 1 of the last 1 lot did not pass
+  switch to light when 2 of the last 2 lots passed
+
+  """

@@ -1,0 +1,79 @@
+import ./fixtures { header, small }
+import ./language
+import ./samples { read_season }
+
+// Returns a line for each lot, in the order in which their inspections ended.
+fn story(rows: Str, procedure: Str = small) -> List<Text> {
+  season = read_season(header + rows)
+  grading = grade_season(season, language.parse(procedure))
+  grading.endings.map(ending => {
+    Outcome { level, inspection } = grading.outcomes[ending.lot]
+    var line = "{season.lots[ending.lot].name} {level} {inspection.verdict} {inspection.cut}"
+    if ending.switch is some(switch) { line.add(", to {switch.rule.counted.switches_to}") }
+    line
+  })
+}
+
+test "each depot's own record is carried forward" {
+  expect story("""
+    2026-10-01,Ho,a,30,#1 mouldy; #2 mouldy
+    2026-10-02,Tafo,b,30,
+    2026-10-03,Ho,c,30,
+    2026-10-04,Ho,d,30,
+    2026-10-05,Ho,e,30,
+    """)
+    == [
+      "a light failed 10, to strict",
+      "b light passed 10",
+      "c strict passed 30",
+      "d strict passed 30, to light",
+      "e light passed 10",
+    ]
+}
+
+test "an open lot keeps its level when its depot switches, and its light pass earns nothing" {
+  expect story("""
+    2026-10-01,Ho,a,10,#1 mouldy
+    2026-10-02,Ho,b,10,#1 mouldy; #2 mouldy
+    2026-10-03,Ho,a,20,
+    2026-10-04,Ho,c,30,
+    """)
+    == ["b light failed 10, to strict", "a light passed 20", "c strict passed 30"]
+}
+
+test "a failure doesn't reach the record before the sample that shows it" {
+  expect story("""
+    2026-10-01,Ho,a,10,#1 mouldy
+    2026-10-02,Ho,b,30,
+    2026-10-02,Ho,a,10,#1 mouldy; #2 mouldy
+    2026-10-02,Ho,c,30,
+    """)
+    == ["b light passed 10", "a light failed 20, to strict", "c strict passed 30"]
+}
+
+test "a lot that runs out enters the record as undecided, and never as a pass" {
+  expect story("""
+    2026-10-01,Ho,a,9,
+    2026-10-02,Ho,b,30,
+    2026-10-03,Ho,c,29,
+    2026-10-04,Ho,d,30,
+    """)
+    == [
+      "a light undecided 9, to strict",
+      "b strict passed 30",
+      "c strict undecided 29",
+      "d strict passed 30",
+    ]
+}
+
+test "samples that come after the grade change nothing" {
+  expect story("2026-10-01,Ho,a,10,\n2026-10-02,Ho,a,10,#1 mouldy; #2 mouldy; #3 mouldy")
+    == ["a light passed 10"]
+}
+
+test "a defect that the procedure doesn't know is refused" {
+  expect story("2026-10-01,Ho,a,10,\n2026-10-02,Ho,a,10,#1 moldy") fails Mistake {
+    line: 3,
+    message: `the procedure has no defect named "moldy"`,
+  }
+}
