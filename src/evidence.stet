@@ -1,0 +1,130 @@
+// Writes one lot's grade, with the counts and limits that led to it.
+import unicode
+import ./beans { Counts, Flaw }
+import ./depots { Switch }
+import ./grades { Finding, Grade, Limit, Margin, Tally }
+import ./grading { Ending, Outcome }
+import ./inspection { Inspection, Plan, Standard }
+import ./procedures { Procedure }
+import ./samples { Lot }
+
+pub fn describe_lot(lot: Lot, outcome: Outcome, ending: Ending, procedure: Procedure) -> Text {
+  edition = procedure.original
+  standard = edition.standard
+  Outcome { level, inspection } = outcome
+  dates = if ending.date == lot.began { "on {lot.began}" } else { "{lot.began} to {ending.date}" }
+  var lines: List<Text> = [
+    "Under {level} inspection, {dates}. Cut {inspection.cut} of {lot.beans.supplied} beans.",
+  ]
+
+  for line in draws_table(lot, inspection, standard, edition.plan(level)).lines() {
+    lines.push(line)
+  }
+
+  if inspection.rank is some(rank) {
+    counts = lot.beans.count(standard.ranking, inspection.cut)
+    lines += reasons(standard.grades[..rank], standard.grades[rank], counts)
+  }
+
+  for flaw in lot.beans.flaws {
+    if flaw.number <= inspection.cut and flaw.defects.size > 1 {
+      lines.push(counted_once(flaw, standard.ranking))
+    }
+  }
+
+  if ending.is_disregarded {
+    lines.push("{lot.depot} has since gone strict, so this light pass is left out of its record.")
+  }
+
+  if ending.switch is some(switch) { lines.push(describe_switch(lot.depot, switch)) }
+  "{lot.depot} lot {lot.name}: {headline(inspection, standard)}\n  {lines.join("\n  ")}\n"
+}
+
+pub fn headline(inspection: Inspection, standard: Standard) -> Text {
+  rank = inspection.rank else return "undecided"
+  "grade {standard.grades[rank].name}, {inspection.verdict}"
+}
+
+// Returns each defect by rank, and then the other tallies that a grade limits.
+fn shown_tallies(standard: Standard) -> List<Tally> {
+  var tallies = standard.ranking.map(name => Tally { name, defects: [name] })
+  for grade in standard.grades {
+    for limit in grade.limits { _ = tallies.push_unique(limit.tally) }
+  }
+
+  tallies
+}
+
+// Has a row of running totals for each draw, including any that was only partly supplied.
+fn draws_table(lot: Lot, inspection: Inspection, standard: Standard, plan: Plan) -> Text {
+  tallies = shown_tallies(standard)
+  var rows: List<List<Text>> = [["beans"]]
+  rows[0] += tallies.map(tally => tally.name)
+  var shown = 0
+  for at, finding in inspection.findings {
+    counts = lot.beans.count(standard.ranking, plan[at].total)
+    words = describe_finding(finding, standard.grades[finding.rank], counts, plan[at].margin)
+    rows.push(counts_row(counts, tallies, words))
+    shown = counts.cut
+  }
+
+  if inspection.cut > shown {
+    counts = lot.beans.count(standard.ranking, inspection.cut)
+    rows.push(counts_row(counts, tallies, "not a full draw"))
+  }
+
+  var table = unicode.format_table(rows, List.filled(tallies.size + 1, unicode.Align.right))
+  if inspection.rank is none {
+    short = inspection.missing.with_noun("bean")
+    table.add("The samples ran out {short} short of draw {inspection.findings.size + 1}.")
+  }
+
+  table
+}
+
+fn counts_row(counts: Counts, tallies: [Tally], words: Str) -> List<Text> {
+  ["{counts.cut}"] + tallies.map(tally => "{counts.total(tally.defects)}") + [words]
+}
+
+fn describe_finding(finding: Finding, grade: Grade, counts: Counts, margin: Margin) -> Text {
+  if finding.is_settled { return "settled" }
+  near = grade.limits.filter(limit => limit.standing(counts, margin) is :borderline)
+  "borderline for {grade.name} on {near.map(limit => limit.tally.name).join(", ")}"
+}
+
+// Says which limits ruled out each better grade, and how the lot met those of its own.
+fn reasons(better: [Grade], awarded: Grade, counts: Counts) -> List<Text> {
+  var lines = better.map(grade => {
+    broken = grade.limits.filter(limit => limit.standing(counts, Margin {}) is :clearly_over)
+    "Misses {grade.name}: {broken.map(limit => against_limit(limit, counts)).join(", ")}"
+  })
+
+  if not awarded.limits.is_empty() {
+    met = awarded.limits.map(limit => against_limit(limit, counts))
+    lines.push("Meets {awarded.name}: {met.join(", ")}")
+  }
+
+  lines
+}
+
+// The limit is shown in whole beans, since a rounded percentage can seem to meet one that it
+// breaks.
+fn against_limit(limit: Limit, counts: Counts) -> Text {
+  total = counts.total(limit.tally.defects)
+  allowed = counts.cut.mul_div(limit.most.units, 10_000, :floor)
+    else panic("a share of the beans is no more than all of them")
+  sign = if total <= allowed { "<=" } else { ">" }
+  "{limit.tally.name} {total} {sign} {allowed} ({limit.most.text().without_trailing_zeros()}%)"
+}
+
+fn counted_once(flaw: Flaw, ranking: [Text]) -> Text {
+  highest = flaw.highest(ranking) else panic("a season with an unranked defect is refused")
+  others = flaw.defects.filter(defect => defect != highest)
+  "Bean #{flaw.number} counts as {highest}, and not as {others.join(" or ")}."
+}
+
+fn describe_switch(depot: Str, switch: Switch) -> Text {
+  rule = switch.rule
+  condition = "{rule.at_least} of the last {rule.window.with_noun("lot")} {rule.counted.words}"
+  "{depot} switches to {rule.counted.switches_to}: {condition} ({switch.lots.join(", ")})."
+}

@@ -1,0 +1,57 @@
+import ./fixtures { header, small }
+import ./grading { grade_season }
+import ./language
+import ./samples { read_season }
+
+// Describes the lot whose inspection ended last.
+fn last_lot(rows: Str) -> Text {
+  season = read_season(header + rows)
+  procedure = language.parse(small)
+  graded = grade_season(season, procedure)
+  ending = graded.endings[graded.endings.size - 1]
+  describe_lot(season.lots[ending.lot], graded.outcomes[ending.lot], ending, procedure)
+}
+
+test "a pass shows each draw, the limits that it met, and the cut beans with several defects" {
+  rows = "2026-10-01,Ho,a,10,#3 slaty + mouldy\n2026-10-02,Ho,a,15,#10 slaty; #11 slaty + mouldy"
+  expect last_lot(rows) == """
+    Ho lot a: grade A, passed
+      Under light inspection, 2026-10-01 to 2026-10-02. Cut 20 of 25 beans.
+      beans  mouldy  slaty
+         10       1      0  borderline for A on mouldy
+         20       1      1  settled
+      Meets A: mouldy 1 <= 2 (10%), slaty 1 <= 4 (20%)
+      Bean #3 counts as mouldy, and not as slaty.
+
+    """
+}
+
+test "a failure shows the limits that it broke, and the switch that followed" {
+  expect last_lot("2026-10-01,Ho,a,10,#1 mouldy; #2 mouldy; #3 slaty") == """
+    Ho lot a: grade B, failed
+      Under light inspection, on 2026-10-01. Cut 10 of 10 beans.
+      beans  mouldy  slaty
+         10       2      1  settled
+      Misses A: mouldy 2 > 1 (10%)
+      Ho switches to strict: 1 of the last 1 lot did not pass (a).
+
+    """
+}
+
+test "an undecided lot shows how far it got, and no grade" {
+  expect last_lot("2026-10-01,Ho,a,19,#1 mouldy; #19 slaty") == """
+    Ho lot a: undecided
+      Under light inspection, on 2026-10-01. Cut 19 of 19 beans.
+      beans  mouldy  slaty
+         10       1      0  borderline for A on mouldy
+         19       1      1  not a full draw
+      The samples ran out 1 bean short of draw 2.
+      Ho switches to strict: 1 of the last 1 lot did not pass (a).
+
+    """
+}
+
+test "a light pass that's left out of the record says so" {
+  expect last_lot("2026-10-01,Ho,a,5,\n2026-10-02,Ho,b,1,\n2026-10-03,Ho,a,5,")
+    .ends_with("  Ho has since gone strict, so this light pass is left out of its record.\n")
+}
