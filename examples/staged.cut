@@ -19,3 +19,10 @@ inspection strict
 start light
 switch to strict when 2 of the last 5 lots did not pass
 switch to light when 3 of the last 3 lots passed
+
+# Lots that begin on or after this day get a larger first draw.
+revised 2027-01-01
+
+inspection light
+  draw 150 and decide if clear by 1.5%
+  draw 150 and decide

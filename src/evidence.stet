@@ -9,12 +9,17 @@ import ./procedures { Procedure }
 import ./samples { Lot }
 
 pub fn describe_lot(lot: Lot, outcome: Outcome, ending: Ending, procedure: Procedure) -> Text {
-  edition = procedure.original
+  edition = procedure.edition_on(lot.began)
   standard = edition.standard
   Outcome { level, inspection } = outcome
   dates = if ending.date == lot.began { "on {lot.began}" } else { "{lot.began} to {ending.date}" }
+  var regime = "{level} inspection"
+  if procedure.revision_on(lot.began) is some(at) {
+    regime.add(" as revised {procedure.revisions[at].since}")
+  }
+
   var lines: List<Text> = [
-    "Under {level} inspection, {dates}. Cut {inspection.cut} of {lot.beans.supplied} beans.",
+    "Under {regime}, {dates}. Cut {inspection.cut} of {lot.beans.supplied} beans.",
   ]
 
   for line in draws_table(lot, inspection, standard, edition.plan(level)).lines() {

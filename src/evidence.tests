@@ -4,9 +4,9 @@ import ./language
 import ./samples { read_season }
 
 // Describes the lot whose inspection ended last.
-fn last_lot(rows: Str) -> Text {
+fn last_lot(rows: Str, source: Str = small) -> Text {
   season = read_season(header + rows)
-  procedure = language.parse(small)
+  procedure = language.parse(source)
   graded = grade_season(season, procedure)
   ending = graded.endings[graded.endings.size - 1]
   describe_lot(season.lots[ending.lot], graded.outcomes[ending.lot], ending, procedure)
@@ -54,4 +54,13 @@ test "an undecided lot shows how far it got, and no grade" {
 test "a light pass that's left out of the record says so" {
   expect last_lot("2026-10-01,Ho,a,5,\n2026-10-02,Ho,b,1,\n2026-10-03,Ho,a,5,")
     .ends_with("  Ho has since gone strict, so this light pass is left out of its record.\n")
+}
+
+test "a lot is described by the edition that it began under" {
+  revised = small + "revised 2026-10-02 grade top passes otherwise"
+  expect last_lot("2026-10-02,Ho,a,10,", revised).starts_with(
+    "Ho lot a: grade top, passed\n  Under light inspection as revised 2026-10-02, on 2026-10-02."
+  )
+  expect last_lot("2026-10-01,Ho,a,5,\n2026-10-02,Ho,a,5,", revised)
+    .starts_with("Ho lot a: grade A, passed\n  Under light inspection, 2026-10-01 to 2026-10-02.")
 }

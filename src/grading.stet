@@ -37,7 +37,14 @@ pub fn grade_season(season: Season, procedure: Procedure) -> Grading {
 }
 
 fn inspect_lot(lot: Lot, procedure: Procedure, level: Level) -> Inspection {
-  edition = procedure.original
+  // The edition in force when the lot began grades it, whenever its other samples came.
+  claim result == inspect(
+    lot.beans,
+    procedure.edition_on(lot.began).standard,
+    procedure.edition_on(lot.began).plans[level],
+  )
+
+  edition = procedure.edition_on(lot.began)
   inspect(lot.beans, edition.standard, edition.plan(level))
 }
 
@@ -66,7 +73,7 @@ fn Grading.receive(edit self, sample: Sample, lot: Lot, procedure: Procedure) {
   if sample.first <= outcome.inspection.cut <= sample.last {
     entry = Entry { lot: lot.name, level: outcome.level, verdict: outcome.inspection.verdict }
     is_disregarded = depot.disregards(entry)
-    switch = depot.add(entry, procedure.original.rules)
+    switch = depot.add(entry, procedure.edition_on(sample.date).rules)
     @endings.push(Ending { lot: sample.lot, date: sample.date, is_disregarded, switch })
   }
 }

@@ -77,3 +77,31 @@ test "a defect that the procedure doesn't know is refused" {
     message: `the procedure has no defect named "moldy"`,
   }
 }
+
+test "a lot that's open on the day of a revision keeps its ranking, limits and draws" {
+  revised = small + """
+    revised 2026-10-02
+    defects slaty > mouldy
+    grade A passes if mouldy <= 0% grade B fails otherwise
+    inspection light draw 5 and decide
+    """
+  rows = """
+    2026-10-01,Ho,a,10,#1 mouldy
+    2026-10-02,Tafo,b,10,#1 mouldy + slaty
+    2026-10-02,Tafo,c,10,#1 mouldy
+    2026-10-03,Ho,a,10,
+    """
+  expect story(rows, revised)
+    == ["b light passed 5", "c light failed 5, to strict", "a light passed 20"]
+}
+
+test "a depot is switched by the rules of the day on which a lot ends" {
+  revised = small + "revised 2026-10-02 never switch to strict"
+  expect story("2026-10-01,Ho,a,1,\n2026-10-02,Ho,a,1,", revised) == ["a light undecided 2"]
+}
+
+test "an easier rule doesn't let an undecided lot relax a depot" {
+  revised = small + "revised 2026-10-03 switch to light when 1 of the last 5 lots passed"
+  expect story("2026-10-01,Ho,a,1,\n2026-10-02,Ho,b,30,\n2026-10-03,Ho,c,1,", revised)
+    == ["a light undecided 1, to strict", "b strict passed 30", "c strict undecided 1"]
+}

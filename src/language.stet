@@ -3,7 +3,7 @@
 import ./depots { Counted, Level, Rule }
 import ./grades { Grade, Grades, Limit, Margin, Tally }
 import ./inspection { Draw, Plan, Standard }
-import ./procedures { Edition, Procedure }
+import ./procedures { Edition, Procedure, Revision, Revisions }
 import ./words { Words }
 
 type Parser {
@@ -27,10 +27,44 @@ fn Parser.procedure(edit self) -> Procedure {
   @inspections()
   if not @words.eat("start") { fail @words.expected("\"inspection\" or \"start\"") }
   start = @defined_level()
-  rules = @rules()
+  rules = @rules([])
   original = Edition { standard, plans: @plans, rules }
-  if not @words.is_at_end() { fail @words.expected("\"switch to\" or the end of the file") }
-  Procedure { start, original }
+  revisions = @revisions(original)
+  if not @words.is_at_end() {
+    fail @words.expected("\"switch to\", \"revised\" or the end of the file")
+  }
+
+  Procedure { start, original, revisions }
+}
+
+// revised 2027-01-01
+fn Parser.revisions(edit self, original: Edition) -> Revisions {
+  var revisions = List<Revision>(), edition = copy original
+  while @words.eat("revised") {
+    mark = @words.mark()
+    since = @words.date()
+    if revisions.last() is some(previous) and since <= previous.since {
+      fail @words.error_at(mark, "this revision has to be dated after {previous.since}")
+    }
+
+    @revise(edit edition)
+    revisions.push(Revision { since, edition })
+  }
+
+  revisions
+}
+
+// A revision has the same parts in the same order as the original, but leaves out any that stay.
+fn Parser.revise(edit self, edit edition: Edition) {
+  if @words.eat("defects") {
+    edition.standard.ranking = @reranking(edition.standard.ranking)
+  }
+
+  while @words.eat("tally") { @tally() }
+  if @words.eat("grade") { edition.standard.grades = @grades() }
+  @inspections()
+  edition.plans = @plans
+  edition.rules = @rules(edition.rules)
 }
 
 fn Parser.new_name(edit self, wanted: Str) -> Text {
@@ -49,6 +83,18 @@ fn Parser.ranking(edit self) -> List<Text> {
     ranking.push(name)
     if not @words.eat_sign(">") { return ranking }
   }
+}
+
+// Every edition ranks the same defects, so a sample means the same whenever its lot began.
+fn Parser.reranking(edit self, earlier: [Text]) -> List<Text> {
+  mark = @words.mark()
+  var ranking: List<Text> = [@words.name("a defect")]
+  while @words.eat_sign(">") { ranking.push(@words.name("a defect")) }
+  if ranking.sorted() != earlier.sorted() {
+    fail @words.error_at(mark, "a revision has to rank the same defects: {earlier.join(", ")}")
+  }
+
+  ranking
 }
 
 fn Parser.defined_tally(edit self) -> Tally {
@@ -183,24 +229,39 @@ fn Parser.margin(edit self) -> Margin {
 }
 
 // switch to strict when 2 of the last 5 lots failed
-fn Parser.rules(edit self) -> List<Rule> {
-  var rules = List<Rule>()
-  while @words.eat("switch to") {
-    level = @defined_level()
-    @words.need("when")
+// never switch to light
+//
+// The rules for a switch to either level replace the earlier edition's for that level.
+fn Parser.rules(edit self, earlier: [Rule]) -> List<Rule> {
+  var rules = List<Rule>(), stated = List<Level>(), barred = List<Level>()
+  loop {
     mark = @words.mark()
-    at_least = @words.count("lots")
-    @words.need("of the last")
-    window = @words.count("lots")
-    if at_least > window {
-      fail @words.error_at(mark, "{at_least} of the last {window} can never happen")
+    is_barred = @words.eat("never switch to")
+    if not is_barred and not @words.eat("switch to") { break }
+    level = @defined_level()
+    if stated.has(level) and is_barred != barred.has(level) {
+      fail @words.error_at(mark, "this contradicts another rule for the switch to {level.name}")
     }
 
-    if not @words.eat("lot") { @words.need("lots") }
-    rules.push(Rule { at_least, window, counted: @counted(level) })
+    stated.push(level)
+    if is_barred { barred.push(level) } else { rules.push(@rule(level)) }
   }
 
-  rules
+  earlier.filter(rule => not stated.has(rule.counted.switches_to)) + rules
+}
+
+fn Parser.rule(edit self, level: Level) -> Rule {
+  @words.need("when")
+  mark = @words.mark()
+  at_least = @words.count("lots")
+  @words.need("of the last")
+  window = @words.count("lots")
+  if at_least > window {
+    fail @words.error_at(mark, "{at_least} of the last {window} can never happen")
+  }
+
+  if not @words.eat("lot") { @words.need("lots") }
+  Rule { at_least, window, counted: @counted(level) }
 }
 
 fn Parser.counted(edit self, level: Level) -> Counted {

@@ -56,10 +56,42 @@ test "mistakes in switching" {
   expect mistake("lots passed", "lots were undecided")
     == `21:43: expected "passed" in a switch to light, but found "were"`
   expect mistake("lots passed", "lots passed twice")
-    == `21:50: expected "switch to" or the end of the file, but found "twice"`
+    == `21:50: expected "switch to", "revised" or the end of the file, but found "twice"`
   expect parse(
     "defects a grade b fails otherwise inspection light draw 1 and decide start strict"
   ) fails scan.ParseError { message: `there is no "inspection strict"`, .. }
+}
+
+test "a revision keeps whatever it doesn't restate" {
+  procedure = parse(
+    staged + """
+      revised 2027-02-01
+        inspection strict draw 500 and decide
+        switch to light when 9 of the last 10 lots passed
+      revised 2027-03-01
+        never switch to strict
+      """
+  )
+  [.., before, february, march] =
+    procedure.revisions.map(revision => revision.edition) else panic("there are three revisions")
+  expect february.standard == before.standard and february.plan(:light) == before.plan(:light)
+  expect february.plan(:strict) == [Draw { total: 500, margin: Margin {} }]
+  relax = Rule { at_least: 9, window: 10, counted: :passed }
+  expect february.rules == [before.rules[0], relax]
+  expect march == Edition { ..february, rules: [relax] }
+}
+
+test "mistakes in a revision" {
+  expect mistake("2027-01-01", "2027-02-30")
+    == `24:9: expected a date like 2027-01-31, but found "2027-02-30"`
+  expect mistake("2027-01-01", "2027-01-01 revised 2027-01-01")
+    == "24:28: this revision has to be dated after 2027-01-01"
+  expect mistake("2027-01-01", "2027-01-01 defects slaty > mouldy")
+    == "24:28: a revision has to rank the same defects: mouldy, slaty, insect, germinated, flat"
+  expect mistake("2027-01-01", "2027-01-01 tally other = flat")
+    == `24:26: "other" is already defined`
+  expect mistake("lots passed", "lots passed never switch to light")
+    == "21:50: this contradicts another rule for the switch to light"
 }
 
 test "a damaged procedure is read or refused, and never panics" (position: u16, new_byte: u8?) {

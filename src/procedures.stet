@@ -1,12 +1,42 @@
-// A procedure, as the marketing office wrote it.
+// A procedure, as the marketing office wrote it, and which edition of it is in force on a date.
+import time
 import ./depots { Level, Rule }
 import ./inspection { Plan, Standard }
 
 // There's a plan for every level that a depot can start at or be switched to.
 pub data Edition { standard: Standard, plans: Map<Level, Plan>, rules: List<Rule> }
 
-pub data Procedure { start: Level, original: Edition }
+// The edition is complete: it includes whatever the revision left as it was.
+pub data Revision { since: time.Date, edition: Edition }
+
+pub type Revisions = List<Revision>
+  where every later in 0..it.size {
+    every earlier in 0..later { it[earlier].since < it[later].since }
+  }
+
+pub data Procedure { start: Level, original: Edition, revisions: Revisions }
 
 pub fn Edition.plan(self, level: Level) -> Plan {
   @plans.get(level) else panic("a procedure is refused unless it defines each level that it names")
+}
+
+// Returns the position of the revision that's in force, or none if the original still is.
+pub fn Procedure.revision_on(self, date: time.Date) -> Size? {
+  claim (result is none) == every revision in @revisions { date < revision.since }
+
+  // A revision never applies before its date, or once a later one has taken over.
+  claim if result is some(at) {
+    at < @revisions.size
+      and @revisions[at].since <= date
+      and every other in @revisions { other.since <= @revisions[at].since or date < other.since }
+  }
+
+  @revisions.find_last_where(revision => revision.since <= date)
+}
+
+pub fn Procedure.edition_on(self, date: time.Date) -> read Edition {
+  claim result == if @revision_on(date) is some(at) { @revisions[at].edition } else { @original }
+
+  at = @revision_on(date) else return @original
+  @revisions[at].edition
 }

@@ -1,5 +1,6 @@
 // The words, numbers and signs of the procedure language. Line breaks count as spaces.
 import scan { Scanner }
+import time
 import unicode
 import ./grades { Hundredths, Percent }
 
@@ -80,6 +81,10 @@ pub fn Words.count(edit self, noun: Str) -> Int {
     number = try word.parse_digits(10)
     if number >= 1 { number } else { none }
   })
+}
+
+pub fn Words.date(edit self) -> time.Date {
+  @value("a date like 2027-01-31", word => time.Date.read(word))
 }
 
 pub fn Words.percent(edit self) -> Percent {
