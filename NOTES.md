@@ -20,4 +20,4 @@
 4. A lot that runs out of samples is undecided, and that never counts as a pass.
 5. A lot is graded under the procedure in force when its inspection began.
 6. A depot switches only when its own record meets a rule, and only passes relax its inspection.
-7. A procedure never looks cheaper than another because its samples ran out.
+7. The beans that a procedure needs include those that it asked for and wasn't supplied.

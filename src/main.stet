@@ -3,6 +3,7 @@ import cli
 import io
 import scan
 import system
+import ./comparison { Trial, comparison_report }
 import ./grading { Grading, grade_season }
 import ./language
 import ./procedures { Procedure }
@@ -12,6 +13,9 @@ import ./samples { Mistake, Season, read_season }
 // Grades cocoa lots from cut-test samples, by procedures that draw beans in stages.
 type Command =
   | grade(samples: cli.File, procedure: cli.File)  // print every lot's grade with its evidence
+  | compare(samples: cli.File, procedures: Files)  // compare how many beans each procedure needs
+
+type Files = List<cli.File> where it.size >= 2, "give at least two procedures to compare"
 
 Command is cli.Cli
 
@@ -54,9 +58,22 @@ fn grade(samples: cli.File, source: cli.File) -> Text {
   season_report(season, procedure, apply(season, procedure, samples, source))
 }
 
+fn compare(samples: cli.File, sources: Files) -> Text {
+  season = load_season(samples)
+  var trials = List<Trial>()
+  for source in sources {
+    procedure = load_procedure(source)
+    grading = apply(season, procedure, samples, source)
+    trials.push(Trial { name: source.text(), procedure, grading })
+  }
+
+  comparison_report(season, trials)
+}
+
 fn run(command: Command) {
   output = match command {
     :grade(samples, procedure) => grade(samples, procedure)
+    :compare(samples, procedures) => compare(samples, procedures)
   }
 
   io.with_stdout(add => add(output)) catch e {

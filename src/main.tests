@@ -54,6 +54,18 @@ test "grade prints every lot, and then each depot's totals" with scenarios {
   })
 }
 
+test "compare gives each procedure its own depot records" with scenarios {
+  with_tool(() => {
+    write_file("lax.cut", small.replace("1 of the last 1", "2 of the last 2"))
+    output = run_command("compare season.csv small.cut lax.cut").stdout
+    expect output.contains(
+      "small.cut       1       1          1            1         40            50\n"
+        + "lax.cut         2       1          0            0         30            30  20 fewer\n"
+    )
+    expect output.ends_with("Tafo   c    undecided  grade A, passed\n")
+  })
+}
+
 test "a mistake names its file and line, and nothing is graded" with scenarios {
   with_tool(() => {
     write_file("bad.cut", "defects mouldy\ngrade A")
@@ -74,6 +86,7 @@ test "a missing file or a wrong command line exits with 2" with scenarios {
   with_tool(() => {
     expect run_command("grade x small.cut") == refusal(2, `"x": no such file or folder`)
     expect run_command("grade season.csv").exit_code == 2
+    expect run_command("compare season.csv small.cut").exit_code == 2
     expect run_command("--help").stdout.contains("usage")
   })
 }

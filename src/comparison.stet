@@ -1,0 +1,113 @@
+// Compares how many beans several procedures need on one season, and where their grades differ.
+import unicode { Align }
+import ./evidence { headline }
+import ./grading { Grading }
+import ./inspection { Inspection, Plan }
+import ./procedures { Procedure }
+import ./report { totals_cells, totals_headings }
+import ./samples { Season }
+
+// One procedure's own run over the season, with its own depot records.
+pub data Trial { name: Text, procedure: Procedure, grading: Grading }
+
+// A range of beans. Draws that nobody supplied can add up to more than an Int holds.
+data Need { least: i128, most: i128 }
+
+// An undecided lot needs at least the draw that ran out, and at most every draw.
+fn lot_need(inspection: Inspection, plan: Plan) -> Need {
+  claim result.least == inspection.cut + inspection.missing
+  claim result.most
+    == if inspection.rank is none { plan[plan.size - 1].total } else { result.least }
+
+  least = i128(inspection.cut) + i128(inspection.missing)
+  Need {
+    least,
+    most: if inspection.rank is none { i128(plan[plan.size - 1].total) } else { least },
+  }
+}
+
+fn season_need(season: Season, trial: Trial) -> Need {
+  var total = Need { least: 0, most: 0 }
+  for at, outcome in trial.grading.outcomes {
+    plan = trial.procedure.edition_on(season.lots[at].began).plan(outcome.level)
+    need = lot_need(outcome.inspection, plan)
+    total.least += need.least
+    total.most += need.most
+  }
+
+  total
+}
+
+fn with_commas(beans: i128) -> Text {
+  if beans < 1000 {
+    "{beans}"
+  } else {
+    "{with_commas(beans / 1000)},{Int(beans % 1000).zero_pad(3)}"
+  }
+}
+
+fn span(least: i128, most: i128) -> Text {
+  if least == most { with_commas(least) } else { "{with_commas(least)} to {with_commas(most)}" }
+}
+
+// Only says "fewer" or "more" if that's so wherever in their ranges the two needs fall.
+fn difference(need: Need, baseline: Need) -> Text {
+  low = need.least - baseline.most
+  high = need.most - baseline.least
+  if low == 0 and high == 0 { return "the same" }
+  if high <= 0 { return "{span(-high, -low)} fewer" }
+  if low >= 0 { return "{span(low, high)} more" }
+  "from {with_commas(-low)} fewer to {with_commas(high)} more"
+}
+
+// The first trial is the one that the others are measured against.
+pub fn comparison_report(season: Season, trials: [Trial]) -> Text {
+  require trials.size > 0
+
+  supplied = season.lots.sum(lot => lot.beans.supplied)
+  var text = "{season.lots.size.with_noun("lot")}, with {supplied.with_noun("bean")} supplied.\n\n"
+  text.add(needs_table(season, trials))
+  if trials.any(trial => trial.grading.outcomes.any(outcome => outcome.inspection.rank is none)) {
+    text.add("\nAn undecided lot needs at least the draw that ran out, and at most every draw.\n")
+    text.add("Deciding it could also change how its depot's later lots are inspected.\n")
+  }
+
+  text + "\n" + disagreements(season, trials)
+}
+
+fn needs_table(season: Season, trials: [Trial]) -> Text {
+  needs = trials.map(trial => season_need(season, trial))
+  var rows: List<List<Text>> = [
+    ["procedure"] + totals_headings + ["beans needed", "against the first"],
+  ]
+  for at, trial in trials {
+    var row = [trial.name] + totals_cells(trial.grading.outcomes)
+    row.push(span(needs[at].least, needs[at].most))
+    if at > 0 { row.push(difference(needs[at], needs[0])) }
+    rows.push(row)
+  }
+
+  unicode.format_table(rows, [Align.left] + List.filled(totals_headings.size + 1, Align.right))
+}
+
+fn disagreements(season: Season, trials: [Trial]) -> Text {
+  var rows = List<List<Text>>()
+  for at, lot in season.lots {
+    results = trials.map(trial => {
+      headline(
+        trial.grading.outcomes[at].inspection,
+        trial.procedure.edition_on(lot.began).standard,
+      )
+    })
+
+    if results.any(each => each != results[0]) { rows.push([lot.depot, lot.name] + results) }
+  }
+
+  if rows.is_empty() {
+    return "Every lot has the same result under each procedure.\n"
+  }
+
+  heading: List<Text> = ["depot", "lot"] + trials.map(trial => trial.name)
+  "The results differ on {rows.size.with_noun("lot")}:\n"
+    + unicode.format_table([heading] + rows, [])
+}

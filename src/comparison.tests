@@ -1,0 +1,62 @@
+import ./fixtures { header, small }
+import ./grading { grade_season }
+import ./language
+import ./samples { read_season }
+
+// Compares the small procedure with one that always cuts the same number of beans.
+fn against_single_draw(beans: Int, rows: Str) -> Text {
+  season = read_season(header + rows)
+  single = """
+    defects mouldy > slaty
+    grade A passes if mouldy <= 10% grade B fails otherwise
+    inspection strict draw {beans} and decide
+    start strict
+    """
+  sources: List<(Text, Text)> = [("small", small), ("single", single)]
+  comparison_report(season, sources.map(((name, source)) => {
+    procedure = language.parse(source)
+    Trial { name, procedure, grading: grade_season(season, procedure) }
+  }))
+}
+
+test "procedures that decide every lot get exact counts" {
+  expect against_single_draw(30, "2026-10-01,Ho,a,30,\n2026-10-01,Ho,b,30,#1 mouldy") == """
+    2 lots, with 60 beans supplied.
+
+    procedure  passed  failed  undecided  strict lots  beans cut  beans needed  against the first
+    small           2       0          0            0         30            30
+    single          2       0          0            2         60            60  30 more
+
+    Every lot has the same result under each procedure.
+
+    """
+}
+
+test "running out doesn't make a procedure look cheap" {
+  expect against_single_draw(5, "2026-10-01,Ho,a,5,") == """
+    1 lot, with 5 beans supplied.
+
+    procedure  passed  failed  undecided  strict lots  beans cut  beans needed  against the first
+    small           0       0          1            0          5      10 to 20
+    single          1       0          0            1          5             5  5 to 15 fewer
+
+    An undecided lot needs at least the draw that ran out, and at most every draw.
+    Deciding it could also change how its depot's later lots are inspected.
+
+    The results differ on 1 lot:
+    depot  lot  small      single
+    Ho     a    undecided  grade A, passed
+
+    """
+}
+
+test "neither is called cheaper while their ranges overlap" {
+  expect against_single_draw(12, "2026-10-01,Ho,a,5,").contains("from 8 fewer to 2 more")
+  expect against_single_draw(10, "2026-10-01,Ho,a,5,").contains("0 to 10 fewer")
+  expect against_single_draw(10, "2026-10-01,Ho,a,10,").contains("  the same\n")
+}
+
+test "needs beyond the largest Int are still exact" {
+  expect against_single_draw(Int.max_value(), "2026-10-01,Ho,a,1,\n2026-10-01,Ho,b,1,")
+    .contains(" 18,446,744,073,709,551,614 ")
+}
