@@ -25,14 +25,13 @@ pub data Inspection {
   verdict: Verdict,
 }
 
-fn finding_at(draw: Draw, standard: Standard, beans: Beans) -> Finding {
-  judge(standard.grades, beans.count(standard.ranking, draw.total), draw.margin)
-}
-
 pub fn inspect(beans: Beans, standard: Standard, plan: Plan) -> Inspection {
   claim 0 <= result.cut <= beans.supplied
   claim result.findings.size <= plan.size
-  claim every at, finding in result.findings { finding == finding_at(plan[at], standard, beans) }
+  claim every at, finding in result.findings {
+    finding
+      == judge(standard.grades, beans.count(standard.ranking, plan[at].total), plan[at].margin)
+  }
 
   // Cutting goes on while the grade is borderline, and stops at the first draw that settles it.
   claim every at, finding in result.findings {
@@ -69,7 +68,7 @@ pub fn inspect(beans: Beans, standard: Standard, plan: Plan) -> Inspection {
       return Inspection { findings, cut: beans.supplied, missing, rank: none, verdict: :undecided }
     }
 
-    finding = finding_at(draw, standard, beans)
+    finding = judge(standard.grades, beans.count(standard.ranking, draw.total), draw.margin)
     findings.push(finding)
     if finding.is_settled {
       verdict: Verdict = if standard.grades[finding.rank].passes { :passed } else { :failed }
