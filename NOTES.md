@@ -21,3 +21,20 @@
 5. A lot is graded under the procedure in force when its inspection began.
 6. A depot switches only when its own record meets a rule, and only passes relax its inspection.
 7. The beans that a procedure needs include those that it asked for and wasn't supplied.
+
+## Other rules
+
+- Lots enter a depot's record, and are printed, in the order in which their inspections end.
+- A depot is switched by the rules in force on the day that a lot ends, even if an earlier revision
+  graded that lot. A revision doesn't clear a depot's level or its record.
+- A rule can be met before the record has as many lots as it looks at: two failures out of two meet
+  "2 of the last 5". It's only met by a lot of the kind that it counts.
+- An undecided lot's beans all count as cut, including those of the draw that ran out.
+- Samples that come after a lot's grade is settled count as supplied, and change nothing.
+- A lot is known by its depot and its name, so two depots may use the same lot number.
+- One mistake in a file stops the run, and nothing is graded. These are mistakes too: a defect that
+  the procedure doesn't rank, a bean that's listed twice, and a depot's or a lot's name that differs
+  from an earlier one only in case or in how an accent is encoded.
+- The samples' columns may come in any order and case, and other columns are ignored.
+- A grade that passes can't come after one that fails.
+- `compare` tells results apart by the grade's name and whether it passes.
