@@ -58,12 +58,13 @@ fn Rule.apply(self, record: [Entry]) -> Switch? {
   if not includes(@counted, latest.verdict) { return none }
   matching = record.last_items(@window).filter(entry => includes(@counted, entry.verdict))
   if matching.size < @at_least { return none }
+
+  // The passes in the window are among those of the whole record.
   spec start = max(record.size - @window, 0)
   prove if @counted is :passed {
     record[start..].count(entry => entry.verdict is :passed) == matching.size
   }
 
-  prove record == record[..start] + record[start..]
   Switch { rule: self, lots: matching.map(entry => entry.lot) }
 }
 
