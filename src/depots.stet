@@ -20,6 +20,13 @@ table includes(counted: Counted, verdict: Verdict) -> Bool {
   _           | _                     => false
 }
 
+claim every verdict: Verdict {
+  includes(:passed, verdict) == (verdict is :passed)
+    and includes(:failed, verdict) == (verdict is :failed)
+    and includes(:undecided, verdict) == (verdict is :undecided)
+    and includes(:not_passed, verdict) == (verdict is not :passed)
+}
+
 // Switch when at least this many of the depot's last `window` lots are of the counted kind.
 pub data Rule { at_least: Int, window: Int, counted: Counted } where 1 <= at_least <= window
 
@@ -76,7 +83,7 @@ pub fn Depot.disregards(self, entry: Entry) -> Bool {
 // Adds a lot to the record, and switches if the record then meets a rule.
 pub fn Depot.add(edit self, entry: Entry, rules: [Rule]) -> Switch? {
   claim (result is not none) == (@level != old @level)
-  claim if (old self).disregards(entry) {
+  claim if old @level is :strict and entry.level is :light and entry.verdict is :passed {
     self == old self
   } else {
     (result is not none) == any rule in rules {
