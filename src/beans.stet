@@ -6,7 +6,33 @@ pub type BeanCount = Int where it >= 0
 pub data Flaw { number: Int, defects: List<Text> }
 
 // All the beans that were supplied for a lot. Those that aren't in `flaws` are sound.
-pub data Beans { supplied: BeanCount, flaws: List<Flaw> }
+pub type Beans { pub readonly supplied: BeanCount, pub readonly flaws: List<Flaw> }
+  claim are_distinct_beans(@flaws, @supplied)
+
+// Whether each flaw is on one of the supplied beans, and no bean is listed twice.
+pub spec fn are_distinct_beans(flaws: [Flaw], supplied: Int) -> Bool {
+  every at, flaw in flaws {
+    1 <= flaw.number <= supplied and every earlier in 0..at { flaws[earlier].number != flaw.number }
+  }
+}
+
+pub fn Beans.new(supplied: BeanCount, take flaws: List<Flaw>) -> Beans {
+  proved require are_distinct_beans(flaws, supplied)
+  claim result.supplied == supplied and result.flaws == flaws
+
+  Beans { supplied, flaws }
+}
+
+// Adds a later sample, whose beans are numbered on from the last of these.
+pub fn Beans.append(edit self, later: Beans) {
+  claim @supplied == old @supplied + later.supplied
+  claim @flaws
+    == old @flaws + later.flaws.map(flaw => Flaw { ..flaw, number: old @supplied + flaw.number })
+
+  earlier = copy @supplied
+  @supplied += later.supplied
+  for flaw in later.flaws { @flaws.push(Flaw { ..flaw, number: earlier + flaw.number }) }
+}
 
 // What was found in a lot's first `cut` beans. `found` has one defect for each flawed bean.
 pub data Counts { cut: BeanCount, found: List<Text> }
@@ -38,6 +64,12 @@ pub fn Beans.count(self, ranking: [Text], cut: BeanCount) -> Counts {
   // No flawed bean that was cut is missed or counted twice.
   claim result.found.size
     == @flaws.count(flaw => flaw.number <= cut and ranking.any(defect => flaw.defects.has(defect)))
+
+  // However many defects the beans have, no more are counted than there are beans.
+  claim result.found.size <= min(cut, @supplied) by {
+    seen = @flaws.filter(flaw => flaw.number <= cut)
+    pigeonhole_in_range(seen, flaw => flaw.number, 1, min(cut, @supplied) + 1)
+  }
 
   var found = List<Text>()
   for flaw in @flaws {

@@ -21,6 +21,15 @@ test "only the beans that were cut are counted" {
   expect ten_beans().count(ranking, 5).found == ["mouldy", "slaty"]
 }
 
+test "a later sample's beans are numbered on from the last, even if that one is sound" {
+  var beans = ten_beans()
+  beans.append(Beans(5, [Flaw { number: 2, defects: ["slaty"] }]))
+  expect beans.supplied == 15
+  expect beans.flaws.map(flaw => flaw.number) == [2, 5, 6, 12]
+  expect beans.count(ranking, 11).found.size == 3
+  expect beans.count(ranking, 12).found.size == 4
+}
+
 test "a total of several defects still has each bean once" {
   counts = ten_beans().count(ranking, 10)
   expect counts.total(["slaty", "flat"]) == 2

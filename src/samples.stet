@@ -2,7 +2,7 @@
 import csv
 import time
 import unicode
-import ./beans { BeanCount, Beans, Flaw }
+import ./beans { BeanCount, Beans, Flaw, are_distinct_beans }
 
 pub data Mistake { line: Int, message: Text }
 
@@ -50,17 +50,12 @@ pub fn read_season(text: Str) -> Season {
 
 fn Season.add(edit self, position: Size, take row: Row) {
   if position == @lots.size {
-    beans = Beans { supplied: 0, flaws: [] }
-    @lots.push(Lot { depot: row.depot, name: row.lot, began: row.date, beans })
+    @lots.push(Lot { depot: row.depot, name: row.lot, began: row.date, beans: Beans(0, []) })
   }
 
   edit beans = @lots[position].beans
   earlier = copy beans.supplied
-  beans.supplied += row.beans.supplied
-  for flaw in row.beans.flaws {
-    beans.flaws.push(Flaw { ..flaw, number: earlier + flaw.number })
-  }
-
+  beans.append(row.beans)
   @samples.push(Sample { date: row.date, lot: position, first: earlier + 1, last: beans.supplied })
 }
 
@@ -90,7 +85,7 @@ fn read_row(reader: csv.Reader) -> Row {
     else fail Mistake { line, message: "the date has to be a real one, written like 2026-10-05" }
   supplied = positive(cell(reader, "beans"))
     else fail Mistake { line, message: "the number of beans has to be a whole number, from 1 up" }
-  beans = Beans { supplied, flaws: read_flaws(cell(reader, "defects"), supplied, line) }
+  beans = Beans(supplied, read_flaws(cell(reader, "defects"), supplied, line))
   Row { line, date, depot: read_name(reader, "depot"), lot: read_name(reader, "lot"), beans }
 }
 
@@ -111,8 +106,13 @@ fn read_name(reader: csv.Reader, column: Str) -> Text {
 
 // Reads "#7 mouldy; #23 slaty + flat".
 fn read_flaws(text: Str, supplied: BeanCount, line: Int) -> List<Flaw> {
+  claim if succeeds { are_distinct_beans(result, supplied) }
+
   var flaws = List<Flaw>(), numbers = Set<Int>()
   for part in text.split(';') {
+    invariant are_distinct_beans(flaws, supplied)
+    invariant every flaw in flaws { numbers.has(flaw.number) }
+
     entry = part.trim()
     if entry.is_empty() { continue }
     flaw = read_flaw(entry) else fail Mistake {
@@ -137,6 +137,8 @@ fn read_flaws(text: Str, supplied: BeanCount, line: Int) -> List<Flaw> {
 }
 
 fn read_flaw(entry: Str) -> Flaw? {
+  claim if result is some(flaw) { flaw.number >= 1 }
+
   (digits, names) = (try entry.strip_prefix("#")).cut(' ')
   var defects = List<Text>()
   for name in (try names).split('+') {

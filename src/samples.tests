@@ -15,15 +15,12 @@ test "a lot's samples are joined by date, and then in the file's order" {
       """
   )
   expect season.lots.map(lot => "{lot.name} {lot.began}") == ["2 2026-10-05", "1 2026-10-05"]
-  expect season.lots[1].beans == Beans {
-    supplied: 170,
-    flaws: [
-      Flaw { number: 7, defects: ["flat"] },
-      Flaw { number: 100, defects: ["slaty", "mouldy"] },
-      Flaw { number: 120, defects: ["slaty"] },
-      Flaw { number: 121, defects: ["flat"] },
-    ],
-  }
+  expect season.lots[1].beans == Beans(170, [
+    Flaw { number: 7, defects: ["flat"] },
+    Flaw { number: 100, defects: ["slaty", "mouldy"] },
+    Flaw { number: 120, defects: ["slaty"] },
+    Flaw { number: 121, defects: ["flat"] },
+  ])
 
   expect season.samples.map(sample => (sample.lot, sample.first, sample.last))
     == [(0, 1, 10), (1, 1, 100), (1, 101, 120), (1, 121, 170)]
@@ -66,7 +63,7 @@ test "a bad bean is refused" {
   expect mistake("2026-10-05,Ho,1,5,{entry}")
     == "2: expected a bean like \"#7 mouldy\", but found \"{entry}\""
   expect mistake("2026-10-05,Ho,1,5,#6 flat") == "2: there is no bean #6 in a sample of 5"
-  expect mistake("2026-10-05,Ho,1,5,#3 flat; #3 slaty")
+  expect mistake("2026-10-05,Ho,1,5,#3 flat; {each("", "#1 flat; ")}#3 slaty")
     == "2: bean #3 is listed twice; join its defects with +"
 }
 
