@@ -12,16 +12,54 @@ pub data Lot { depot: Text, name: Text, began: time.Date, beans: Beans }
 // This sample has the beans numbered `first` to `last` of the lot at position `lot`.
 pub data Sample { date: time.Date, lot: Size, first: Int, last: Int }
 
-pub data Season {
-  lots: List<Lot>,          // in the order in which they began
-  samples: List<Sample>,    // by date, and on the same date in the file's order
-  defects: Map<Text, Int>,  // the first line that mentions each defect
+pub type Season {
+  pub readonly lots: List<Lot>,          // in the order in which they began
+  pub readonly samples: List<Sample>,    // by date, and on the same date in the file's order
+  pub readonly defects: Map<Text, Int>,  // the first line that mentions each defect
 }
+  claim every sample in @samples {
+    sample.lot < @lots.size and 1 <= sample.first <= sample.last <= @lots[sample.lot].beans.supplied
+  }
+  // Every lot has beans, and each of them came in exactly one sample.
+  claim every position, lot in @lots {
+    lot.beans.supplied >= 1 and every bean in 1..=lot.beans.supplied {
+      @samples.count(sample => sample.brings(position, bean)) == 1
+    }
+  }
+  // Samples are in order of date, and each lot's beans are numbered in that order.
+  claim every at, sample in @samples {
+    every earlier in 0..at {
+      @samples[earlier].date <= sample.date
+        and (@samples[earlier].lot != sample.lot or @samples[earlier].last < sample.first)
+    }
+  }
+  // A lot began on the day of its earliest sample.
+  claim every sample in @samples {
+    @lots.get(sample.lot) is some(lot)
+      and lot.began <= sample.date
+      and (sample.first > 1 or lot.began == sample.date)
+  }
+  // Lots are listed in the order of their first samples.
+  claim @lots.size == lots_begun(@samples)
+  claim every at, sample in @samples {
+    if sample.first == 1 {
+      sample.lot == lots_begun(@samples[..at])
+    } else {
+      sample.lot < lots_begun(@samples[..at])
+    }
+  }
+
+pub spec fn Sample.brings(self, lot: Int, bean: Int) -> Bool {
+  @lot == lot and @first <= bean <= @last
+}
+
+pub spec fn lots_begun(samples: [Sample]) -> Int { samples.count(sample => sample.first == 1) }
 
 const columns: List<Text> = ["date", "depot", "lot", "beans", "defects"]
 
 // Its flaws are numbered within the row's own sample.
 data Row { line: Int, date: time.Date, depot: Text, lot: Text, beans: Beans }
+  where beans.supplied >= 1
 
 pub fn read_season(text: Str) -> Season {
   var rows = read_rows(text) catch csv.ParseError(e) {
@@ -38,9 +76,14 @@ pub fn read_season(text: Str) -> Season {
   }
 
   rows.sort_by(row => row.date)
+  spec sorted = rows
   var season = Season { lots: [], samples: [], defects }
   var positions = Map<(Text, Text), Size>()
-  for row in take rows {
+  for at, row in take rows {
+    invariant season.samples.size == at
+    invariant every earlier in 0..at { season.samples[earlier].date == sorted[earlier].date }
+    invariant every _, position in positions { position < season.lots.size }
+
     position = copy positions.get_or_insert((row.depot, row.lot), season.lots.size)
     season.add(position, row)
   }
@@ -49,6 +92,12 @@ pub fn read_season(text: Str) -> Season {
 }
 
 fn Season.add(edit self, position: Size, take row: Row) {
+  proved require position <= @lots.size
+  proved require every sample in @samples { sample.date <= row.date }
+  claim @samples.size == old @samples.size + 1 and (old @samples).is_prefix_of(@samples)
+  claim @samples[@samples.size - 1].date == row.date
+  claim @lots.size == max(old @lots.size, position + 1)
+
   if position == @lots.size {
     @lots.push(Lot { depot: row.depot, name: row.lot, began: row.date, beans: Beans(0, []) })
   }

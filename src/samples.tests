@@ -27,6 +27,13 @@ test "a lot's samples are joined by date, and then in the file's order" {
   expect season.defects.get("flat") == 2
 }
 
+test "a lot begins with its earliest sample, wherever that is in the file" {
+  season = read_season(
+    header + "9999-12-31,Ho,a,5,\n2027-01-01,Ho,b,5,\n2026-12-31,Ho,a,5,\n2027-02-01,Ho,a,5,"
+  )
+  expect season.lots.map(lot => "{lot.name} {lot.began}") == ["a 2026-12-31", "b 2027-01-01"]
+}
+
 test "two depots may use the same lot number" {
   expect read_season(header + "2026-10-05,Tafo,1,5,\n2026-10-05,Ho,1,5,").lots.size == 2
 }
