@@ -62,27 +62,65 @@ data Row { line: Int, date: time.Date, depot: Text, lot: Text, beans: Beans }
   where beans.supplied >= 1
 
 pub fn read_season(text: Str) -> Season {
-  var rows = read_rows(text) catch csv.ParseError(e) {
+  rows = read_rows(text) catch csv.ParseError(e) {
     fail Mistake { line: e.line, message: "{e.kind.message()}" }
   }
 
   check_spellings(rows)
   check_total(rows)
-  var defects = Map<Text, Int>()
-  for row in rows {
-    for flaw in row.beans.flaws {
-      for defect in flaw.defects { _ = defects.get_or_insert(defect, row.line) }
-    }
+  join(rows)
+}
+
+spec fn Sample.flaws(self, lot: Lot) -> [Flaw] {
+  lot.beans.flaws.filter(flaw => @first <= flaw.number <= @last)
+}
+
+// Whether the sample is this row: the same date, lot and beans, numbered on within the lot.
+spec fn is_from_row(sample: Sample, lots: [Lot], row: Row) -> Bool {
+  lots.get(sample.lot) is some(lot)
+    and (sample.date, lot.depot, lot.name) == (row.date, row.depot, row.lot)
+    and sample.last - sample.first + 1 == row.beans.supplied
+    and sample.flaws(lot)
+      == row.beans.flaws.map(flaw => Flaw { ..flaw, number: sample.first - 1 + flaw.number })
+}
+
+fn join(take rows: List<Row>) -> Season {
+  // Each row becomes one sample. Rows with the same date keep their order.
+  claim result.samples.size == (old rows).size
+  claim every at, row in (old rows).sorted_by(row => row.date) {
+    is_from_row(result.samples[at], result.lots, row)
   }
 
+  // A lot's samples are never split between two lots.
+  claim result.lots.all_distinct(lot => (lot.depot, lot.name))
+
+  var season = Season { lots: [], samples: [], defects: first_mentions(rows) }
+  var positions = Map<(Text, Text), Size>()
   rows.sort_by(row => row.date)
   spec sorted = rows
-  var season = Season { lots: [], samples: [], defects }
-  var positions = Map<(Text, Text), Size>()
+  prove identical(sorted, (old rows).sorted_by(row => row.date)) by {
+    stable_sorts_agree(
+      sorted,
+      (old rows).sorted_by(row => row.date),
+      old rows,
+      (a, b) => a.date < b.date,
+    )
+  }
+
   for at, row in take rows {
     invariant season.samples.size == at
     invariant every earlier in 0..at { season.samples[earlier].date == sorted[earlier].date }
-    invariant every _, position in positions { position < season.lots.size }
+    invariant every earlier in 0..at {
+      is_from_row(season.samples[earlier], season.lots, sorted[earlier])
+    }
+
+    invariant every key, position in positions {
+      season.lots.get(position) is some(lot) and key == (lot.depot, lot.name)
+    }
+
+    invariant every position, lot in season.lots {
+      positions.get((lot.depot, lot.name)) == position
+    }
 
     position = copy positions.get_or_insert((row.depot, row.lot), season.lots.size)
     season.add(position, row)
@@ -91,12 +129,34 @@ pub fn read_season(text: Str) -> Season {
   season
 }
 
+fn first_mentions(rows: [Row]) -> Map<Text, Int> {
+  var defects = Map<Text, Int>()
+  for row in rows {
+    for flaw in row.beans.flaws {
+      for defect in flaw.defects { _ = defects.get_or_insert(defect, row.line) }
+    }
+  }
+
+  defects
+}
+
 fn Season.add(edit self, position: Size, take row: Row) {
-  proved require position <= @lots.size
+  proved require position == @lots.size
+    or @lots.get(position) is some(lot) and (lot.depot, lot.name) == (row.depot, row.lot)
   proved require every sample in @samples { sample.date <= row.date }
-  claim @samples.size == old @samples.size + 1 and (old @samples).is_prefix_of(@samples)
-  claim @samples[@samples.size - 1].date == row.date
+
+  // The row becomes the last sample, of the lot at `position`.
+  claim @samples.last() is some(sample)
+    and @samples == old @samples + [sample]
+    and sample.lot == position
+    and is_from_row(sample, @lots, row)
   claim @lots.size == max(old @lots.size, position + 1)
+
+  // Earlier samples keep their lots and their beans.
+  claim every at, lot in old @lots { (@lots[at].depot, @lots[at].name) == (lot.depot, lot.name) }
+  claim every sample in old @samples {
+    sample.flaws(@lots[sample.lot]) == sample.flaws((old @lots)[sample.lot])
+  }
 
   if position == @lots.size {
     @lots.push(Lot { depot: row.depot, name: row.lot, began: row.date, beans: Beans(0, []) })
