@@ -3,13 +3,20 @@ import time
 import ./depots { Depot, Entry, Level, Switch }
 import ./inspection { Inspection, inspect }
 import ./procedures { Procedure }
-import ./samples { Lot, Mistake, Sample, Season }
+import ./samples { Lot, Mistake, Sample, Season, lots_begun, times_brought }
 
 // A lot's inspection, and the level that its depot was at when it began.
 pub data Outcome { level: Level, inspection: Inspection }
 
 // The end of the inspection of the lot at position `lot`, and what it did to the depot's record.
-pub data Ending { lot: Size, date: time.Date, is_disregarded: Bool, switch: Switch? }
+// `sample` is the position of the sample that ended it.
+pub data Ending {
+  lot: Size,
+  sample: ProofOnly<Size>,
+  date: time.Date,
+  is_disregarded: Bool,
+  switch: Switch?,
+}
 
 pub data Grading {
   outcomes: List<Outcome> = [],  // in the order of the season's lots
@@ -17,12 +24,35 @@ pub data Grading {
   depots: Map<Text, Depot> = Map(),
 }
 
+// Whether this sample has the last bean that's cut from its lot.
+spec fn is_final(sample: Sample, outcomes: [Outcome]) -> Bool {
+  outcomes.get(sample.lot) is some(outcome) and sample.brings(sample.lot, outcome.inspection.cut)
+}
+
+// Whether each ending is at its lot's final sample, on that sample's date, and in the samples'
+// order.
+spec fn Grading.ends_on_time(self, samples: [Sample]) -> Bool {
+  every at, ending in @endings {
+    samples.get(ending.sample) is some(sample)
+      and is_final(sample, @outcomes)
+      and (ending.lot, ending.date) == (sample.lot, sample.date)
+      and every earlier in 0..at { @endings[earlier].sample < ending.sample }
+  }
+}
+
 pub fn grade_season(season: Season, procedure: Procedure) -> Grading {
   claim if succeeds {
-    every at, outcome in result.outcomes {
+    result.outcomes.size == season.lots.size and every at, outcome in result.outcomes {
       outcome.inspection == inspect_lot(season.lots[at], procedure, outcome.level)
     }
   }
+
+  // Every lot ends exactly once.
+  claim if succeeds {
+    every lot in 0..season.lots.size { result.endings.count(ending => ending.lot == lot) == 1 }
+  }
+
+  claim if succeeds { result.ends_on_time(season.samples) }
 
   // A misspelled defect would otherwise make its bean count as sound.
   for defect, line in season.defects {
@@ -32,7 +62,29 @@ pub fn grade_season(season: Season, procedure: Procedure) -> Grading {
   }
 
   var grading = Grading {}
-  for sample in season.samples { grading.receive(sample, season.lots[sample.lot], procedure) }
+  for at, sample in season.samples {
+    invariant grading.outcomes.size == lots_begun(season.samples[..at])
+    invariant every earlier in season.samples[..at] { earlier.lot < grading.outcomes.size }
+    invariant every lot, outcome in grading.outcomes {
+      lot < season.lots.size and 1 <= outcome.inspection.cut <= season.lots[lot].beans.supplied
+    }
+
+    invariant every ending in grading.endings { ending.lot < grading.outcomes.size }
+    invariant every lot, outcome in grading.outcomes {
+      grading.endings.count(ending => ending.lot == lot)
+        == times_brought(season.samples[..at], lot, outcome.inspection.cut)
+    }
+
+    invariant grading.ends_on_time(season.samples[..at])
+
+    grading.receive(sample, proof_only(at), season.lots[sample.lot], procedure)
+  }
+
+  prove season.samples[..season.samples.size] == season.samples
+  prove every lot in 0..season.lots.size {
+    times_brought(season.samples, lot, grading.outcomes[lot].inspection.cut) == 1
+  }
+
   grading
 }
 
@@ -50,13 +102,21 @@ fn inspect_lot(lot: Lot, procedure: Procedure, level: Level) -> Inspection {
 
 // Nothing that happens after a lot's first sample can change how it's inspected, so its whole
 // inspection is worked out then. The depot only learns of it when the last bean to be cut arrives.
-fn Grading.receive(edit self, sample: Sample, lot: Lot, procedure: Procedure) {
+fn Grading.receive(edit self, sample: Sample, at: ProofOnly<Size>, lot: Lot, procedure: Procedure) {
   // A lot is inspected at the level that its depot had when its first sample came.
   claim if sample.lot == old @outcomes.size {
     level = (old @depots).get(lot.depot)?.level else procedure.start
     @outcomes == old @outcomes + [Outcome { level, inspection: inspect_lot(lot, procedure, level) }]
   } else {
     @outcomes == old @outcomes
+  }
+
+  claim if is_final(sample, @outcomes) {
+    @endings.last() is some(ending)
+      and @endings == old @endings + [ending]
+      and (ending.lot, ending.sample, ending.date) == (sample.lot, at, sample.date)
+  } else {
+    @endings == old @endings
   }
 
   claim every other: Text {
@@ -74,6 +134,6 @@ fn Grading.receive(edit self, sample: Sample, lot: Lot, procedure: Procedure) {
     entry = Entry { lot: lot.name, level: outcome.level, verdict: outcome.inspection.verdict }
     is_disregarded = depot.disregards(entry)
     switch = depot.add(entry, procedure.edition_on(sample.date).rules)
-    @endings.push(Ending { lot: sample.lot, date: sample.date, is_disregarded, switch })
+    @endings.push(Ending { lot: sample.lot, sample: at, date: sample.date, is_disregarded, switch })
   }
 }

@@ -71,6 +71,13 @@ test "samples that come after the grade change nothing" {
     == ["a light passed 10"]
 }
 
+test "a lot ends once when its last cut bean is at either edge of a sample" {
+  beans = each(9, 10)
+  rows = "2026-10-01,Ho,a,{beans},\n2026-10-02,Ho,b,10,\n2026-10-03,Ho,a,1,\n2026-10-04,Ho,a,1,"
+  ended: List<Text> = ["a light passed 10", "b light passed 10"]
+  expect story(rows) == if beans == 10 { ended } else { ended.reversed() }
+}
+
 test "a defect that the procedure doesn't know is refused" {
   expect story("2026-10-01,Ho,a,10,\n2026-10-02,Ho,a,10,#1 moldy") fails Mistake {
     line: 3,

@@ -27,6 +27,7 @@ pub data Inspection {
 
 pub fn inspect(beans: Beans, standard: Standard, plan: Plan) -> Inspection {
   claim 0 <= result.cut <= beans.supplied
+  claim if beans.supplied > 0 { result.cut > 0 }
   claim result.findings.size <= plan.size
   claim every at, finding in result.findings {
     finding

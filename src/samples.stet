@@ -22,9 +22,8 @@ pub type Season {
   }
   // Every lot has beans, and each of them came in exactly one sample.
   claim every position, lot in @lots {
-    lot.beans.supplied >= 1 and every bean in 1..=lot.beans.supplied {
-      @samples.count(sample => sample.brings(position, bean)) == 1
-    }
+    lot.beans.supplied >= 1
+      and every bean in 1..=lot.beans.supplied { times_brought(@samples, position, bean) == 1 }
   }
   // Samples are in order of date, and each lot's beans are numbered in that order.
   claim every at, sample in @samples {
@@ -51,6 +50,10 @@ pub type Season {
 
 pub spec fn Sample.brings(self, lot: Int, bean: Int) -> Bool {
   @lot == lot and @first <= bean <= @last
+}
+
+pub spec fn times_brought(samples: [Sample], lot: Int, bean: Int) -> Int {
+  samples.count(sample => sample.brings(lot, bean))
 }
 
 pub spec fn lots_begun(samples: [Sample]) -> Int { samples.count(sample => sample.first == 1) }
