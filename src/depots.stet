@@ -45,18 +45,55 @@ pub type Depot { pub readonly level: Level, record: List<Entry> }
 
 pub fn Depot.new(level: Level) -> Depot { Depot { level, record: [] } }
 
+// The lots in the rule's window that are of the kind that it counts.
+spec fn counted_lots(rule: Rule, record: [Entry]) -> [Entry] {
+  record[max(record.size - rule.window, 0)..].filter(entry => includes(rule.counted, entry.verdict))
+}
+
 // A rule is only met by a lot that it counts, so that a switch never follows a contrary result.
 spec fn is_met(rule: Rule, record: [Entry]) -> Bool {
   record.last() is some(latest)
     and includes(rule.counted, latest.verdict)
-    and record[max(record.size - rule.window, 0)..].count(
-      entry => includes(rule.counted, entry.verdict)
-    ) >= rule.at_least
+    and counted_lots(rule, record).size >= rule.at_least
+}
+
+// A depot as claims see it, so that they can follow one through a season.
+pub spec data History { level: Level, record: List<Entry> }
+
+pub spec fn Depot.history(self) -> History { History { level: @level, record: @record } }
+
+pub spec fn History.disregards(self, entry: Entry) -> Bool {
+  @level is :strict and entry.level is :light and entry.verdict is :passed
+}
+
+pub spec fn History.after(self, entry: Entry, rules: [Rule]) -> History {
+  if @disregards(entry) { return self }
+  record = @record + [entry]
+  if any rule in rules { rule.counted.switches_to != @level and is_met(rule, record) } {
+    History { level: if @level is :light { :strict } else { :light }, record: [] }
+  } else {
+    History { level: @level, record }
+  }
+}
+
+// Whether a switch is reported just when the entry causes one, with a rule that's met and its lots.
+pub spec fn History.reports(self, switch: Switch?, entry: Entry, rules: [Rule]) -> Bool {
+  level = @after(entry, rules).level
+  some(Switch { rule, lots }) = switch else return level == @level
+  level != @level
+    and rules.has(rule)
+    and rule.counted.switches_to == level
+    and is_met(rule, @record + [entry])
+    and lots == counted_lots(rule, @record + [entry]).map(each => each.lot)
 }
 
 fn Rule.apply(self, record: [Entry]) -> Switch? {
   claim (result is not none) == is_met(self, record)
   claim if result is some(switch) { switch.rule == self and switch.lots.size >= @at_least }
+  claim if result is some(switch) {
+    switch.lots == counted_lots(self, record).map(entry => entry.lot)
+  }
+
   claim if result is not none and @counted is :passed {
     record.count(entry => entry.verdict is :passed) >= @at_least
   }
@@ -77,19 +114,16 @@ fn Rule.apply(self, record: [Entry]) -> Switch? {
 
 // Whether this is a pass under light inspection, at a depot that went strict in the meantime.
 pub fn Depot.disregards(self, entry: Entry) -> Bool {
+  claim result == @history().disregards(entry)
+
   @level is :strict and entry.level is :light and entry.verdict is :passed
 }
 
 // Adds a lot to the record, and switches if the record then meets a rule.
 pub fn Depot.add(edit self, entry: Entry, rules: [Rule]) -> Switch? {
   claim (result is not none) == (@level != old @level)
-  claim if old @level is :strict and entry.level is :light and entry.verdict is :passed {
-    self == old self
-  } else {
-    (result is not none) == any rule in rules {
-      rule.counted.switches_to != old @level and is_met(rule, old @record + [entry])
-    } and @record == if result is none { old @record + [entry] } else { [] }
-  }
+  claim @history() == (old self).history().after(entry, rules)
+  claim (old self).history().reports(result, entry, rules)
 
   // Only a pass under strict inspection relaxes a depot, and no pass ever tightens one.
   claim if old @level is :strict and @level is :light {

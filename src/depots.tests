@@ -46,6 +46,15 @@ test "a switch names the lots that caused it" {
     == Switch { rule: two_of_five_fail, lots: ["a", "c"] }
 }
 
+test "a switch names the rule that was met, and no lot from before its window" {
+  rules = [three_pass, two_of_five_fail, Rule { at_least: 2, window: 2, counted: :undecided }]
+  var depot = Depot(:light)
+  for lot, letter in "upuu".bytes {
+    switch = depot.add(Entry { lot: "{lot}", level: :light, verdict: verdict_of(letter) }, rules)
+    expect switch == if lot == 3 { Switch { rule: rules[2], lots: ["2", "3"] } } else { none }
+  }
+}
+
 test "light passes don't relax a depot that has since gone strict" {
   var depot = Depot(:strict)
   for _ in 0..3 {
