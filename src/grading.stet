@@ -1,6 +1,8 @@
 // Runs a procedure over a season's samples in order, carrying each depot's record forward.
+part season_rules
+
 import time
-import ./depots { Depot, Entry, Level, Switch }
+import ./depots { Depot, Entry, History, Level, Switch }
 import ./inspection { Inspection, inspect }
 import ./procedures { Procedure }
 import ./samples { Lot, Mistake, Sample, Season, lots_begun, times_brought }
@@ -24,22 +26,6 @@ pub data Grading {
   depots: Map<Text, Depot> = Map(),
 }
 
-// Whether this sample has the last bean that's cut from its lot.
-spec fn is_final(sample: Sample, outcomes: [Outcome]) -> Bool {
-  outcomes.get(sample.lot) is some(outcome) and sample.brings(sample.lot, outcome.inspection.cut)
-}
-
-// Whether each ending is at its lot's final sample, on that sample's date, and in the samples'
-// order.
-spec fn Grading.ends_on_time(self, samples: [Sample]) -> Bool {
-  every at, ending in @endings {
-    samples.get(ending.sample) is some(sample)
-      and is_final(sample, @outcomes)
-      and (ending.lot, ending.date) == (sample.lot, sample.date)
-      and every earlier in 0..at { @endings[earlier].sample < ending.sample }
-  }
-}
-
 pub fn grade_season(season: Season, procedure: Procedure) -> Grading {
   claim if succeeds {
     result.outcomes.size == season.lots.size and every at, outcome in result.outcomes {
@@ -53,6 +39,22 @@ pub fn grade_season(season: Season, procedure: Procedure) -> Grading {
   }
 
   claim if succeeds { result.ends_on_time(season.samples) }
+
+  // Each depot's record comes from its own lots, and sets the level of each lot that begins.
+  claim if succeeds {
+    every depot: Text {
+      result.history_of(depot, procedure)
+        == history(depot, season.samples.size, season, procedure, result.outcomes)
+    }
+  }
+
+  claim if succeeds {
+    has_levels(result.outcomes, season.samples.size, season, procedure)
+  }
+
+  claim if succeeds {
+    every ending in result.endings { ending.is_true(season, procedure, result.outcomes) }
+  }
 
   // A misspelled defect would otherwise make its bean count as sound.
   for defect, line in season.defects {
@@ -76,8 +78,19 @@ pub fn grade_season(season: Season, procedure: Procedure) -> Grading {
     }
 
     invariant grading.ends_on_time(season.samples[..at])
+    invariant every depot: Text {
+      grading.history_of(depot, procedure)
+        == history(depot, at, season, procedure, grading.outcomes)
+    }
 
+    invariant has_levels(grading.outcomes, at, season, procedure)
+    invariant every ending in grading.endings {
+      ending.is_true(season, procedure, grading.outcomes)
+    }
+
+    spec before = grading.outcomes
     grading.receive(sample, proof_only(at), season.lots[sample.lot], procedure)
+    proof later_lots_change_no_history(at, season, procedure, before, grading.outcomes)
   }
 
   prove season.samples[..season.samples.size] == season.samples
@@ -111,12 +124,19 @@ fn Grading.receive(edit self, sample: Sample, at: ProofOnly<Size>, lot: Lot, pro
     @outcomes == old @outcomes
   }
 
+  // Only a lot's final sample ends it, and adds it to its depot's record.
+  spec before = (old self).history_of(lot.depot, procedure)
+  spec rules = procedure.edition_on(sample.date).rules
   claim if is_final(sample, @outcomes) {
-    @endings.last() is some(ending)
+    entry = entry_for(lot, @outcomes[sample.lot])
+    @history_of(lot.depot, procedure) == before.after(entry, rules)
+      and @endings.last() is some(ending)
       and @endings == old @endings + [ending]
       and (ending.lot, ending.sample, ending.date) == (sample.lot, at, sample.date)
+      and ending.is_disregarded == before.disregards(entry)
+      and before.reports(ending.switch, entry, rules)
   } else {
-    @endings == old @endings
+    @history_of(lot.depot, procedure) == before and @endings == old @endings
   }
 
   claim every other: Text {

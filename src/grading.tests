@@ -107,6 +107,19 @@ test "a depot is switched by the rules of the day on which a lot ends" {
   expect story("2026-10-01,Ho,a,1,\n2026-10-02,Ho,a,1,", revised) == ["a light undecided 2"]
 }
 
+test "a revision keeps a depot's record, and a light failure still counts after a switch" {
+  revised = small + "revised 2026-10-04 switch to light when 2 of the last 2 lots passed"
+  rows = """
+    2026-10-01,Ho,a,1,#1 mouldy
+    2026-10-02,Ho,b,1,
+    2026-10-03,Ho,c,30,
+    2026-10-05,Ho,d,30,
+    """
+  failure = "\n2026-10-04,Ho,a,9,#1 mouldy"
+  expect story(rows, revised).last() == "d strict passed 30, to light"
+  expect story(rows + failure, revised).last_items(2) == ["a light failed 10", "d strict passed 30"]
+}
+
 test "an easier rule doesn't let an undecided lot relax a depot" {
   revised = small + "revised 2026-10-03 switch to light when 1 of the last 5 lots passed"
   expect story("2026-10-01,Ho,a,1,\n2026-10-02,Ho,b,30,\n2026-10-03,Ho,c,1,", revised)

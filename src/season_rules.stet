@@ -1,0 +1,88 @@
+// The terms in which grading.stet claims what a season does to each depot. None of this is built.
+part of grading
+
+// Whether this sample has the last bean that's cut from its lot.
+spec fn is_final(sample: Sample, outcomes: [Outcome]) -> Bool {
+  outcomes.get(sample.lot) is some(outcome) and sample.brings(sample.lot, outcome.inspection.cut)
+}
+
+// Whether each ending is at its lot's final sample, on that sample's date, and in the samples'
+// order.
+spec fn Grading.ends_on_time(self, samples: [Sample]) -> Bool {
+  every at, ending in @endings {
+    samples.get(ending.sample) is some(sample)
+      and is_final(sample, @outcomes)
+      and (ending.lot, ending.date) == (sample.lot, sample.date)
+      and every earlier in 0..at { @endings[earlier].sample < ending.sample }
+  }
+}
+
+spec fn entry_for(lot: Lot, outcome: Outcome) -> Entry {
+  Entry { lot: lot.name, level: outcome.level, verdict: outcome.inspection.verdict }
+}
+
+// What a depot's level and record should be after the season's first `count` samples. Each of its
+// own lots enters at its final sample, with its own verdict, under the rules of that day.
+spec fn history(
+  depot: Str,
+  count: Int,
+  season: Season,
+  procedure: Procedure,
+  outcomes: [Outcome],
+) -> History {
+  decreases count
+
+  sample = season.samples.get(count - 1) else return History { level: procedure.start, record: [] }
+  before = history(depot, count - 1, season, procedure, outcomes)
+  lot = season.lots[sample.lot]
+  if lot.depot != depot or not is_final(sample, outcomes) { return before }
+  before.after(entry_for(lot, outcomes[sample.lot]), procedure.edition_on(sample.date).rules)
+}
+
+// A depot that has sent no samples yet is at the starting level.
+spec fn Grading.history_of(self, depot: Str, procedure: Procedure) -> History {
+  known = @depots.get(depot) else return History { level: procedure.start, record: [] }
+  known.history()
+}
+
+// Whether each lot that began in the first `count` samples has the level that its depot had then.
+spec fn has_levels(outcomes: [Outcome], count: Int, season: Season, procedure: Procedure) -> Bool {
+  every at, sample in season.samples {
+    if at < count and sample.first == 1 {
+      outcomes.get(sample.lot) is some(outcome)
+        and outcome.level
+          == history(season.lots[sample.lot].depot, at, season, procedure, outcomes).level
+    }
+  }
+}
+
+// Whether the ending says what the lot did to its depot's record.
+spec fn Ending.is_true(self, season: Season, procedure: Procedure, outcomes: [Outcome]) -> Bool {
+  lot = season.lots.get(@lot) else return false
+  outcome = outcomes.get(@lot) else return false
+  entry = entry_for(lot, outcome)
+  before = history(lot.depot, @sample, season, procedure, outcomes)
+  @is_disregarded == before.disregards(entry)
+    and before.reports(@switch, entry, procedure.edition_on(@date).rules)
+}
+
+proof fn later_lots_change_no_history(
+  count: Int,
+  season: Season,
+  procedure: Procedure,
+  outcomes: [Outcome],
+  more: [Outcome],
+) {
+  require 0 <= count <= season.samples.size, outcomes.is_prefix_of(more)
+  require every at in 0..count { season.samples[at].lot < outcomes.size }
+  decreases count
+  claim every depot: Text {
+    every at in 0..=count {
+      history(depot, at, season, procedure, more) == history(depot, at, season, procedure, outcomes)
+    }
+  }
+
+  if count > 0 {
+    later_lots_change_no_history(count - 1, season, procedure, outcomes, more)
+  }
+}
