@@ -56,6 +56,12 @@ pub fn grade_season(season: Season, procedure: Procedure) -> Grading {
     every ending in result.endings { ending.is_true(season, procedure, result.outcomes) }
   }
 
+  // Whatever the rules say, a depot is never trusted or suspected for another depot's lots, and
+  // never trusted for a lot that failed or ran out.
+  claim if succeeds { has_only_earned_levels(season, procedure, result.outcomes) } by {
+    levels_are_earned(season, procedure, result.outcomes)
+  }
+
   // A misspelled defect would otherwise make its bean count as sound.
   for defect, line in season.defects {
     if not procedure.original.standard.ranking.has(defect) {

@@ -86,3 +86,69 @@ proof fn later_lots_change_no_history(
     later_lots_change_no_history(count - 1, season, procedure, outcomes, more)
   }
 }
+
+// Only a pass under strict inspection earns light inspection, and a pass never earns strict.
+spec fn can_earn(outcome: Outcome, level: Level) -> Bool {
+  match level {
+    :light => outcome.inspection.verdict is :passed and outcome.level is :strict
+    :strict => outcome.inspection.verdict is not :passed
+  }
+}
+
+// Whether, among the first `count` lots, one of the depot's own can have earned this level, or
+// else the depot has never had another.
+spec fn is_earned(
+  depot: Str,
+  level: Level,
+  count: Int,
+  start: Level,
+  lots: [Lot],
+  outcomes: [Outcome],
+) -> Bool {
+  known = min(count, min(lots.size, outcomes.size))
+  (any at in 0..known { lots[at].depot == depot and can_earn(outcomes[at], level) })
+    or (level == start
+      and every at in 0..known { lots[at].depot != depot or outcomes[at].level == level })
+}
+
+spec fn has_only_earned_levels(season: Season, procedure: Procedure, outcomes: [Outcome]) -> Bool {
+  outcomes.size == season.lots.size and every at, lot in season.lots {
+    is_earned(lot.depot, outcomes[at].level, at, procedure.start, season.lots, outcomes)
+  }
+}
+
+proof fn switches_are_earned(
+  depot: Str,
+  count: Int,
+  season: Season,
+  procedure: Procedure,
+  outcomes: [Outcome],
+) {
+  require 0 <= count <= season.samples.size, outcomes.size == season.lots.size
+  require has_levels(outcomes, season.samples.size, season, procedure)
+  decreases count
+
+  spec level = history(depot, count, season, procedure, outcomes).level
+  spec begun = lots_begun(season.samples[..count])
+  claim is_earned(depot, level, begun, procedure.start, season.lots, outcomes)
+
+  if count > 0 {
+    switches_are_earned(depot, count - 1, season, procedure, outcomes)
+  }
+}
+
+proof fn levels_are_earned(season: Season, procedure: Procedure, outcomes: [Outcome]) {
+  require outcomes.size == season.lots.size
+  require has_levels(outcomes, season.samples.size, season, procedure)
+  claim has_only_earned_levels(season, procedure, outcomes)
+
+  // Every lot has a first sample, and gets the level that its depot had before that one.
+  prove every at, lot in season.lots {
+    is_earned(lot.depot, outcomes[at].level, at, procedure.start, season.lots, outcomes)
+  } by {
+    prove times_brought(season.samples, at, 1) == 1
+    if season.samples.find_where(sample => sample.brings(at, 1)) is some(first) {
+      switches_are_earned(lot.depot, first, season, procedure, outcomes)
+    }
+  }
+}
