@@ -3,7 +3,7 @@
 pub type BeanCount = Int where it >= 0
 
 // A bean with something wrong with it. A lot's beans are numbered from 1, in the order of cutting.
-pub data Flaw { number: Int, defects: List<Text> }
+pub data Flaw { number: Int, defects: List<Text> } where not defects.is_empty()
 
 // All the beans that were supplied for a lot. Those that aren't in `flaws` are sound.
 pub type Beans { pub readonly supplied: BeanCount, pub readonly flaws: List<Flaw> }
@@ -14,6 +14,10 @@ pub spec fn are_distinct_beans(flaws: [Flaw], supplied: Int) -> Bool {
   every at, flaw in flaws {
     1 <= flaw.number <= supplied and every earlier in 0..at { flaws[earlier].number != flaw.number }
   }
+}
+
+pub spec fn Beans.has_defect(self, defect: Str) -> Bool {
+  any flaw in @flaws { flaw.defects.has(defect) }
 }
 
 pub fn Beans.new(supplied: BeanCount, take flaws: List<Flaw>) -> Beans {
@@ -28,6 +32,9 @@ pub fn Beans.append(edit self, later: Beans) {
   claim @supplied == old @supplied + later.supplied
   claim @flaws
     == old @flaws + later.flaws.map(flaw => Flaw { ..flaw, number: old @supplied + flaw.number })
+  claim every defect: Text {
+    @has_defect(defect) == ((old self).has_defect(defect) or later.has_defect(defect))
+  }
 
   earlier = copy @supplied
   @supplied += later.supplied

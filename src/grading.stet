@@ -62,6 +62,14 @@ pub fn grade_season(season: Season, procedure: Procedure) -> Grading {
     levels_are_earned(season, procedure, result.outcomes)
   }
 
+  // No flawed bean is taken for a sound one. A season is only refused for an unranked defect.
+  claim if succeeds { ranks_every_flaw(season, procedure) } by {
+    known_defects_are_ranked(season, procedure)
+  }
+
+  claim fails
+    == any defect, _ in season.defects { not procedure.original.standard.ranking.has(defect) }
+
   // A misspelled defect would otherwise make its bean count as sound.
   for defect, line in season.defects {
     if not procedure.original.standard.ranking.has(defect) {

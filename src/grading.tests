@@ -85,6 +85,11 @@ test "a defect that the procedure doesn't know is refused" {
   }
 }
 
+test "an unknown defect is refused beside a known one, and on a bean that isn't cut" {
+  entry = each("#1 mouldy + moldy", "#1 slaty; #30 moldy")
+  expect story("2026-10-01,Ho,a,30,{entry}") fails Mistake { line: 2, .. }
+}
+
 test "a lot that's open on the day of a revision keeps its ranking, limits and draws" {
   revised = small + """
     revised 2026-10-02

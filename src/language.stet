@@ -34,13 +34,20 @@ fn Parser.procedure(edit self) -> Procedure {
     fail @words.expected("\"switch to\", \"revised\" or the end of the file")
   }
 
-  Procedure { start, original, revisions }
+  Procedure(start, original, revisions)
 }
 
 // revised 2027-01-01
 fn Parser.revisions(edit self, original: Edition) -> Revisions {
+  claim if succeeds {
+    every revision in result { revision.edition.ranks_defects_of(original) }
+  }
+
   var revisions = List<Revision>(), edition = copy original
   while @words.eat("revised") {
+    invariant edition.ranks_defects_of(original)
+    invariant every revision in revisions { revision.edition.ranks_defects_of(original) }
+
     mark = @words.mark()
     since = @words.date()
     if revisions.last() is some(previous) and since <= previous.since {
@@ -56,6 +63,8 @@ fn Parser.revisions(edit self, original: Edition) -> Revisions {
 
 // A revision has the same parts in the same order as the original, but leaves out any that stay.
 fn Parser.revise(edit self, edit edition: Edition) {
+  claim if succeeds { edition.ranks_defects_of(old edition) }
+
   if @words.eat("defects") {
     edition.standard.ranking = @reranking(edition.standard.ranking)
   }
@@ -87,6 +96,8 @@ fn Parser.ranking(edit self) -> List<Text> {
 
 // Every edition ranks the same defects, so a sample means the same whenever its lot began.
 fn Parser.reranking(edit self, earlier: [Text]) -> List<Text> {
+  claim if succeeds { is_permutation(result, earlier) }
+
   mark = @words.mark()
   var ranking: List<Text> = [@words.name("a defect")]
   while @words.eat_sign(">") { ranking.push(@words.name("a defect")) }

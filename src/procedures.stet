@@ -14,7 +14,22 @@ pub type Revisions = List<Revision>
     every earlier in 0..later { it[earlier].since < it[later].since }
   }
 
-pub data Procedure { start: Level, original: Edition, revisions: Revisions }
+pub type Procedure {
+  pub readonly start: Level,
+  pub readonly original: Edition,
+  pub readonly revisions: Revisions,
+}
+  claim every revision in @revisions { revision.edition.ranks_defects_of(@original) }
+
+pub spec fn Edition.ranks_defects_of(self, other: Edition) -> Bool {
+  every defect in other.standard.ranking { @standard.ranking.has(defect) }
+}
+
+pub fn Procedure.new(start: Level, take original: Edition, take revisions: Revisions) -> Procedure {
+  proved require every revision in revisions { revision.edition.ranks_defects_of(original) }
+
+  Procedure { start, original, revisions }
+}
 
 pub fn Edition.plan(self, level: Level) -> Plan {
   @plans.get(level) else panic("a procedure is refused unless it defines each level that it names")

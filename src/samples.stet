@@ -38,6 +38,10 @@ pub type Season {
       and lot.began <= sample.date
       and (sample.first > 1 or lot.began == sample.date)
   }
+  // `defects` leaves out none that a bean has.
+  claim every lot in @lots {
+    every defect: Text { @defects.has(defect) or not lot.beans.has_defect(defect) }
+  }
   // Lots are listed in the order of their first samples.
   claim @lots.size == lots_begun(@samples)
   claim every at, sample in @samples {
@@ -112,6 +116,12 @@ fn join(take rows: List<Row>) -> Season {
 
   for at, row in take rows {
     invariant season.samples.size == at
+    invariant every each in sorted {
+      every defect: Text {
+        season.defects.has(defect) or not each.beans.has_defect(defect)
+      }
+    }
+
     invariant every earlier in 0..at { season.samples[earlier].date == sorted[earlier].date }
     invariant every earlier in 0..at {
       is_from_row(season.samples[earlier], season.lots, sorted[earlier])
@@ -133,6 +143,10 @@ fn join(take rows: List<Row>) -> Season {
 }
 
 fn first_mentions(rows: [Row]) -> Map<Text, Int> {
+  claim every defect: Text {
+    result.has(defect) == any row in rows { row.beans.has_defect(defect) }
+  }
+
   var defects = Map<Text, Int>()
   for row in rows {
     for flaw in row.beans.flaws {
@@ -147,6 +161,8 @@ fn Season.add(edit self, position: Size, take row: Row) {
   proved require position == @lots.size
     or @lots.get(position) is some(lot) and (lot.depot, lot.name) == (row.depot, row.lot)
   proved require every sample in @samples { sample.date <= row.date }
+  proved require every defect: Text { @defects.has(defect) or not row.beans.has_defect(defect) }
+  claim identical(@defects, old @defects)
 
   // The row becomes the last sample, of the lot at `position`.
   claim @samples.last() is some(sample)

@@ -152,3 +152,23 @@ proof fn levels_are_earned(season: Season, procedure: Procedure, outcomes: [Outc
     }
   }
 }
+
+// Whether every flawed bean has a defect to count under, in the edition that grades its lot.
+spec fn ranks_every_flaw(season: Season, procedure: Procedure) -> Bool {
+  every lot in season.lots {
+    ranking = procedure.edition_on(lot.began).standard.ranking
+    every flaw in lot.beans.flaws { flaw.highest(ranking) is not none }
+  }
+}
+
+proof fn known_defects_are_ranked(season: Season, procedure: Procedure) {
+  require every defect, _ in season.defects { procedure.original.standard.ranking.has(defect) }
+  claim ranks_every_flaw(season, procedure)
+
+  prove every lot in season.lots {
+    every flaw in lot.beans.flaws {
+      lot.beans.has_defect(flaw.defects[0])
+        and procedure.edition_on(lot.began).standard.ranking.has(flaw.defects[0])
+    }
+  }
+}
