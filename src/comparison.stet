@@ -26,7 +26,30 @@ fn lot_need(inspection: Inspection, plan: Plan) -> Need {
   }
 }
 
+// The most beans that the lot at this position could need, which is all of its draws if it's open.
+spec fn most_needed(season: Season, trial: Trial, at: Int) -> Int {
+  lot = season.lots.get(at) else return 0
+  outcome = trial.grading.outcomes.get(at) else return 0
+  plan = trial.procedure.edition_on(lot.began).plans.get(outcome.level) else return 0
+  if outcome.inspection.verdict is :undecided {
+    plan[plan.size - 1].total
+  } else {
+    outcome.inspection.cut
+  }
+}
+
 fn season_need(season: Season, trial: Trial) -> Need {
+  proved require trial.grading.is_of(season, trial.procedure)
+  spec outcomes = trial.grading.outcomes
+  claim result.least == outcomes.sum(outcome => outcome.inspection.cut + outcome.inspection.missing)
+  claim result.most == range_list(0, season.lots.size).sum(at => most_needed(season, trial, at))
+
+  // Running out never makes a procedure look cheap, and the need is exact if no lot ran out.
+  spec cut = outcomes.sum(outcome => outcome.inspection.cut)
+  spec undecided = outcomes.count(outcome => outcome.inspection.verdict is :undecided)
+  claim cut + undecided <= result.least <= result.most
+  claim if undecided == 0 { result.most == cut }
+
   var total = Need { least: 0, most: 0 }
   for at, outcome in trial.grading.outcomes {
     plan = trial.procedure.edition_on(season.lots[at].began).plan(outcome.level)
@@ -63,6 +86,7 @@ fn difference(need: Need, baseline: Need) -> Text {
 // The first trial is the one that the others are measured against.
 pub fn comparison_report(season: Season, trials: [Trial]) -> Text {
   require trials.size > 0
+  proved require every trial in trials { trial.grading.is_of(season, trial.procedure) }
 
   supplied = season.lots.sum(lot => lot.beans.supplied)
   var text = "{season.lots.size.with_noun("lot")}, with {supplied.with_noun("bean")} supplied.\n\n"
@@ -76,6 +100,8 @@ pub fn comparison_report(season: Season, trials: [Trial]) -> Text {
 }
 
 fn needs_table(season: Season, trials: [Trial]) -> Text {
+  proved require every trial in trials { trial.grading.is_of(season, trial.procedure) }
+
   needs = trials.map(trial => season_need(season, trial))
   var rows: List<List<Text>> = [
     ["procedure"] + totals_headings + ["beans needed", "against the first"],

@@ -26,12 +26,19 @@ pub data Grading {
   depots: Map<Text, Depot> = Map(),
 }
 
+pub spec fn Outcome.is_of(self, lot: Lot, procedure: Procedure) -> Bool {
+  inspect_lot(lot, procedure, @level) returns _
+    and @inspection == inspect_lot(lot, procedure, @level)
+}
+
+// Whether each of the season's lots has an outcome, which is its own under this procedure.
+pub spec fn Grading.is_of(self, season: Season, procedure: Procedure) -> Bool {
+  @outcomes.size == season.lots.size
+    and every at, outcome in @outcomes { outcome.is_of(season.lots[at], procedure) }
+}
+
 pub fn grade_season(season: Season, procedure: Procedure) -> Grading {
-  claim if succeeds {
-    result.outcomes.size == season.lots.size and every at, outcome in result.outcomes {
-      outcome.inspection == inspect_lot(season.lots[at], procedure, outcome.level)
-    }
-  }
+  claim if succeeds { result.is_of(season, procedure) }
 
   // Every lot ends exactly once.
   claim if succeeds {
@@ -80,6 +87,10 @@ pub fn grade_season(season: Season, procedure: Procedure) -> Grading {
   var grading = Grading {}
   for at, sample in season.samples {
     invariant grading.outcomes.size == lots_begun(season.samples[..at])
+    invariant every lot, outcome in grading.outcomes {
+      lot < season.lots.size and outcome.is_of(season.lots[lot], procedure)
+    }
+
     invariant every earlier in season.samples[..at] { earlier.lot < grading.outcomes.size }
     invariant every lot, outcome in grading.outcomes {
       lot < season.lots.size and 1 <= outcome.inspection.cut <= season.lots[lot].beans.supplied
@@ -137,6 +148,8 @@ fn Grading.receive(edit self, sample: Sample, at: ProofOnly<Size>, lot: Lot, pro
   } else {
     @outcomes == old @outcomes
   }
+
+  claim if sample.lot == old @outcomes.size { @outcomes[sample.lot].is_of(lot, procedure) }
 
   // Only a lot's final sample ends it, and adds it to its depot's record.
   spec before = (old self).history_of(lot.depot, procedure)
