@@ -69,18 +69,52 @@ fn with_commas(beans: i128) -> Text {
   }
 }
 
-fn span(least: i128, most: i128) -> Text {
+fn span(need: Need) -> Text {
+  Need { least, most } = need
   if least == most { with_commas(least) } else { "{with_commas(least)} to {with_commas(most)}" }
 }
 
-// Only says "fewer" or "more" if that's so wherever in their ranges the two needs fall.
-fn difference(need: Need, baseline: Need) -> Text {
+// How one need compares with another. `either_way` has the most that it could save or cost.
+type Difference = same | fewer(Need) | more(Need) | either_way(fewer: i128, more: i128)
+
+// Whether the difference allows for needing `extra` more beans, which is negative for a saving.
+spec fn Difference.allows(self, extra: Int) -> Bool {
+  match self {
+    :same => extra == 0
+    :fewer(saving) => saving.least <= -extra <= saving.most
+    :more(cost) => cost.least <= extra <= cost.most
+    :either_way(fewer, more) => -fewer <= extra <= more
+  }
+}
+
+fn difference(need: Need, baseline: Need) -> Difference {
+  proved require need.least <= need.most, baseline.least <= baseline.most
+
+  // It covers all that the two ranges allow, and nothing else.
+  claim every extra: i128 {
+    result.allows(extra) == (need.least - baseline.most <= extra <= need.most - baseline.least)
+  }
+
+  // Nothing is called cheaper if it could cost more, or dearer if it could cost less.
+  claim (result is :fewer(_)) == (need.most <= baseline.least and need.least < baseline.most)
+  claim (result is :more(_)) == (need.least >= baseline.most and need.most > baseline.least)
+  claim (result is :same) == (need.least == need.most and need == baseline)
+
   low = need.least - baseline.most
   high = need.most - baseline.least
-  if low == 0 and high == 0 { return "the same" }
-  if high <= 0 { return "{span(-high, -low)} fewer" }
-  if low >= 0 { return "{span(low, high)} more" }
-  "from {with_commas(-low)} fewer to {with_commas(high)} more"
+  if low == 0 and high == 0 { return :same }
+  if high <= 0 { return :fewer(Need { least: -high, most: -low }) }
+  if low >= 0 { return :more(Need { least: low, most: high }) }
+  :either_way(-low, high)
+}
+
+fn Difference.words(self) -> Text {
+  match self {
+    :same => "the same"
+    :fewer(saving) => "{span(saving)} fewer"
+    :more(cost) => "{span(cost)} more"
+    :either_way(fewer, more) => "from {with_commas(fewer)} fewer to {with_commas(more)} more"
+  }
 }
 
 // The first trial is the one that the others are measured against.
@@ -108,8 +142,8 @@ fn needs_table(season: Season, trials: [Trial]) -> Text {
   ]
   for at, trial in trials {
     var row = [trial.name] + totals_cells(trial.grading.outcomes)
-    row.push(span(needs[at].least, needs[at].most))
-    if at > 0 { row.push(difference(needs[at], needs[0])) }
+    row.push(span(needs[at]))
+    if at > 0 { row.push(difference(needs[at], needs[0]).words()) }
     rows.push(row)
   }
 

@@ -56,6 +56,20 @@ test "neither is called cheaper while their ranges overlap" {
   expect against_single_draw(10, "2026-10-01,Ho,a,10,").contains("  the same\n")
 }
 
+fn against_10_to_20(least: i128, most: i128) -> Text {
+  difference(Need { least, most }, Need { least: 10, most: 20 }).words()
+}
+
+test against_10_to_20 {
+  1, 9            => "1 to 19 fewer"
+  1, 10           => "0 to 19 fewer"
+  1, 11           => "from 19 fewer to 1 more"
+  10, 20          => "from 10 fewer to 10 more"
+  19, 30          => "from 1 fewer to 20 more"
+  20, 30          => "0 to 20 more"
+  1020, 1_000_010 => "1,000 to 1,000,000 more"
+}
+
 test "needs beyond the largest Int are still exact" {
   expect against_single_draw(Int.max_value(), "2026-10-01,Ho,a,1,\n2026-10-01,Ho,b,1,")
     .contains(" 18,446,744,073,709,551,614 ")
