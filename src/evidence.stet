@@ -1,14 +1,16 @@
 // Writes one lot's grade, with the counts and limits that led to it.
 import unicode
-import ./beans { Counts, Flaw }
+import ./beans { BeanCount, Counts, Flaw }
 import ./depots { Switch }
-import ./grades { Finding, Grade, Limit, Margin, Tally }
+import ./grades { Finding, Grade, Limit, Margin, Tally, is_at_most, is_best, meets }
 import ./grading { Ending, Outcome }
 import ./inspection { Inspection, Plan, Standard }
 import ./procedures { Procedure }
 import ./samples { Lot }
 
 pub fn describe_lot(lot: Lot, outcome: Outcome, ending: Ending, procedure: Procedure) -> Text {
+  proved require outcome.is_of(lot, procedure)
+
   edition = procedure.edition_on(lot.began)
   standard = edition.standard
   Outcome { level, inspection } = outcome
@@ -28,7 +30,7 @@ pub fn describe_lot(lot: Lot, outcome: Outcome, ending: Ending, procedure: Proce
 
   if inspection.rank is some(rank) {
     counts = lot.beans.count(standard.ranking, inspection.cut)
-    lines += reasons(standard.grades[..rank], standard.grades[rank], counts)
+    lines += reasons(standard.grades, rank, counts)
   }
 
   for flaw in lot.beans.flaws {
@@ -98,13 +100,18 @@ fn describe_finding(finding: Finding, grade: Grade, counts: Counts, margin: Marg
 }
 
 // Says which limits ruled out each better grade, and how the lot met those of its own.
-fn reasons(better: [Grade], awarded: Grade, counts: Counts) -> List<Text> {
-  var lines = better.map(grade => {
-    broken = grade.limits.filter(limit => limit.standing(counts, Margin {}) is :clearly_over)
-    "Misses {grade.name}: {broken.map(limit => against_limit(limit, counts)).join(", ")}"
+fn reasons(grades: [Grade], rank: Size, counts: Counts) -> List<Text> {
+  proved require is_best(counts, grades, rank, 0)
+
+  var lines = grades[..rank].map(grade => {
+    broken = broken_limits(grade, counts).map(limit => against_limit(limit, counts))
+    "Misses {grade.name}: {broken.join(", ")}"
   })
 
+  awarded = grades[rank]
   if not awarded.limits.is_empty() {
+    // So each of these is printed with "<=".
+    prove every limit in awarded.limits { is_at_most(counts, limit.tally, limit.most.units) }
     met = awarded.limits.map(limit => against_limit(limit, counts))
     lines.push("Meets {awarded.name}: {met.join(", ")}")
   }
@@ -112,12 +119,34 @@ fn reasons(better: [Grade], awarded: Grade, counts: Counts) -> List<Text> {
   lines
 }
 
+fn broken_limits(missed: Grade, counts: Counts) -> List<Limit> {
+  proved require not meets(counts, missed, 0)
+  claim not result.is_empty()
+  claim result
+    == missed.limits.filter(limit => not is_at_most(counts, limit.tally, limit.most.units))
+
+  missed.limits.filter(limit => limit.standing(counts, Margin {}) is :clearly_over)
+}
+
 // The limit is shown in whole beans, since a rounded percentage can seem to meet one that it
 // breaks.
-fn against_limit(limit: Limit, counts: Counts) -> Text {
-  total = counts.total(limit.tally.defects)
-  allowed = counts.cut.mul_div(limit.most.units, 10_000, :floor)
+fn allowed_beans(limit: Limit, cut: BeanCount) -> Int {
+  claim result * 10_000 <= limit.most.units * cut < (result + 1) * 10_000
+
+  cut.mul_div(limit.most.units, 10_000, :floor)
     else panic("a share of the beans is no more than all of them")
+}
+
+fn against_limit(limit: Limit, counts: Counts) -> Text {
+  // The sign agrees both with the grading and with the numbers on each side of it.
+  spec is_met = is_at_most(counts, limit.tally, limit.most.units)
+  spec found = counts.found.count(defect => limit.tally.defects.has(defect))
+  spec most = allowed_beans(limit, counts.cut)
+  claim is_met == (found <= most)
+  claim result.starts_with("{limit.tally.name} {found} {if is_met { "<=" } else { ">" }} {most} (")
+
+  total = counts.total(limit.tally.defects)
+  allowed = allowed_beans(limit, counts.cut)
   sign = if total <= allowed { "<=" } else { ">" }
   "{limit.tally.name} {total} {sign} {allowed} ({limit.most.text().without_trailing_zeros()}%)"
 }

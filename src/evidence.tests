@@ -38,6 +38,16 @@ test "a failure shows the limits that it broke, and the switch that followed" {
     """
 }
 
+test "a limit that falls between two beans is rounded down, and one that's reached is met" {
+  source = """
+    defects mouldy
+    grade A passes if mouldy <= 33.33% grade B passes if mouldy <= 33.34% grade C fails otherwise
+    inspection light draw 3 and decide start light
+    """
+  expect last_lot("2026-10-01,Ho,a,3,#3 mouldy", source)
+    .ends_with("  Misses A: mouldy 1 > 0 (33.33%)\n  Meets B: mouldy 1 <= 1 (33.34%)\n")
+}
+
 test "an undecided lot shows how far it got, and no grade" {
   expect last_lot("2026-10-01,Ho,a,19,#1 mouldy; #19 slaty") == """
     Ho lot a: undecided

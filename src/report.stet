@@ -7,6 +7,8 @@ import ./procedures { Procedure }
 import ./samples { Season }
 
 pub fn season_report(season: Season, procedure: Procedure, grading: Grading) -> Text {
+  proved require grading.is_of(season, procedure)
+
   var text = ""
   for ending in grading.endings {
     text.add(describe_lot(season.lots[ending.lot], grading.outcomes[ending.lot], ending, procedure))
