@@ -10,52 +10,70 @@ import ./samples { read_season }
 const defect_names: List<Text> = ["mouldy", "slaty", "flat"]
 const level_names: List<Text> = ["light", "strict"]
 
-// All percentages are whole ones. The limits are on mouldy, and on slaty and flat together.
+// Percentages are in hundredths. The limits are on mouldy, and on slaty and flat together.
 data Step { beans: Int, under: Int, over: Int }
 data Limits { mouldy: Int, other: Int }
-data Trigger { at_least: Int, window: Int }
+data Trigger { at_least: Int, window: Int, words: Text }
+
+// The parts that a revision can restate.
+type Part = ranking | limits | steps(level: Int) | triggers(level: Int)
+
+const parts: List<Part> = [:ranking, :limits, :steps(0), :steps(1), :triggers(0), :triggers(1)]
 
 data Rules {
-  since: Int,
-  ranking: List<Text>,
-  limits: List<Limits>,     // for the grades g0 and g1, which pass. g2 fails.
-  steps: List<List<Step>>,  // for light, and then strict
-  tighten: Trigger,
-  tightens_on_undecided: Bool,
-  relax: Trigger,
+  since: Int = 0,
+  stated: List<Part> = [],
+  ranking: List<Text> = defect_names,
+  limits: List<Limits> = [],                 // for the grades g0 and g1, which pass. g2 fails.
+  steps: List<List<Step>> = [[], []],        // for light, and then strict
+  triggers: List<List<Trigger>> = [[], []],  // for a switch to light, and then to strict
 }
 
 data Delivery { day: Int, depot: Int, lot: Int, beans: List<List<Text>> }
 
+// Most are round, so that a count often lands exactly on a limit.
+fn random_percent(edit rng: Rng, fives: Int) -> Int {
+  500 * rng.below(fives) + if rng.below(3) == 0 { rng.below(500) } else { 0 }
+}
+
 fn random_steps(edit rng: Rng) -> List<Step> {
   var steps = List<Step>()
   for _ in 0..rng.below(3) {
-    steps.push(Step {
-      beans: 1 + rng.below(5),
-      under: 5 * rng.below(4),
-      over: 5 + 5 * rng.below(4),
-    })
+    under = random_percent(edit rng, 4)
+    over = if under == 0 { 500 + random_percent(edit rng, 4) } else { random_percent(edit rng, 5) }
+    steps.push(Step { beans: 1 + rng.below(5), under, over })
   }
 
   steps + [Step { beans: 1 + rng.below(5), under: 0, over: 0 }]
 }
 
-fn random_trigger(edit rng: Rng) -> Trigger {
-  at_least = 1 + rng.below(3)
-  Trigger { at_least, window: at_least + rng.below(3) }
-}
-
-fn random_rules(edit rng: Rng, since: Int) -> Rules {
-  var ranking = copy defect_names, limits = List<Limits>(), steps = List<List<Step>>()
-  rng.shuffle(edit ranking)
-  for _ in 0..2 {
-    limits.push(Limits { mouldy: 5 * rng.below(8), other: 5 * rng.below(11) })
-    steps.push(random_steps(edit rng))
+fn random_triggers(edit rng: Rng, level: Int) -> List<Trigger> {
+  tightening: List<Text> = ["failed", "were undecided", "did not pass"]
+  var triggers = List<Trigger>()
+  for _ in 0..rng.below(4) {
+    at_least = 1 + rng.below(3)
+    words: Text = if level == 0 { "passed" } else { tightening[rng.below(3)] }
+    triggers.push(Trigger { at_least, window: at_least + rng.below(3), words })
   }
 
-  tighten = random_trigger(edit rng)
-  relax = random_trigger(edit rng)
-  Rules { since, ranking, limits, steps, tighten, tightens_on_undecided: rng.below(2) == 0, relax }
+  triggers
+}
+
+// The original states every part, and a revision states about half of them.
+fn random_rules(edit rng: Rng, since: Int, earlier: Rules) -> Rules {
+  var rules = Rules { ..earlier, since, stated: parts.filter(_ => since == 0 or rng.below(2) == 0) }
+  for part in copy rules.stated {
+    match part {
+      :ranking => rng.shuffle(edit rules.ranking)
+      :limits => rules.limits = List.filled_by(2, _ => {
+        Limits { mouldy: random_percent(edit rng, 8), other: random_percent(edit rng, 11) }
+      })
+      :steps(level) => rules.steps[level] = random_steps(edit rng)
+      :triggers(level) => rules.triggers[level] = random_triggers(edit rng, level)
+    }
+  }
+
+  rules
 }
 
 fn random_delivery(edit rng: Rng) -> Delivery {
@@ -65,33 +83,56 @@ fn random_delivery(edit rng: Rng) -> Delivery {
   Delivery { day, depot: rng.below(2), lot: day / 2 + rng.below(3), beans }
 }
 
+fn percent_text(hundredths: Int) -> Text {
+  if hundredths % 100 == 0 { return "{hundredths / 100}%" }
+  if hundredths % 10 == 0 { return "{hundredths / 100}.{hundredths % 100 / 10}%" }
+  "{hundredths / 100}.{(hundredths % 100).zero_pad(2)}%"
+}
+
+fn step_text(step: Step) -> Text {
+  draw = "draw {step.beans} and decide"
+  if step.under == 0 and step.over == 0 { return "{draw}\n" }
+  if step.under == step.over { return "{draw} if clear by {percent_text(step.under)}\n" }
+  "{draw} if clear by {percent_text(step.under)} under and {percent_text(step.over)} over\n"
+}
+
+fn part_text(rules: Rules, part: Part) -> Text {
+  match part {
+    :ranking => "defects {rules.ranking.join(" > ")}\n"
+    :limits => {
+      var text = ""
+      for rank, limits in rules.limits {
+        text.add("grade g{rank} passes if mouldy <= {percent_text(limits.mouldy)}")
+        text.add(" and other <= {percent_text(limits.other)}\n")
+      }
+
+      text + "grade g2 fails otherwise\n"
+    }
+    :steps(level) =>
+      "inspection {level_names[level]}\n" + rules.steps[level].map(step_text).join("")
+    :triggers(level) => {
+      switch = "switch to {level_names[level]}"
+      if rules.triggers[level].is_empty() { return "never {switch}\n" }
+      rules.triggers[level]
+        .map(each => {
+          "{switch} when {each.at_least} of the last {each.window} lots {each.words}\n"
+        })
+        .join("")
+    }
+  }
+}
+
 fn rules_text(rules: Rules, start: Int) -> Text {
   is_original = rules.since == 0
   var text: Text = if is_original { "" } else { "revised 2026-10-{rules.since.zero_pad(2)}\n" }
-  text.add("defects {rules.ranking.join(" > ")}\n")
-  if is_original { text.add("tally other = slaty + flat\n") }
-  for rank, limits in rules.limits {
-    text.add("grade g{rank} passes if mouldy <= {limits.mouldy}% and other <= {limits.other}%\n")
+  for part in rules.stated {
+    text.add(part_text(rules, part))
+    if is_original and part == :ranking { text.add("tally other = slaty + flat\n") }
+    if is_original and part == :steps(1) { text.add("start {level_names[start]}\n") }
   }
 
-  text.add("grade g2 fails otherwise\n")
-  for level, steps in rules.steps {
-    text.add("inspection {level_names[level]}\n")
-    for step in steps {
-      text.add("draw {step.beans} and decide\n")
-      if step.over > 0 {
-        text.add("if clear by {step.under}% under and {step.over}% over\n")
-      }
-    }
-  }
-
-  if is_original { text.add("start {level_names[start]}\n") }
-  counted = if rules.tightens_on_undecided { "did not pass" } else { "failed" }
-  text.add("switch to strict when {trigger_text(rules.tighten)} {counted}\n")
-  text + "switch to light when {trigger_text(rules.relax)} passed\n"
+  text
 }
-
-fn trigger_text(trigger: Trigger) -> Text { "{trigger.at_least} of the last {trigger.window} lots" }
 
 fn delivery_text(delivery: Delivery) -> Text {
   var text = "2026-10-{delivery.day.zero_pad(2)},{delivery.depot},{delivery.lot},"
@@ -115,8 +156,8 @@ data Bench {
 
 fn Bench.grade(self, shift: Int) -> Int {
   for rank, limits in @rules.limits {
-    if @mouldy * 100 <= (limits.mouldy + shift) * @cut
-        and @other * 100 <= (limits.other + shift) * @cut {
+    if @mouldy * 10_000 <= (limits.mouldy + shift) * @cut
+        and @other * 10_000 <= (limits.other + shift) * @cut {
       return rank
     }
   }
@@ -144,18 +185,23 @@ fn Bench.cut_open(edit self, bean: [Text]) -> Int? {
 
 data History { level: Int, grades: List<Text> = [] }
 
-fn History.note(edit self, grade: Str, lot_level: Int, rules: Rules) {
-  passing: List<Text> = ["g0", "g1"]
-  if @level == 1 and lot_level == 0 and passing.has(grade) { return }
-  @grades.push(grade)
-  var counted = copy passing
-  if @level == 0 {
-    counted = if rules.tightens_on_undecided { ["g2", "none"] } else { ["g2"] }
+fn is_counted(grade: Str, words: Str) -> Bool {
+  match grade {
+    "g0" | "g1" => words == "passed"
+    "g2" => words == "failed" or words == "did not pass"
+    else => words == "were undecided" or words == "did not pass"
   }
+}
 
-  trigger = if @level == 0 { rules.tighten } else { rules.relax }
-  hits = @grades.last_items(trigger.window).count(each => counted.has(each))
-  if counted.has(grade) and hits >= trigger.at_least { self = History { level: 1 - @level } }
+fn History.note(edit self, grade: Str, lot_level: Int, rules: Rules) {
+  if @level == 1 and lot_level == 0 and is_counted(grade, "passed") { return }
+  @grades.push(grade)
+  is_triggered = rules.triggers[1 - @level].any(trigger => {
+    hits = @grades.last_items(trigger.window).count(each => is_counted(each, trigger.words))
+    is_counted(grade, trigger.words) and hits >= trigger.at_least
+  })
+
+  if is_triggered { self = History { level: 1 - @level } }
 }
 
 // `lines` has one for each lot's ending. `benches` is by depot and lot, in the order of beginning.
@@ -231,7 +277,7 @@ fn random_scheme(edit rng: Rng) -> Scheme {
   start = rng.below(2)
   var editions = List<Rules>(), since = 0
   for _ in 0..=rng.below(3) {
-    editions.push(random_rules(edit rng, since))
+    editions.push(random_rules(edit rng, since, editions.last() else Rules {}))
     since += 1 + rng.below(10)
   }
 
@@ -270,17 +316,22 @@ fn Bench.reasons(self) -> List<Text> {
   awarded = @rank else return []
   var lines = List<Text>()
   for rank, limits in @rules.limits.first_items(awarded + 1) {
-    var parts = List<Text>()
+    var shown = List<Text>()
     for (name, found, percent) in [
       ("mouldy", @mouldy, limits.mouldy),
       ("other", @other, limits.other),
     ] {
-      allowed = @cut * percent / 100
-      if rank == awarded { parts.push("{name} {found} <= {allowed} ({percent}%)") }
-      if found > allowed { parts.push("{name} {found} > {allowed} ({percent}%)") }
+      allowed = @cut * percent / 10_000
+      if rank == awarded {
+        shown.push("{name} {found} <= {allowed} ({percent_text(percent)})")
+      }
+
+      if found > allowed {
+        shown.push("{name} {found} > {allowed} ({percent_text(percent)})")
+      }
     }
 
-    lines.push("{if rank == awarded { "Meets" } else { "Misses" }} g{rank}: {parts.join(", ")}")
+    lines.push("{if rank == awarded { "Meets" } else { "Misses" }} g{rank}: {shown.join(", ")}")
   }
 
   lines
