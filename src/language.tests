@@ -28,6 +28,18 @@ test "the example is read as it's written" {
   ]
 }
 
+test "a tally of tallies has each of their defects, and a revision can add one" {
+  procedure = parse(
+    staged + """
+      revised 2027-02-01
+        tally all = mouldy + other + flat
+        grade I passes if all <= 9% grade II fails otherwise
+      """
+  )
+  expect procedure.revisions[1].edition.standard.grades[0].limits[0].tally
+    == Tally { name: "all", defects: ["mouldy", "insect", "germinated", "flat"] }
+}
+
 test "mistakes in defects, tallies and grades" {
   expect mistake("> flat", "> slaty") == `3:48: "slaty" is already defined`
   expect mistake("+ flat", "+ other") == `4:37: no defect or tally is named "other"`
@@ -92,6 +104,16 @@ test "mistakes in a revision" {
     == `24:26: "other" is already defined`
   expect mistake("lots passed", "lots passed never switch to light")
     == "21:50: this contradicts another rule for the switch to light"
+}
+
+test "a revision can't go back in time, swap a defect, or bar a switch and then allow it" {
+  expect mistake("2027-01-01", "2027-01-01 revised 2026-12-31")
+    == "24:28: this revision has to be dated after 2027-01-01"
+  last = each("slaty", "broken")
+  expect mistake("2027-01-01", "2027-01-01 defects slaty > mouldy > insect > germinated > {last}")
+    == "24:28: a revision has to rank the same defects: mouldy, slaty, insect, germinated, flat"
+  expect mistake("switch to light", "never switch to light switch to light")
+    == "21:23: this contradicts another rule for the switch to light"
 }
 
 test "a damaged procedure is read or refused, and never panics" (position: u16, new_byte: u8?) {

@@ -79,6 +79,32 @@ test "a second spelling of a name is refused" {
   expect mistake("2026-10-05,Ho,a,5,\n2026-10-05,Ho,A,5,") == `3: "A" is spelled "a" on line 2`
 }
 
+test "spellings are compared beyond ASCII, and a lot's only within its depot" {
+  other = each("ÉD", "e\u{301}d")
+  expect mistake("2026-10-05,éd,a,5,\n2026-10-05,{other},b,5,")
+    == "3: \"{other}\" is spelled \"éd\" on line 2"
+  expect mistake("2026-10-05,Ho,éd,5,\n2026-10-05,Ho,{other},5,")
+    == "3: \"{other}\" is spelled \"éd\" on line 2"
+  expect mistake("2026-10-05,Ho,a,5,\n2026-10-05,Tafo,A,5,") == "no mistake"
+}
+
+test "a no-break space beside a name doesn't make a second depot" {
+  season = read_season(header + "2026-10-05,Ho,a,5,\n2026-10-05,Ho\u{A0},b,5,")
+  expect season.lots.map(lot => lot.depot) == ["Ho", "Ho"]
+}
+
+test "a gap never hides a sample or a bean" {
+  expect mistake(",Ho,1,5,") == "2: the date has to be a real one, written like 2026-10-05"
+  season = read_season(header + "2026-10-05,Ho,1,5,;#1 flat; ;#2 flat")
+  expect season.lots[0].beans.flaws.map(flaw => flaw.number) == [1, 2]
+}
+
+test "a second column of defects, or a comma among them, is refused and not ignored" {
+  expect read_season("date,depot,lot,beans,defects,Defects\n") fails Mistake { line: 1, .. }
+  expect mistake("2026-10-05,Ho,1,5,#1 flat,#2 flat")
+    == "2: a row has a different number of cells than the header"
+}
+
 test "damaged samples are read or refused, and never panic" (position: u8, new_byte: u8?) {
   var bytes = concat([header, "2026-10-05,Ho,1,50,#7 flat + slaty; #9 flat\n2026-10-06,Ho,1,5,\n"])
   at = Int(position) % bytes.size
