@@ -50,6 +50,21 @@ test "running out doesn't make a procedure look cheap" {
     """
 }
 
+test "each result is named by the edition that graded it" {
+  season = read_season(header + "2026-10-01,Ho,a,10,\n2026-10-02,Ho,b,10,")
+  trials = ["", "revised 2026-10-02 grade top passes otherwise"].map(revision => {
+    procedure = language.parse(small + revision)
+    Trial { name: "p", procedure, grading: grade_season(season, procedure) }
+  })
+
+  expect comparison_report(season, trials).ends_with("""
+    The results differ on 1 lot:
+    depot  lot  p                p
+    Ho     b    grade A, passed  grade top, passed
+
+    """)
+}
+
 test "neither is called cheaper while their ranges overlap" {
   expect against_single_draw(12, "2026-10-01,Ho,a,5,").contains("from 8 fewer to 2 more")
   expect against_single_draw(10, "2026-10-01,Ho,a,5,").contains("0 to 10 fewer")

@@ -74,3 +74,35 @@ test "a lot is described by the edition that it began under" {
   expect last_lot("2026-10-01,Ho,a,5,\n2026-10-02,Ho,a,5,", revised)
     .starts_with("Ho lot a: grade A, passed\n  Under light inspection, 2026-10-01 to 2026-10-02.")
 }
+
+test "the evidence follows the lot's own revision, and each draw's own grade and margin" {
+  revised = small + """
+    revised 2026-09-01
+    revised 2026-10-01
+    defects slaty > mouldy
+    tally both = mouldy + slaty
+    grade A passes if mouldy <= 0%
+    grade B passes if slaty <= 20% and both <= 30%
+    grade C fails otherwise
+    inspection light
+      draw 10 and decide if clear by 15% under and 0% over
+      draw 10 and decide if clear by 5%
+      draw 10 and decide
+    switch to strict when 1 of the last 3 lots failed
+    """
+  flaws = "#1 mouldy; #2 slaty; #11 mouldy; #12 mouldy; #13 mouldy; #14 mouldy; #21 mouldy;"
+    + "#22 mouldy; #23 mouldy; #30 mouldy + slaty; #31 mouldy + slaty"
+  expect last_lot("2026-10-01,Ho,a,31,{flaws}", revised) == """
+    Ho lot a: grade C, failed
+      Under light inspection as revised 2026-10-01, on 2026-10-01. Cut 30 of 31 beans.
+      beans  slaty  mouldy  both
+         10      1       1     2  borderline for B on slaty, both
+         20      1       5     6  borderline for B on both
+         30      2       8    10  settled
+      Misses A: mouldy 8 > 0 (0%)
+      Misses B: both 10 > 9 (30%)
+      Bean #30 counts as slaty, and not as mouldy.
+      Ho switches to strict: 1 of the last 3 lots failed (a).
+
+    """
+}

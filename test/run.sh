@@ -33,5 +33,12 @@ expect_text err 'season.csv:1:1: expected "defects"'
 expect_exit 2 "$PROGRAM" grade missing "$examples/staged.cut"
 expect_text err 'no such file or folder'
 
+# A report that couldn't be written mustn't look like a success.
+if [ -c /dev/full ]; then
+  onto_full_disk() { "$@" > /dev/full; }
+  expect_exit 3 onto_full_disk "$PROGRAM" grade "$examples/season.csv" "$examples/staged.cut"
+  expect_text err 'the output is incomplete'
+fi
+
 expect_exit 0 "$PROGRAM" --help
 expect_text out usage
