@@ -102,6 +102,7 @@ fn describe_finding(finding: Finding, grade: Grade, counts: Counts, margin: Marg
 // Says which limits ruled out each better grade, and how the lot met those of its own.
 fn reasons(grades: [Grade], rank: Size, counts: Counts) -> List<Text> {
   proved require is_best(counts, grades, rank, 0)
+  claim result.size == rank + if grades[rank].limits.is_empty() { 0 } else { 1 }
 
   var lines = grades[..rank].map(grade => {
     broken = broken_limits(grade, counts).map(limit => against_limit(limit, counts))

@@ -85,7 +85,7 @@ test "the evidence follows the lot's own revision, and each draw's own grade and
     grade B passes if slaty <= 20% and both <= 30%
     grade C fails otherwise
     inspection light
-      draw 10 and decide if clear by 15% under and 0% over
+      draw 10 and decide if clear by 16% under and 0% over
       draw 10 and decide if clear by 5%
       draw 10 and decide
     switch to strict when 1 of the last 3 lots failed
