@@ -113,11 +113,13 @@ pub fn grade_season(season: Season, procedure: Procedure) -> Grading {
       ending.is_true(season, procedure, grading.outcomes)
     }
 
+    // The sample may add an outcome, which leaves the replay of the earlier samples as it was.
     spec before = grading.outcomes
     grading.receive(sample, proof_only(at), season.lots[sample.lot], procedure)
     proof later_lots_change_no_history(at, season, procedure, before, grading.outcomes)
   }
 
+  // A lot has ended as often as its last cut bean has come, and each bean comes once.
   prove season.samples[..season.samples.size] == season.samples
   prove every lot in 0..season.lots.size {
     times_brought(season.samples, lot, grading.outcomes[lot].inspection.cut) == 1

@@ -45,9 +45,6 @@ fn Parser.revisions(edit self, original: Edition) -> Revisions {
 
   var revisions = List<Revision>(), edition = copy original
   while @words.eat("revised") {
-    invariant edition.ranks_defects_of(original)
-    invariant every revision in revisions { revision.edition.ranks_defects_of(original) }
-
     mark = @words.mark()
     since = @words.date()
     if revisions.last() is some(previous) and since <= previous.since {

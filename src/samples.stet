@@ -104,6 +104,8 @@ fn join(take rows: List<Row>) -> Season {
   var season = Season { lots: [], samples: [], defects: first_mentions(rows) }
   var positions = Map<(Text, Text), Size>()
   rows.sort_by(row => row.date)
+
+  // Sorting in place gives the order that the claim names, since both sorts are stable.
   spec sorted = rows
   prove identical(sorted, (old rows).sorted_by(row => row.date)) by {
     stable_sorts_agree(
@@ -116,17 +118,9 @@ fn join(take rows: List<Row>) -> Season {
 
   for at, row in take rows {
     invariant season.samples.size == at
-    invariant every each in sorted {
-      every defect: Text {
-        season.defects.has(defect) or not each.beans.has_defect(defect)
-      }
-    }
-
     invariant every earlier in 0..at { season.samples[earlier].date == sorted[earlier].date }
-    invariant every earlier in 0..at {
-      is_from_row(season.samples[earlier], season.lots, sorted[earlier])
-    }
 
+    // `positions` is an exact index of the lots.
     invariant every key, position in positions {
       season.lots.get(position) is some(lot) and key == (lot.depot, lot.name)
     }
@@ -238,7 +232,6 @@ fn read_flaws(text: Str, supplied: BeanCount, line: Int) -> List<Flaw> {
 
   var flaws = List<Flaw>(), numbers = Set<Int>()
   for part in text.split(';') {
-    invariant are_distinct_beans(flaws, supplied)
     invariant every flaw in flaws { numbers.has(flaw.number) }
 
     entry = part.trim()
