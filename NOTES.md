@@ -21,6 +21,9 @@
 5. A lot is graded under the procedure in force when its inspection began.
 6. A depot switches only when its own record meets a rule, and only passes relax its inspection.
 7. The beans that a procedure needs include those that it asked for and wasn't supplied.
+8. Every lot ends exactly once, and can only enter its own depot's record, with its own result.
+9. A flawed bean is never counted as a sound one.
+10. The evidence that's printed for a grade agrees with that grade.
 
 ## Other rules
 

@@ -96,21 +96,52 @@ the file's order, so a draw needn't be the same size as a sample.
 
 ## What's proved, and what's tested
 
-Proved, for any beans and any procedure once they've been read:
+The proofs begin with the rows of samples and the procedure as they've been read, and end before the
+reports are laid out. They cover any season and any procedure, in a run that doesn't crash.
 
-- Each flawed bean that's cut counts once, under its highest-ranked defect.
+**Samples and beans**
+
+- Each row becomes one sample of the lot with its depot and name, with its own flawed beans. Samples
+  are in order of date, and on one date in the rows' order. A lot began with its earliest sample.
+- No bean is listed twice or lies outside its lot. Each flawed bean that's cut counts once, under
+  its highest-ranked defect, and none is taken for a sound one.
+
+**A lot's grade**
+
 - A graded lot has the best grade whose limits its cut beans meet, with no rounding, and passes only
   if that grade does.
 - Cutting stops at the first draw that settles the grade, and never takes more than was supplied.
 - A lot is undecided exactly when it runs out before a draw settles it, and then it hasn't passed.
 - A lot is inspected under the revision in force on the day that it began, at the level that its
-  depot had when its first sample came. No later sample changes either, and no sample touches
-  another depot's record.
-- When a lot is added to a depot's record, the depot switches exactly if a rule is met. It's only
-  relaxed by a pass under strict inspection, and failed or undecided lots never make up the number.
+  depot had when its first sample came. No later sample changes either.
 
-Only tested: reading both kinds of file (which includes ordering the samples and finding the day
-that a lot began), adding each lot's result to the record at the right moment and under that day's
-rules, the comparison's totals and ranges, and all that's printed. The tests compare 400 random
-procedures and seasons with a separate grader that cuts one bean at a time, and run the built
-program on 50,000 lots.
+**A depot's record**
+
+- Every lot ends exactly once, with the sample that has its last cut bean.
+- It then enters its own depot's record with its own result, under that day's switching rules,
+  unless it's a light pass at a depot that has since gone strict. Nothing else enters a record.
+- The depot switches exactly if a rule is met, and the switch names such a rule and the lots that
+  met it. It's only relaxed by a pass under strict inspection, and failed or undecided lots never
+  make up the number. It's never tightened by a pass.
+
+**The evidence and the comparison**
+
+- Each limit in the evidence is written with the count that graded the lot, the most whole beans
+  that the limit allows, and a `<=` or `>` that agrees with both those numbers and the grade. Each
+  better grade has at least one broken limit to show. Joining these into lines is only tested.
+- A procedure's need is the sum over all lots, including the beans that it asked for and wasn't
+  supplied. It's exact if no lot ran out, and otherwise more than the beans that were cut.
+- The difference between two needs covers just what their ranges allow. It's only "fewer" if it
+  can't be more, and only "more" if it can't be fewer. Its wording, and which two needs are
+  compared, are only tested.
+
+**Checked as the program runs:** that draws grow and the last one always decides, that the last
+grade has no limits, that revisions are in order of date, that each level in use has an inspection,
+that a sample has a bean and a flawed bean has a defect, and that no sum overflows. The readers
+refuse a file that would break one of these. If they ever missed one, the program would stop.
+
+**Only tested:** turning both kinds of file into rows and procedures, including what a revision
+keeps and which files are refused; that the report prints every lot that ended; the table of draws,
+the depots' totals, the list of lots that differ and all other wording; and the exit codes. The
+tests compare 800 random seasons with a separate grader that cuts one bean at a time, half of them
+through the printed reports. They also run the built program on 50,000 lots.
