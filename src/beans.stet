@@ -28,7 +28,7 @@ pub fn Beans.new(supplied: BeanCount, take flaws: List<Flaw>) -> Beans {
 }
 
 // Adds a later sample, whose beans are numbered on from the last of these.
-pub fn Beans.append(edit self, later: Beans) {
+pub fn Beans.append(edit self, take later: Beans) {
   claim @supplied == old @supplied + later.supplied
   claim @flaws
     == old @flaws + later.flaws.map(flaw => Flaw { ..flaw, number: old @supplied + flaw.number })
@@ -38,7 +38,7 @@ pub fn Beans.append(edit self, later: Beans) {
 
   earlier = copy @supplied
   @supplied += later.supplied
-  for flaw in later.flaws { @flaws.push(Flaw { ..flaw, number: earlier + flaw.number }) }
+  for flaw in take later.flaws { @flaws.push(Flaw { ..flaw, number: earlier + flaw.number }) }
 }
 
 // What was found in a lot's first `cut` beans. `found` has one defect for each flawed bean.
