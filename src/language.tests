@@ -1,5 +1,5 @@
 import scan
-import ./fixtures { limit, staged }
+import ./fixtures { limit, small, staged }
 
 // Returns the error for the example procedure, after one change to its text.
 fn mistake(right: Str, wrong: Str) -> Text {
@@ -114,6 +114,11 @@ test "a revision can't go back in time, swap a defect, or bar a switch and then 
     == "24:28: a revision has to rank the same defects: mouldy, slaty, insect, germinated, flat"
   expect mistake("switch to light", "never switch to light switch to light")
     == "21:23: this contradicts another rule for the switch to light"
+}
+
+test "a comment in a file whose lines end in CR doesn't hide the rules after it" {
+  source = small.replace("start light", "start light  # until a lot fails").replace("\n", "\r")
+  expect parse(source).original.rules.size == 2
 }
 
 test "a damaged procedure is read or refused, and never panics" (position: u16, new_byte: u8?) {
