@@ -121,6 +121,26 @@ test "a comment in a file whose lines end in CR doesn't hide the rules after it"
   expect parse(source).original.rules.size == 2
 }
 
+const line_breaks: List<Text> = [
+  "\n",
+  "\r\n",
+  "\r",
+  "\u{B}",
+  "\u{C}",
+  "\u{85}",
+  "\u{2028}",
+  "\u{2029}",
+]
+
+test "any line break ends a comment, and begins a line that an error can name" {
+  line_break = each(line_breaks)
+  lines = staged.lines()
+  at = each(0..lines.size)
+  before = lines[..at].map(line => "{line} # a note{line_break}").join("")
+  expect parse(before + lines[at..].join("\n")) == parse(staged)
+  expect parse(before + "?") fails scan.ParseError { line: at + 1, column: 1, .. }
+}
+
 test "a damaged procedure is read or refused, and never panics" (position: u16, new_byte: u8?) {
   var bytes = copy staged.bytes
   at = Int(position) % bytes.size
