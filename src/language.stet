@@ -4,7 +4,7 @@ import ./depots { Counted, Level, Rule }
 import ./grades { Grade, Grades, Limit, Margin, Tally }
 import ./inspection { Draw, Plan, Standard }
 import ./procedures { Edition, Procedure, Revision, Revisions }
-import ./words { Words }
+import ./words { Words, with_plain_spacing }
 
 type Parser {
   words: Words,
@@ -14,7 +14,8 @@ type Parser {
 
 // Fails with a scan.ParseError at the first mistake.
 pub fn parse(text: Str) -> Procedure {
-  var parser = Parser { words: Words(text) }
+  source = with_plain_spacing(text)
+  var parser = Parser { words: Words(source) }
   parser.procedure()
 }
 

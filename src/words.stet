@@ -8,6 +8,18 @@ const number_bytes = ascii_set("0123456789.")
 
 pub type Words { scanner: Scanner }
 
+// The scanner ends a comment only at LF, so any other line break would hide the rules after it.
+pub fn with_plain_spacing(text: Str) -> Text {
+  var plain = ""
+  for char in text.replace("\r\n", "\n").chars {
+    is_line_break = char is '\n'..='\r' | '\u{85}' | '\u{2028}' | '\u{2029}'
+    plain.push_char(if is_line_break { '\n' } else { char })
+  }
+
+  plain
+}
+
+// The text should come from `with_plain_spacing`.
 pub fn Words.new(text: Str) -> Words {
   Words { scanner: scan.new(text.trim_prefix("\u{FEFF}"), scan.Comments { line: "#" }) }
 }
