@@ -31,6 +31,11 @@ test "each depot's own record is carried forward" {
     ]
 }
 
+test "a strict depot doesn't get light inspection by a name that only looks the same" {
+  rows = "2026-10-01,Ho East,a,10,#1 mouldy; #2 mouldy\n2026-10-02,Ho\u{A0}East,b,30,"
+  expect story(rows) fails Mistake { line: 3, .. }
+}
+
 test "an open lot keeps its level when its depot switches, and its light pass earns nothing" {
   expect story("""
     2026-10-01,Ho,a,10,#1 mouldy
