@@ -88,6 +88,59 @@ test "spellings are compared beyond ASCII, and a lot's only within its depot" {
   expect mistake("2026-10-05,Ho,a,5,\n2026-10-05,Tafo,A,5,") == "no mistake"
 }
 
+fn chars_with(property: Str) -> List<Char> {
+  ranges = unicode.property_ranges(property) else panic("Unicode has this property")
+  var chars = List<Char>()
+  for range in ranges.chunks(2) {
+    for code in range[0]..=range[1] { chars.push(Char.of(u32(code)) else panic("no surrogates")) }
+  }
+
+  chars
+}
+
+// Returns other ways to type `name` that a reader would take for the same.
+fn lookalikes(name: Str) -> List<Text> {
+  var names = List<Text>()
+  for char in chars_with("Default_Ignorable_Code_Point") {
+    at = Int(char) % (name.size + 1)
+    names.push("{name[..at]}{char}{name[at..]}")
+  }
+
+  for char in chars_with("White_Space") {
+    names += ["{char}{name}", "{name}{char}", name.replace(" ", "{char}")]
+    names += [name.replace(" ", " {char}"), name.replace(" ", "{char}\u{200B} ")]
+  }
+
+  names + chars_with("Dash_Punctuation").map(char => name.replace("-", "{char}"))
+}
+
+// Returns none if the file is refused.
+fn lot_count(text: Str) -> Int? {
+  season = read_season(text) catch _ { return none }
+  season.lots.size
+}
+
+test "names that look the same are one name, or are refused" {
+  for name in lookalikes("Ho East-1") {
+    for place in ["\"{name}\",Ho East-1", "Ho East-1,\"{name}\""] {
+      rows = "2026-10-05,Ho East-1,Ho East-1,5,\n2026-10-05,{place},5,"
+      expect lot_count(header + rows) is none | some(1)
+    }
+  }
+}
+
+test "a heading that looks like \"defects\" is that column, and is never ignored" {
+  for name in lookalikes("defects") {
+    expect lot_count("date,depot,lot,beans,\"{name}\"\n2026-10-05,Ho,a,5,") == 1
+    expect lot_count("date,depot,lot,beans,defects,\"{name}\"\n") is none
+  }
+}
+
+test "names that look different are kept apart" {
+  names = ["1 11", "11 1", "111", "1-11", "1.11", "Ho", "Hò", "Hɔ"]
+  expect lot_count(header + names.map(name => "2026-10-05,Ho,{name},5,\n").join("")) == names.size
+}
+
 test "a no-break space beside a name doesn't make a second depot" {
   season = read_season(header + "2026-10-05,Ho,a,5,\n2026-10-05,Ho\u{A0},b,5,")
   expect season.lots.map(lot => lot.depot) == ["Ho", "Ho"]
