@@ -37,7 +37,8 @@
 - A lot is known by its depot and its name, so two depots may use the same lot number.
 - One mistake in a file stops the run, and nothing is graded. These are mistakes too: a defect that
   the procedure doesn't rank, a bean that's listed twice, and a depot's or a lot's name that differs
-  from an earlier one only in case or in how an accent is encoded.
+  from an earlier one only in case, in how an accent is encoded, in the kind or width of a space,
+  in the kind of dash, or in characters that can't be seen.
 - The samples' columns may come in any order and case, and other columns are ignored.
 - A grade that passes can't come after one that fails.
 - `compare` tells results apart by the grade's name and whether it passes.

@@ -3,6 +3,7 @@ import csv
 import time
 import unicode
 import ./beans { BeanCount, Beans, Flaw, are_distinct_beans }
+import ./spelling { spelled_out }
 
 pub data Mistake { line: Int, message: Text }
 
@@ -183,7 +184,7 @@ fn Season.add(edit self, position: Size, take row: Row) {
 
 fn read_rows(text: Str) -> List<Row> {
   var reader = csv.named_reader(text, ',')
-  reader.rename_columns(name => name.trim().lower_ascii())
+  reader.rename_columns(spelling.key)
   if columns.first_where(column => not reader.names.has(column)) is some(missing) {
     fail Mistake { line: reader.line, message: "the header has no column named \"{missing}\"" }
   }
@@ -219,7 +220,7 @@ fn positive(text: Str) -> BeanCount? {
 // A name is printed in reports, where a line break or an escape code could forge a result.
 fn read_name(reader: csv.Reader, column: Str) -> Text {
   name = cell(reader, column)
-  if name.is_empty() or name.char_list().any(char => char.is_unsafe_to_print()) {
+  if spelling.key(name).is_empty() or name.char_list().any(char => char.is_unsafe_to_print()) {
     fail Mistake { line: reader.line, message: "the {column} needs a name that can be printed" }
   }
 
@@ -274,16 +275,17 @@ fn read_flaw(entry: Str) -> Flaw? {
 fn check_spellings(rows: [Row]) {
   var depots = Map<Text, Size>(), lots = Map<(Text, Text), Size>()
   for at, row in rows {
-    first_of_depot = rows[depots.get_or_insert(unicode.name_key(row.depot), at)]
+    first_of_depot = rows[depots.get_or_insert(spelling.key(row.depot), at)]
     check_spelling(row.depot, row.line, first_of_depot.depot, first_of_depot.line)
-    first_of_lot = rows[lots.get_or_insert((row.depot, unicode.name_key(row.lot)), at)]
+    first_of_lot = rows[lots.get_or_insert((row.depot, spelling.key(row.lot)), at)]
     check_spelling(row.lot, row.line, first_of_lot.lot, first_of_lot.line)
   }
 }
 
 fn check_spelling(name: Str, line: Int, first: Str, first_line: Int) {
   if name != first {
-    fail Mistake { line, message: "\"{name}\" is spelled \"{first}\" on line {first_line}" }
+    message = "\"{spelled_out(name)}\" is spelled \"{spelled_out(first)}\" on line {first_line}"
+    fail Mistake { line, message }
   }
 }
 

@@ -141,6 +141,14 @@ test "names that look different are kept apart" {
   expect lot_count(header + names.map(name => "2026-10-05,Ho,{name},5,\n").join("")) == names.size
 }
 
+test "a mistake shows the characters that can't be seen" {
+  expect mistake("2026-10-05,Ho\u{200B},a,5,\n2026-10-05,Ho,b,5,")
+    == `3: "Ho" is spelled "Ho<U+200B>" on line 2`
+  expect mistake("2026-10-05,Ho,B-1,5,\n2026-10-05,Ho,B\u{2011}1,5,")
+    == `3: "B<U+2011>1" is spelled "B-1" on line 2`
+  expect mistake("2026-10-05,\u{200B},a,5,") == "2: the depot needs a name that can be printed"
+}
+
 test "a no-break space beside a name doesn't make a second depot" {
   season = read_season(header + "2026-10-05,Ho,a,5,\n2026-10-05,Ho\u{A0},b,5,")
   expect season.lots.map(lot => lot.depot) == ["Ho", "Ho"]
