@@ -166,6 +166,11 @@ test "a second column of defects, or a comma among them, is refused and not igno
     == "2: a row has a different number of cells than the header"
 }
 
+test "beans that spill into a column with no name aren't taken for sound ones" {
+  text = "date,depot,lot,beans,defects,\n2026-10-05,Ho,a,5,#1 slaty,#2 mouldy; #3 mouldy"
+  expect read_season(text) fails Mistake { line: 2, .. }
+}
+
 test "damaged samples are read or refused, and never panic" (position: u8, new_byte: u8?) {
   var bytes = concat([header, "2026-10-05,Ho,1,50,#7 flat + slaty; #9 flat\n2026-10-06,Ho,1,5,\n"])
   at = Int(position) % bytes.size
