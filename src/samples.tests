@@ -171,6 +171,31 @@ test "beans that spill into a column with no name aren't taken for sound ones" {
   expect read_season(text) fails Mistake { line: 2, .. }
 }
 
+test "wherever defects are split among unnamed cells, all are read or the file is refused" {
+  // The first column has no name either, like the row numbers that some programs write.
+  others = [("date", "2026-10-05"), ("depot", "Ho"), ("lot", "a"), ("beans", "5"), ("note", "#4")]
+  at = each(0..=others.size)
+  unnamed = each("", " ", "\u{A0}")
+  spare = each(1..=3)
+  var defects = "#1 slaty", splits = 0
+  for (sign, more) in [("+", "mouldy"), (";", "#2 flat"), (";", "#3 flat")] {
+    is_split = splits < spare and each(false, true)
+    if is_split { splits += 1 }
+    defects.add("{if is_split { "," } else { sign }} {more}")
+  }
+
+  var headings = others.map(other => Text(other.0)), cells = others.map(other => Text(other.1))
+  headings.insert(at, "defects" + ",{unnamed}".repeat(spare))
+  cells.insert(at, defects + ", ".repeat(spare - splits))
+  season = read_season(",{headings.join(",")}\n1,{cells.join(",")}") catch e {
+    expect splits > 0 and e.line == 2
+    return
+  }
+
+  expect season.lots[0].beans.flaws.map(flaw => flaw.defects.join(" "))
+    == ["slaty mouldy", "flat", "flat"]
+}
+
 test "damaged samples are read or refused, and never panic" (position: u8, new_byte: u8?) {
   var bytes = concat([header, "2026-10-05,Ho,1,50,#7 flat + slaty; #9 flat\n2026-10-06,Ho,1,5,\n"])
   at = Int(position) % bytes.size
