@@ -39,6 +39,7 @@
   the procedure doesn't rank, a bean that's listed twice, and a depot's or a lot's name that differs
   from an earlier one only in case, in how an accent is encoded, in the kind or width of a space,
   in the kind of dash, or in characters that can't be seen.
-- The samples' columns may come in any order and case, and other columns are ignored.
+- The samples' columns may come in any order and case, and other columns are ignored. But one with no
+  name has to be empty if it's to the right of `defects`, since defects may have spilled into it.
 - A grade that passes can't come after one that fails.
 - `compare` tells results apart by the grade's name and whether it passes.

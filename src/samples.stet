@@ -202,7 +202,23 @@ fn cell(reader: csv.Reader, column: Str) -> Text {
   unicode.trim(reader.get(column) else panic("the header was checked for every column"))
 }
 
+// Defects that spill into the next cells get columns with no name. Ignoring those would make their
+// beans count as sound.
+fn check_spill(reader: csv.Reader) {
+  defects = reader.names.find("defects") else panic("the header was checked for every column")
+  for at in defects + 1..reader.names.size {
+    spilled = unicode.trim(reader.row[at])
+    if reader.names[at].is_empty() and not spilled.is_empty() {
+      fail Mistake {
+        line: reader.line,
+        message: "\"{spilled}\" has no heading; move it into \"defects\", or name its column",
+      }
+    }
+  }
+}
+
 fn read_row(reader: csv.Reader) -> Row {
+  check_spill(reader)
   line = reader.line
   date = time.Date.read(cell(reader, "date"))
     else fail Mistake { line, message: "the date has to be a real one, written like 2026-10-05" }

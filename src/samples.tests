@@ -168,7 +168,10 @@ test "a second column of defects, or a comma among them, is refused and not igno
 
 test "beans that spill into a column with no name aren't taken for sound ones" {
   text = "date,depot,lot,beans,defects,\n2026-10-05,Ho,a,5,#1 slaty,#2 mouldy; #3 mouldy"
-  expect read_season(text) fails Mistake { line: 2, .. }
+  expect read_season(text) fails Mistake {
+    line: 2,
+    message: `"#2 mouldy; #3 mouldy" has no heading; move it into "defects", or name its column`,
+  }
 }
 
 test "wherever defects are split among unnamed cells, all are read or the file is refused" {
