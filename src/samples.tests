@@ -199,6 +199,11 @@ test "wherever defects are split among unnamed cells, all are read or the file i
     == ["slaty mouldy", "flat", "flat"]
 }
 
+test "columns that are ignored may share a name" {
+  extra = each("note,note", "Note,note", " , ")
+  expect lot_count("date,depot,lot,beans,defects,{extra}\n2026-10-05,Ho,a,5,,,") == 1
+}
+
 test "damaged samples are read or refused, and never panic" (position: u8, new_byte: u8?) {
   var bytes = concat([header, "2026-10-05,Ho,1,50,#7 flat + slaty; #9 flat\n2026-10-06,Ho,1,5,\n"])
   at = Int(position) % bytes.size
