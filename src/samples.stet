@@ -182,50 +182,69 @@ fn Season.add(edit self, position: Size, take row: Row) {
   @samples.push(Sample { date: row.date, lot: position, first: earlier + 1, last: beans.supplied })
 }
 
-fn read_rows(text: Str) -> List<Row> {
-  var reader = csv.named_reader(text, ',')
-  reader.rename_columns(spelling.key)
-  if columns.first_where(column => not reader.names.has(column)) is some(missing) {
-    fail Mistake { line: reader.line, message: "the header has no column named \"{missing}\"" }
-  }
+// One row of the file, as it was written. It has a cell under each heading.
+data Record { line: Int, headings: [Text], cells: [Text] }
 
+fn read_rows(text: Str) -> List<Row> {
+  // A named reader would refuse a repeated heading even among the columns that are ignored.
+  var reader = csv.reader(text, ',')
+  headings: List<Text> = if reader.next() { reader.row.map(spelling.key) } else { [] }
+  check_headings(headings, reader.line)
   var rows = List<Row>()
   while reader.next() {
+    line = reader.line
+    if reader.row.size != headings.size {
+      fail Mistake { line, message: "a row has a different number of cells than the header" }
+    }
+
     // A spreadsheet saves an empty row as a line of commas.
-    if not reader.row.all(cell => cell.is_blank()) { rows.push(read_row(reader)) }
+    if not reader.row.all(cell => cell.is_blank()) {
+      rows.push(read_row(Record { line, headings, cells: reader.row }))
+    }
   }
 
   rows
 }
 
-fn cell(reader: csv.Reader, column: Str) -> Text {
-  unicode.trim(reader.get(column) else panic("the header was checked for every column"))
+fn check_headings(headings: [Text], line: Int) {
+  for column in columns {
+    count = headings.count(heading => heading == column)
+    if count != 1 {
+      how_many = if count == 0 { "no" } else { "more than one" }
+      fail Mistake { line, message: "the header has {how_many} column named \"{column}\"" }
+    }
+  }
 }
+
+fn Record.position(self, column: Str) -> Size {
+  @headings.find(column) else panic("the header was checked for every column")
+}
+
+fn Record.cell(self, column: Str) -> Text { unicode.trim(@cells[@position(column)]) }
 
 // Defects that spill into the next cells get columns with no name. Ignoring those would make their
 // beans count as sound.
-fn check_spill(reader: csv.Reader) {
-  defects = reader.names.find("defects") else panic("the header was checked for every column")
-  for at in defects + 1..reader.names.size {
-    spilled = unicode.trim(reader.row[at])
-    if reader.names[at].is_empty() and not spilled.is_empty() {
+fn check_spill(record: Record) {
+  for at in record.position("defects") + 1..record.headings.size {
+    spilled = unicode.trim(record.cells[at])
+    if record.headings[at].is_empty() and not spilled.is_empty() {
       fail Mistake {
-        line: reader.line,
+        line: record.line,
         message: "\"{spilled}\" has no heading; move it into \"defects\", or name its column",
       }
     }
   }
 }
 
-fn read_row(reader: csv.Reader) -> Row {
-  check_spill(reader)
-  line = reader.line
-  date = time.Date.read(cell(reader, "date"))
+fn read_row(record: Record) -> Row {
+  check_spill(record)
+  line = record.line
+  date = time.Date.read(record.cell("date"))
     else fail Mistake { line, message: "the date has to be a real one, written like 2026-10-05" }
-  supplied = positive(cell(reader, "beans"))
+  supplied = positive(record.cell("beans"))
     else fail Mistake { line, message: "the number of beans has to be a whole number, from 1 up" }
-  beans = Beans(supplied, read_flaws(cell(reader, "defects"), supplied, line))
-  Row { line, date, depot: read_name(reader, "depot"), lot: read_name(reader, "lot"), beans }
+  beans = Beans(supplied, read_flaws(record.cell("defects"), supplied, line))
+  Row { line, date, depot: read_name(record, "depot"), lot: read_name(record, "lot"), beans }
 }
 
 fn positive(text: Str) -> BeanCount? {
@@ -234,10 +253,10 @@ fn positive(text: Str) -> BeanCount? {
 }
 
 // A name is printed in reports, where a line break or an escape code could forge a result.
-fn read_name(reader: csv.Reader, column: Str) -> Text {
-  name = cell(reader, column)
+fn read_name(record: Record, column: Str) -> Text {
+  name = record.cell(column)
   if spelling.key(name).is_empty() or name.char_list().any(char => char.is_unsafe_to_print()) {
-    fail Mistake { line: reader.line, message: "the {column} needs a name that can be printed" }
+    fail Mistake { line: record.line, message: "the {column} needs a name that can be printed" }
   }
 
   name

@@ -204,6 +204,17 @@ test "columns that are ignored may share a name" {
   expect lot_count("date,depot,lot,beans,defects,{extra}\n2026-10-05,Ho,a,5,,,") == 1
 }
 
+test "no column that's read may be repeated, and no row may be longer or shorter than the header" {
+  column = each(columns)
+  expect read_season("\n{column},{header}") fails Mistake {
+    line: 2,
+    message: "the header has more than one column named \"{column}\"",
+  }
+
+  expect mistake(each("2026-10-05,Ho,1,5", "2026-10-05,Ho,1,5,,"))
+    == "2: a row has a different number of cells than the header"
+}
+
 test "damaged samples are read or refused, and never panic" (position: u8, new_byte: u8?) {
   var bytes = concat([header, "2026-10-05,Ho,1,50,#7 flat + slaty; #9 flat\n2026-10-06,Ho,1,5,\n"])
   at = Int(position) % bytes.size
