@@ -141,6 +141,10 @@ test "any line break ends a comment, and begins a line that an error can name" {
   expect parse(before + "?") fails scan.ParseError { line: at + 1, column: 1, .. }
 }
 
+test "a no-break space isn't taken for the end of the file" {
+  expect mistake("draw 150", "draw\u{A0}150") == "no mistake"
+}
+
 test "a damaged procedure is read or refused, and never panics" (position: u16, new_byte: u8?) {
   var bytes = copy staged.bytes
   at = Int(position) % bytes.size
