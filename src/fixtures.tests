@@ -1,4 +1,5 @@
 // Values that several modules' tests share.
+import unicode
 import ./grades { Grade, Grades, Limit, Percent, Tally }
 
 pub const ranking: List<Text> = ["mouldy", "slaty"]
@@ -34,3 +35,14 @@ pub const small = """
   switch to light when 2 of the last 2 lots passed
 
   """
+
+// Returns every character that has this Unicode property.
+pub fn chars_with(property: Str) -> List<Char> {
+  ranges = unicode.property_ranges(property) else panic("Unicode has this property")
+  var chars = List<Char>()
+  for range in ranges.chunks(2) {
+    for code in range[0]..=range[1] { chars.push(Char.of(u32(code)) else panic("no surrogates")) }
+  }
+
+  chars
+}

@@ -1,5 +1,5 @@
 import scan
-import ./fixtures { limit, small, staged }
+import ./fixtures { chars_with, limit, small, staged }
 
 // Returns the error for the example procedure, after one change to its text.
 fn mistake(right: Str, wrong: Str) -> Text {
@@ -143,6 +143,11 @@ test "any line break ends a comment, and begins a line that an error can name" {
 
 test "a no-break space isn't taken for the end of the file" {
   expect mistake("draw 150", "draw\u{A0}150") == "no mistake"
+}
+
+test "a procedure means the same with any kind of space" {
+  space = each(chars_with("White_Space"))
+  expect parse(small.replace("%", " %").replace(" ", "{space}")) == parse(small)
 }
 
 test "a damaged procedure is read or refused, and never panics" (position: u16, new_byte: u8?) {

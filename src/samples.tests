@@ -1,4 +1,4 @@
-import ./fixtures { header }
+import ./fixtures { chars_with, header }
 
 fn mistake(rows: Str) -> Text {
   _ = read_season(header + rows) catch e { return "{e.line}: {e.message}" }
@@ -88,16 +88,6 @@ test "spellings are compared beyond ASCII, and a lot's only within its depot" {
   expect mistake("2026-10-05,Ho,a,5,\n2026-10-05,Tafo,A,5,") == "no mistake"
 }
 
-fn chars_with(property: Str) -> List<Char> {
-  ranges = unicode.property_ranges(property) else panic("Unicode has this property")
-  var chars = List<Char>()
-  for range in ranges.chunks(2) {
-    for code in range[0]..=range[1] { chars.push(Char.of(u32(code)) else panic("no surrogates")) }
-  }
-
-  chars
-}
-
 // Returns other ways to type `name` that a reader would take for the same.
 fn lookalikes(name: Str) -> List<Text> {
   var names = List<Text>()
@@ -152,6 +142,12 @@ test "a mistake shows the characters that can't be seen" {
 test "a no-break space beside a name doesn't make a second depot" {
   season = read_season(header + "2026-10-05,Ho,a,5,\n2026-10-05,Ho\u{A0},b,5,")
   expect season.lots.map(lot => lot.depot) == ["Ho", "Ho"]
+}
+
+test "defects mean the same with any kind of space" {
+  space = each(chars_with("White_Space"))
+  plain = "2026-10-05,Ho,a,5,\" #1 flat + slaty ; #2  flat ; \""
+  expect read_season(header + plain.replace(" ", "{space}")) == read_season(header + plain)
 }
 
 test "a gap never hides a sample or a bean" {
