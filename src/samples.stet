@@ -270,7 +270,7 @@ fn read_flaws(text: Str, supplied: BeanCount, line: Int) -> List<Flaw> {
   for part in text.split(';') {
     invariant every flaw in flaws { numbers.has(flaw.number) }
 
-    entry = part.trim()
+    entry = unicode.words(part).join(" ")
     if entry.is_empty() { continue }
     flaw = read_flaw(entry) else fail Mistake {
       line,

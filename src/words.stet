@@ -8,12 +8,13 @@ const number_bytes = ascii_set("0123456789.")
 
 pub type Words { scanner: Scanner }
 
-// The scanner ends a comment only at LF, so any other line break would hide the rules after it.
+// Makes each line break an LF, and each other space a plain one. The scanner skips only ASCII
+// spaces, and ends a comment only at LF, so another line break would hide the rules after it.
 pub fn with_plain_spacing(text: Str) -> Text {
   var plain = ""
   for char in text.replace("\r\n", "\n").chars {
     is_line_break = char is '\n'..='\r' | '\u{85}' | '\u{2028}' | '\u{2029}'
-    plain.push_char(if is_line_break { '\n' } else { char })
+    plain.push_char(if is_line_break { '\n' } else if char.is_space() { ' ' } else { char })
   }
 
   plain
