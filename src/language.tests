@@ -74,6 +74,11 @@ test "mistakes in switching" {
   ) fails scan.ParseError { message: `there is no "inspection strict"`, .. }
 }
 
+test "a procedure with one inspection may say that it never switches" {
+  source = "defects a grade b fails otherwise inspection light draw 1 and decide start light"
+  expect parse("{source} never switch to strict") == parse(source)
+}
+
 test "a revision keeps whatever it doesn't restate" {
   procedure = parse(
     staged + """
