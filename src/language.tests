@@ -79,6 +79,31 @@ test "a procedure with one inspection may say that it never switches" {
   expect parse("{source} never switch to strict") == parse(source)
 }
 
+test "a procedure is accepted just if it has an inspection for each level that it can reach" {
+  defined = each(Level.all)
+  start = each(Level.all)
+  target = each(Level.all)
+  switches = each(false, true)
+  counted = if target is :light { "passed" } else { "failed" }
+  rule = if switches {
+    "switch to {target} when 1 of the last 1 lot {counted}"
+  } else {
+    "never switch to {target}"
+  }
+
+  source = "defects a grade b fails otherwise inspection {defined} draw 1 and decide start {start}"
+    + " {each("", "revised 2027-01-01")} {rule}"
+  if start == defined and (target == defined or not switches) {
+    _ = parse(source)
+  } else {
+    missing = if defined is :light { "strict" } else { "light" }
+    expect parse(source) fails scan.ParseError {
+      message: "there is no \"inspection {missing}\"",
+      ..,
+    }
+  }
+}
+
 test "a revision keeps whatever it doesn't restate" {
   procedure = parse(
     staged + """
