@@ -247,7 +247,7 @@ fn Parser.rules(edit self, earlier: [Rule]) -> List<Rule> {
     mark = @words.mark()
     is_barred = @words.eat("never switch to")
     if not is_barred and not @words.eat("switch to") { break }
-    level = @defined_level()
+    level = if is_barred { @level() } else { @defined_level() }
     if stated.has(level) and is_barred != barred.has(level) {
       fail @words.error_at(mark, "this contradicts another rule for the switch to {level.name}")
     }
