@@ -6,11 +6,23 @@
   dated revision of the office's rules. Both are fixed by the lot's first sample.
 - **When has a lot run out of samples?** The file is taken as all that will be supplied, so a lot
   runs out at its last sample, and enters its depot's record then. Adding a sample to an undecided
-  lot can therefore change how that depot's later lots are inspected.
+  lot can therefore change how that depot's later lots are inspected, even those already reported.
+  In the example season, one more bean for B-3 on 2027-01-09 moves B-4, B-5 and B-6 from strict to
+  light. Should a lot close instead after a number of days that the office sets?
 - **Does an undecided lot count against a depot?** It takes a place among the depot's last lots, so
   it breaks a run of passes. Whether it also leads to strict inspection is for the procedure to say.
+  Under "2 of the last 5 lots failed", four undecided lots of one bean each push a failure out of
+  the window, just as four passes would. Should such a rule skip undecided lots? "did not pass"
+  doesn't have this gap.
+- **What does a procedure need, when a lot is undecided?** The range keeps every other lot at the
+  level that it had, so it isn't a bound on what would happen if the beans came. The example's 2,550
+  to 2,650 becomes 1,850 if B-3 gets 200 sound beans, and "fewer" can turn into "more". The report
+  warns that later lots could change. Should it give the wider range over every way a lot could end?
 - **Does a lot that was still open when its depot switched count afterwards?** Yes, except that a
   pass under light inspection is left out of the record of a depot that has since gone strict.
+- **Should the office list its depots, and may a lot's number be used again?** Today a misspelled
+  depot, or one with a look-alike letter, is a new one at the starting level. A number that's used
+  again is the same lot, so its new samples are ignored if the old ones settled the grade.
 
 ## Rules that must always hold
 
@@ -39,7 +51,9 @@
   the procedure doesn't rank, a bean that's listed twice, and a depot's or a lot's name that differs
   from an earlier one only in case, in how an accent is encoded, in the kind or width of a space,
   in the kind of dash, or in characters that can't be seen.
-- The samples' columns may come in any order and case, and other columns are ignored. But one with no
-  name has to be empty if it's to the right of `defects`, since defects may have spilled into it.
+- The samples' columns may come in any order and case, and other columns are ignored. But one with
+  no name has to be empty if it's to the right of `defects`, since defects may have spilled into it.
+- In a procedure, a name is made of letters, digits, `_` and `-`, so an accent has to be part of its
+  letter and not a separate mark. The samples have to spell a defect in exactly the same way.
 - A grade that passes can't come after one that fails.
 - `compare` tells results apart by the grade's name and whether it passes.

@@ -4,7 +4,7 @@ import ./language
 import ./samples { read_season }
 
 // Compares the small procedure with one that always cuts the same number of beans.
-fn against_single_draw(beans: Int, rows: Str) -> Text {
+fn against_single_draw(beans: Int, rows: Str, first: Str = small) -> Text {
   season = read_season(header + rows)
   single = """
     defects mouldy > slaty
@@ -12,7 +12,7 @@ fn against_single_draw(beans: Int, rows: Str) -> Text {
     inspection strict draw {beans} and decide
     start strict
     """
-  sources: List<(Text, Text)> = [("small", small), ("single", single)]
+  sources: List<(Text, Text)> = [("small", first), ("single", single)]
   comparison_report(season, sources.map(((name, source)) => {
     procedure = language.parse(source)
     Trial { name, procedure, grading: grade_season(season, procedure) }
@@ -69,6 +69,15 @@ test "neither is called cheaper while their ranges overlap" {
   expect against_single_draw(12, "2026-10-01,Ho,a,5,").contains("from 8 fewer to 2 more")
   expect against_single_draw(10, "2026-10-01,Ho,a,5,").contains("0 to 10 fewer")
   expect against_single_draw(10, "2026-10-01,Ho,a,10,").contains("  the same\n")
+}
+
+// NOTES.md asks the owner about this.
+test "deciding a lot can switch its depot, and so reverse the comparison" {
+  lax = small.replace("did not pass", "failed")
+  rows = "2026-10-01,Ho,a,5,\n2026-10-02,Ho,b,30,\n2026-10-03,Ho,c,30,\n2026-10-04,Ho,d,30,"
+  expect against_single_draw(15, rows, lax).contains("60  10 to 20 more\n")
+  decided = rows + "\n2026-10-01,Ho,a,10,#1 mouldy; #2 mouldy"
+  expect against_single_draw(15, decided, lax).contains("60  20 fewer\n")
 }
 
 fn against_10_to_20(least: i128, most: i128) -> Text {

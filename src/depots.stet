@@ -3,8 +3,8 @@ import ./inspection { Verdict }
 
 pub type Level = light | strict
 
-// The lots that a rule counts. A rule can't relax a depot for anything but passes, so there's no
-// way to write one under which an undecided lot does a depot good.
+// The lots that a rule counts. A rule can't relax a depot for anything but passes. A lot that it
+// doesn't count still takes a place in its window.
 pub table Counted | words: Str       | switches_to: Level {
   passed          | "passed"         | :light
   failed          | "failed"         | :strict

@@ -36,6 +36,11 @@ test "an undecided lot tightens a depot only if a rule counts it" {
   expect levels(:light, "fuu", [Rule { ..two_of_five_fail, counted: :undecided }]) == "lls"
 }
 
+// NOTES.md asks the owner about this.
+test "undecided lots push a failure out of the window, as passes do" {
+  expect levels(:light, "fuuuuf") == "llllll"
+}
+
 test "a switch starts a fresh record" { expect levels(:light, "ffpppff") == "lssslls" }
 
 test "a switch names the lots that caused it" {
