@@ -28,14 +28,16 @@ and when a depot switches between light and strict inspection. `cuttest` runs it
 
 `compare` runs each procedure on the same beans, with its own depot records. It prints the beans that
 each needs, and the lots whose results differ. An undecided lot needs at least the draw that ran out
-and at most every draw, so the need may be a range.
+and at most every draw, so the need may be a range. The range keeps the other lots at the levels
+that they had. Deciding the lot could change those, and take the need outside it.
 
     procedure            passed  failed  undecided  strict lots  beans cut    beans needed  against the first
     examples/full.cut        10       1          1           12      3,400           3,600
     examples/staged.cut      10       1          1            3      2,450  2,550 to 2,650  950 to 1,050 fewer
 
 The exit code is 0 for a report, whatever the grades are. It's 1 for a mistake in a file, 2 for a
-wrong command line or a file that can't be read, and 3 if the output couldn't be written.
+wrong command line or a file that can't be read, and 3 if the report couldn't be written. A closed
+pipe, as with `| head`, gives 141.
 
 ## Procedures
 
@@ -113,7 +115,8 @@ reports are laid out. They cover any season and any procedure, in a run that doe
 - Cutting stops at the first draw that settles the grade, and never takes more than was supplied.
 - A lot is undecided exactly when it runs out before a draw settles it, and then it hasn't passed.
 - A lot is inspected under the revision in force on the day that it began, at the level that its
-  depot had when its first sample came. No later sample changes either.
+  depot had when its first sample came. That's for one file of samples: adding a sample to an
+  undecided lot can change the level of lots that began after it.
 
 **A depot's record**
 
@@ -126,14 +129,14 @@ reports are laid out. They cover any season and any procedure, in a run that doe
 
 **The evidence and the comparison**
 
-- Each limit in the evidence is written with the count that graded the lot, the most whole beans
-  that the limit allows, and a `<=` or `>` that agrees with both those numbers and the grade. Each
-  better grade has at least one broken limit to show. Joining these into lines is only tested.
+- A limit is written with a count, the most whole beans that it allows, and a `<=` or `>` that
+  agrees with those numbers and with how that count is graded. Each better grade has at least one
+  broken limit to show. That the lines show those limits, with the lot's own counts, is only tested.
 - A procedure's need is the sum over all lots, including the beans that it asked for and wasn't
   supplied. It's exact if no lot ran out, and otherwise more than the beans that were cut.
-- The difference between two needs covers just what their ranges allow. It's only "fewer" if it
-  can't be more, and only "more" if it can't be fewer. Its wording, and which two needs are
-  compared, are only tested.
+- The difference between two needs covers just what their ranges allow. It's only "fewer" if
+  they don't allow more, and only "more" if they don't allow fewer. Its wording, and which two needs
+  are compared, are only tested.
 
 **Checked as the program runs:** that draws grow and the last one always decides, that the last
 grade has no limits, that revisions are in order of date, that each level in use has an inspection,
@@ -141,7 +144,7 @@ that a sample has a bean and a flawed bean has a defect, and that no sum overflo
 refuse a file that would break one of these. If they ever missed one, the program would stop.
 
 **Only tested:** turning both kinds of file into rows and procedures, including what a revision
-keeps and which files are refused; that the report prints every lot that ended; the table of draws,
-the depots' totals, the list of lots that differ and all other wording; and the exit codes. The
-tests compare 800 random seasons with a separate grader that cuts one bean at a time, half of them
-through the printed reports. They also run the built program on 50,000 lots.
+keeps and which files are refused; that the report prints every lot that ended, under the name of its
+grade; the table of draws, the depots' totals, the list of lots that differ and all other wording;
+and the exit codes. The tests compare 800 random seasons with a separate grader that cuts one bean
+at a time, half of them through the printed reports. They also run the built program on 50,000 lots.
