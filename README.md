@@ -144,7 +144,8 @@ that a sample has a bean and a flawed bean has a defect, and that no sum overflo
 refuse a file that would break one of these. If they ever missed one, the program would stop.
 
 **Only tested:** turning both kinds of file into rows and procedures, including what a revision
-keeps and which files are refused; that the report prints every lot that ended, under the name of its
-grade; the table of draws, the depots' totals, the list of lots that differ and all other wording;
-and the exit codes. The tests compare 800 random seasons with a separate grader that cuts one bean
-at a time, half of them through the printed reports. They also run the built program on 50,000 lots.
+keeps and which files are refused; that the report prints every lot that ended, under the name of
+its grade; the table of draws, the depots' totals, the list of lots that differ and all other
+wording; and the exit codes. The tests compare 800 random seasons with a separate grader that cuts
+one bean at a time, half of them through the printed reports. They also run the built program on
+50,000 lots.

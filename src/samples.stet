@@ -182,8 +182,8 @@ fn Season.add(edit self, position: Size, take row: Row) {
   @samples.push(Sample { date: row.date, lot: position, first: earlier + 1, last: beans.supplied })
 }
 
-// One row of the file, as it was written. It has a cell under each heading.
-data Record { line: Int, headings: [Text], cells: [Text] }
+// One row of the file, as it was written.
+data Record { line: Int, headings: [Text], cells: [Text] } where cells.size == headings.size
 
 fn read_rows(text: Str) -> List<Row> {
   // A named reader would refuse a repeated heading even among the columns that are ignored.
