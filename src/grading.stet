@@ -1,7 +1,7 @@
 // Runs a procedure over a season's samples in order, carrying each depot's record forward.
 part season_rules
 
-import time
+import ./days { Day }
 import ./depots { Depot, Entry, History, Level, Switch }
 import ./inspection { Inspection, inspect }
 import ./procedures { Procedure }
@@ -15,7 +15,7 @@ pub data Outcome { level: Level, inspection: Inspection }
 pub data Ending {
   lot: Size,
   sample: ProofOnly<Size>,
-  date: time.Date,
+  date: Day,
   is_disregarded: Bool,
   switch: Switch?,
 }

@@ -2,6 +2,7 @@
 // real one, which only sees its random procedures and seasons as text.
 import random { Rng }
 import ./comparison { Trial, comparison_report }
+import ./days { Day }
 import ./grading { grade_season }
 import ./language
 import ./report { season_report }
@@ -253,6 +254,12 @@ fn model(editions: [Rules], start: Int, shuffled: [Delivery]) -> Run {
   Run { lines, benches, ended, histories }
 }
 
+// The model counts days from 2026-10-01, which is day 1.
+fn day_of_season(date: Day) -> Int {
+  first = Day.read("2026-10-01") else panic("it's a date")
+  date.number - first.number + 1
+}
+
 fn real(source: Str, samples: Str) -> List<Text> {
   season = read_season(samples)
   procedure = language.parse(source)
@@ -265,7 +272,7 @@ fn real(source: Str, samples: Str) -> List<Text> {
     if ending.switch is some(switch) { level = "{switch.rule.counted.switches_to}" }
     grade = outcome.inspection.rank.map(rank => "g{rank}") else "none"
     result = "{grade} {outcome.inspection.cut} {outcome.level} {level}"
-    lines.push("{ending.date.day} {lot.depot} {lot.name} {result}")
+    lines.push("{day_of_season(ending.date)} {lot.depot} {lot.name} {result}")
   }
 
   lines

@@ -1,5 +1,5 @@
 // A procedure, as the marketing office wrote it, and which edition of it is in force on a date.
-import time
+import ./days { Day }
 import ./depots { Level, Rule }
 import ./inspection { Plan, Standard }
 
@@ -7,7 +7,7 @@ import ./inspection { Plan, Standard }
 pub data Edition { standard: Standard, plans: Map<Level, Plan>, rules: List<Rule> }
 
 // The edition is complete: it includes whatever the revision left as it was.
-pub data Revision { since: time.Date, edition: Edition }
+pub data Revision { since: Day, edition: Edition }
 
 pub type Revisions = List<Revision>
   where every later in 0..it.size {
@@ -36,7 +36,7 @@ pub fn Edition.plan(self, level: Level) -> Plan {
 }
 
 // Returns the position of the revision that's in force, or none if the original still is.
-pub fn Procedure.revision_on(self, date: time.Date) -> Size? {
+pub fn Procedure.revision_on(self, date: Day) -> Size? {
   claim (result is none) == every revision in @revisions { date < revision.since }
 
   // A revision never applies before its date, or once a later one has taken over.
@@ -49,7 +49,7 @@ pub fn Procedure.revision_on(self, date: time.Date) -> Size? {
   @revisions.find_last_where(revision => revision.since <= date)
 }
 
-pub fn Procedure.edition_on(self, date: time.Date) -> read Edition {
+pub fn Procedure.edition_on(self, date: Day) -> read Edition {
   claim result == if @revision_on(date) is some(at) { @revisions[at].edition } else { @original }
 
   at = @revision_on(date) else return @original

@@ -1,17 +1,17 @@
 // Reads a season's samples from CSV, and joins each lot's samples into one run of beans.
 import csv
-import time
 import unicode
 import ./beans { BeanCount, Beans, Flaw, are_distinct_beans }
+import ./days { Day }
 import ./spelling { spelled_out }
 
 pub data Mistake { line: Int, message: Text }
 
 // A lot's inspection begins with its first sample.
-pub data Lot { depot: Text, name: Text, began: time.Date, beans: Beans }
+pub data Lot { depot: Text, name: Text, began: Day, beans: Beans }
 
 // This sample has the beans numbered `first` to `last` of the lot at position `lot`.
-pub data Sample { date: time.Date, lot: Size, first: Int, last: Int }
+pub data Sample { date: Day, lot: Size, first: Int, last: Int }
 
 pub type Season {
   pub readonly lots: List<Lot>,          // in the order in which they began
@@ -66,8 +66,7 @@ pub spec fn lots_begun(samples: [Sample]) -> Int { samples.count(sample => sampl
 const columns: List<Text> = ["date", "depot", "lot", "beans", "defects"]
 
 // Its flaws are numbered within the row's own sample.
-data Row { line: Int, date: time.Date, depot: Text, lot: Text, beans: Beans }
-  where beans.supplied >= 1
+data Row { line: Int, date: Day, depot: Text, lot: Text, beans: Beans } where beans.supplied >= 1
 
 pub fn read_season(text: Str) -> Season {
   rows = read_rows(text) catch csv.ParseError(e) {
@@ -239,7 +238,7 @@ fn check_spill(record: Record) {
 fn read_row(record: Record) -> Row {
   check_spill(record)
   line = record.line
-  date = time.Date.read(record.cell("date"))
+  date = Day.read(record.cell("date"))
     else fail Mistake { line, message: "the date has to be a real one, written like 2026-10-05" }
   supplied = positive(record.cell("beans"))
     else fail Mistake { line, message: "the number of beans has to be a whole number, from 1 up" }

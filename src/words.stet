@@ -1,7 +1,7 @@
 // The words, numbers and signs of the procedure language. Line breaks count as spaces.
 import scan { Scanner }
-import time
 import unicode
+import ./days { Day }
 import ./grades { Hundredths, Percent }
 
 const number_bytes = ascii_set("0123456789.")
@@ -96,9 +96,7 @@ pub fn Words.count(edit self, noun: Str) -> Int {
   })
 }
 
-pub fn Words.date(edit self) -> time.Date {
-  @value("a date like 2027-01-31", word => time.Date.read(word))
-}
+pub fn Words.date(edit self) -> Day { @value("a date like 2027-01-31", word => Day.read(word)) }
 
 pub fn Words.percent(edit self) -> Percent {
   var ahead = copy @scanner
