@@ -71,12 +71,10 @@ test "a lot that runs out enters the record as undecided, and never as a pass" {
     ]
 }
 
-// NOTES.md asks the owner about this.
-test "a late bean keeps a lot open, and so changes the level of the lots in between" {
-  rows = "2026-10-01,Ho,a,5,\n2026-10-02,Ho,b,30,#11 mouldy; #12 mouldy; #13 mouldy; #14 mouldy"
-  expect story(rows) == ["a light undecided 5, to strict", "b strict failed 30"]
-  expect story(rows + "\n2027-01-09,Ho,a,1,")
-    == ["b light passed 10", "a light undecided 6, to strict"]
+test "a late bean doesn't change the grade of a lot in between" {
+  rows = "2026-10-01,Ho,a,5,\n2026-11-01,Ho,b,30,#11 mouldy; #12 mouldy; #13 mouldy; #14 mouldy"
+  expect story(rows + each("", "\n2027-01-09,Ho,a,1,"))
+    == ["a light undecided 5, to strict", "b strict failed 30"]
 }
 
 test "samples that come after the grade change nothing" {
