@@ -311,6 +311,39 @@ test "random seasons are graded as they would be one bean at a time" {
     == model(scheme.editions, scheme.start, deliveries).lines
 }
 
+// Returns the level of each lot that had begun by this day, and then the result and the switch of
+// each that had ended.
+fn known_by(day: Int, scheme: Scheme, deliveries: [Delivery]) -> List<Text> {
+  season = read_season(season_text(deliveries))
+  graded = grade_season(season, language.parse(scheme.source()))
+  var lines = List<Text>()
+  for at, lot in season.lots {
+    if day_of_season(lot.began) <= day {
+      lines.push("{lot.depot} {lot.name} began {graded.outcomes[at].level}")
+    }
+  }
+
+  for ending in graded.endings.filter(ending => day_of_season(ending.date) <= day) {
+    lot = season.lots[ending.lot]
+    inspection = graded.outcomes[ending.lot].inspection
+    result = "{outcome_words(inspection.rank)} on {inspection.cut} beans"
+    switch = ending.switch.map(switch => "{switch.rule} {switch.lots}") else "no switch"
+    lines.push("{lot.depot} {lot.name} ended {ending.date}, {result}, {switch}")
+  }
+
+  lines
+}
+
+test "samples from after a day change nothing that was known by that day" {
+  var rng = random.new(u64(each(800..900)))
+  scheme = random_scheme(edit rng)
+  deliveries = random_deliveries(edit rng)
+  for day in 1..20 {
+    so_far = deliveries.filter(delivery => delivery.day <= day)
+    expect known_by(day, scheme, so_far) == known_by(day, scheme, deliveries)
+  }
+}
+
 table outcome_words(rank: Int?) -> Str {
   none    => "undecided"
   some(0) => "grade g0, passed"
