@@ -13,8 +13,9 @@ pub fn describe_lot(lot: Lot, outcome: Outcome, ending: Ending, procedure: Proce
 
   edition = procedure.edition_on(lot.began)
   standard = edition.standard
-  Outcome { level, inspection } = outcome
-  dates = if ending.date == lot.began { "on {lot.began}" } else { "{lot.began} to {ending.date}" }
+  Outcome { level, deadline, inspection } = outcome
+  last_cut = if inspection.rank is none { deadline.latest } else { ending.date }
+  dates = if last_cut == lot.began { "on {lot.began}" } else { "{lot.began} to {last_cut}" }
   var regime = "{level} inspection"
   if procedure.revision_on(lot.began) is some(at) {
     regime.add(" as revised {procedure.revisions[at].since}")

@@ -62,7 +62,7 @@ test "an undecided lot shows how far it got, and no grade" {
 }
 
 test "a light pass that's left out of the record says so" {
-  expect last_lot("2026-10-01,Ho,a,5,\n2026-10-02,Ho,b,1,\n2026-10-03,Ho,a,5,")
+  expect last_lot("2026-10-01,Ho,b,1,\n2026-10-14,Ho,a,5,\n2026-10-16,Ho,a,5,")
     .ends_with("  Ho has since gone strict, so this light pass is left out of its record.\n")
 }
 

@@ -5,16 +5,17 @@ import ./days { Day }
 import ./depots { Depot, Entry, History, Level, Switch }
 import ./inspection { Inspection, inspect }
 import ./procedures { Procedure }
-import ./samples { Lot, Mistake, Sample, Season, lots_begun, times_brought }
+import ./samples { Lot, Mistake, Season }
+import ./timeline { Deadline, Event, Timeline, lots_begun }
 
 // A lot's inspection, and the level that its depot was at when it began.
-pub data Outcome { level: Level, inspection: Inspection }
+pub data Outcome { level: Level, deadline: Deadline, inspection: Inspection }
 
 // The end of the inspection of the lot at position `lot`, and what it did to the depot's record.
-// `sample` is the position of the sample that ended it.
+// `event` is the position in the timeline of the sample or the closing that ended it.
 pub data Ending {
   lot: Size,
-  sample: ProofOnly<Size>,
+  event: ProofOnly<Size>,
   date: Day,
   is_disregarded: Bool,
   switch: Switch?,
@@ -27,8 +28,8 @@ pub data Grading {
 }
 
 pub spec fn Outcome.is_of(self, lot: Lot, procedure: Procedure) -> Bool {
-  inspect_lot(lot, procedure, @level) returns _
-    and @inspection == inspect_lot(lot, procedure, @level)
+  inspect_lot(lot, @deadline, procedure, @level) returns _
+    and @inspection == inspect_lot(lot, @deadline, procedure, @level)
 }
 
 // Whether each of the season's lots has an outcome, which is its own under this procedure.
@@ -38,6 +39,7 @@ pub spec fn Grading.is_of(self, season: Season, procedure: Procedure) -> Bool {
 }
 
 pub fn grade_season(season: Season, procedure: Procedure) -> Grading {
+  spec events = Timeline(season).events
   claim if succeeds { result.is_of(season, procedure) }
 
   // Every lot ends exactly once.
@@ -45,28 +47,28 @@ pub fn grade_season(season: Season, procedure: Procedure) -> Grading {
     every lot in 0..season.lots.size { result.endings.count(ending => ending.lot == lot) == 1 }
   }
 
-  claim if succeeds { result.ends_on_time(season.samples) }
+  claim if succeeds { result.ends_on_time(events) }
 
   // Each depot's record comes from its own lots, and sets the level of each lot that begins.
   claim if succeeds {
     every depot: Text {
       result.history_of(depot, procedure)
-        == history(depot, season.samples.size, season, procedure, result.outcomes)
+        == history(depot, events.size, events, season, procedure, result.outcomes)
     }
   }
 
   claim if succeeds {
-    has_levels(result.outcomes, season.samples.size, season, procedure)
+    has_levels(result.outcomes, events.size, events, season, procedure)
   }
 
   claim if succeeds {
-    every ending in result.endings { ending.is_true(season, procedure, result.outcomes) }
+    every ending in result.endings { ending.is_true(events, season, procedure, result.outcomes) }
   }
 
   // Whatever the rules say, a depot is never trusted or suspected for another depot's lots, and
   // never trusted for a lot that failed or ran out.
   claim if succeeds { has_only_earned_levels(season, procedure, result.outcomes) } by {
-    levels_are_earned(season, procedure, result.outcomes)
+    levels_are_earned(events, season, procedure, result.outcomes)
   }
 
   // No flawed bean is taken for a sound one. A season is only refused for an unranked defect.
@@ -85,83 +87,89 @@ pub fn grade_season(season: Season, procedure: Procedure) -> Grading {
   }
 
   var grading = Grading {}
-  for at, sample in season.samples {
-    invariant grading.outcomes.size == lots_begun(season.samples[..at])
+  timeline = Timeline(season)
+  for at, event in timeline.events {
+    invariant grading.outcomes.size == lots_begun(events[..at])
     invariant every lot, outcome in grading.outcomes {
       lot < season.lots.size and outcome.is_of(season.lots[lot], procedure)
     }
 
-    invariant every earlier in season.samples[..at] { earlier.lot < grading.outcomes.size }
+    invariant every earlier in events[..at] { earlier.lot() < grading.outcomes.size }
     invariant every lot, outcome in grading.outcomes {
       lot < season.lots.size and 1 <= outcome.inspection.cut <= season.lots[lot].beans.supplied
     }
 
     invariant every ending in grading.endings { ending.lot < grading.outcomes.size }
-    invariant every lot, outcome in grading.outcomes {
-      grading.endings.count(ending => ending.lot == lot)
-        == times_brought(season.samples[..at], lot, outcome.inspection.cut)
+    invariant every lot in 0..grading.outcomes.size {
+      grading.endings.count(ending => ending.lot == lot) == events[..at].count(
+        earlier => earlier.lot() == lot and is_final(earlier, grading.outcomes)
+      )
     }
 
-    invariant grading.ends_on_time(season.samples[..at])
+    invariant grading.ends_on_time(events[..at])
     invariant every depot: Text {
       grading.history_of(depot, procedure)
-        == history(depot, at, season, procedure, grading.outcomes)
+        == history(depot, at, events, season, procedure, grading.outcomes)
     }
 
-    invariant has_levels(grading.outcomes, at, season, procedure)
+    invariant has_levels(grading.outcomes, at, events, season, procedure)
     invariant every ending in grading.endings {
-      ending.is_true(season, procedure, grading.outcomes)
+      ending.is_true(events, season, procedure, grading.outcomes)
     }
 
-    // The sample may add an outcome, which leaves the replay of the earlier samples as it was.
+    // The event may add an outcome, which leaves the replay of the earlier events as it was.
     spec before = grading.outcomes
-    grading.receive(sample, proof_only(at), season.lots[sample.lot], procedure)
-    proof later_lots_change_no_history(at, season, procedure, before, grading.outcomes)
-  }
-
-  // A lot has ended as often as its last cut bean has come, and each bean comes once.
-  prove season.samples[..season.samples.size] == season.samples
-  prove every lot in 0..season.lots.size {
-    times_brought(season.samples, lot, grading.outcomes[lot].inspection.cut) == 1
+    lot = event.lot()
+    grading.handle(event, proof_only(at), season.lots[lot], timeline.deadlines[lot], procedure)
+    proof later_lots_change_no_history(at, events, season, procedure, before, grading.outcomes)
   }
 
   grading
 }
 
-fn inspect_lot(lot: Lot, procedure: Procedure, level: Level) -> Inspection {
+fn inspect_lot(lot: Lot, deadline: Deadline, procedure: Procedure, level: Level) -> Inspection {
   // The edition in force when the lot began grades it, whenever its other samples came.
   claim result == inspect(
     lot.beans,
+    deadline.in_time,
     procedure.edition_on(lot.began).standard,
     procedure.edition_on(lot.began).plans[level],
   )
 
   edition = procedure.edition_on(lot.began)
-  inspect(lot.beans, edition.standard, edition.plan(level))
+  inspect(lot.beans, deadline.in_time, edition.standard, edition.plan(level))
 }
 
 // Nothing that happens after a lot's first sample can change how it's inspected, so its whole
-// inspection is worked out then. The depot only learns of it when the last bean to be cut arrives.
-fn Grading.receive(edit self, sample: Sample, at: ProofOnly<Size>, lot: Lot, procedure: Procedure) {
+// inspection is worked out then. The depot only learns of it when the lot ends.
+fn Grading.handle(
+  edit self,
+  event: Event,
+  at: ProofOnly<Size>,
+  lot: Lot,
+  deadline: Deadline,
+  procedure: Procedure,
+) {
   // A lot is inspected at the level that its depot had when its first sample came.
-  claim if sample.lot == old @outcomes.size {
+  claim if event.lot() == old @outcomes.size {
     level = (old @depots).get(lot.depot)?.level else procedure.start
-    @outcomes == old @outcomes + [Outcome { level, inspection: inspect_lot(lot, procedure, level) }]
+    inspection = inspect_lot(lot, deadline, procedure, level)
+    @outcomes == old @outcomes + [Outcome { level, deadline, inspection }]
   } else {
     @outcomes == old @outcomes
   }
 
-  claim if sample.lot == old @outcomes.size { @outcomes[sample.lot].is_of(lot, procedure) }
+  claim if event.lot() == old @outcomes.size { @outcomes[event.lot()].is_of(lot, procedure) }
 
-  // Only a lot's final sample ends it, and adds it to its depot's record.
+  // Only a lot's final event ends it, and adds it to its depot's record.
   spec before = (old self).history_of(lot.depot, procedure)
-  spec rules = procedure.edition_on(sample.date).rules
-  claim if is_final(sample, @outcomes) {
-    entry = entry_for(lot, @outcomes[sample.lot])
+  spec rules = procedure.edition_on(event.date()).rules
+  claim if is_final(event, @outcomes) {
+    entry = entry_for(lot, @outcomes[event.lot()])
     @history_of(lot.depot, procedure) == before.after(entry, rules)
       and @endings.last() is some(ending)
       and @endings == old @endings + [ending]
-      and (ending.lot, ending.sample, ending.date) == (sample.lot, at, sample.date)
+      and (ending.lot, ending.event, ending.date) == (event.lot(), at, event.date())
       and ending.is_disregarded == before.disregards(entry)
       and before.reports(ending.switch, entry, rules)
   } else {
@@ -173,16 +181,31 @@ fn Grading.receive(edit self, sample: Sample, at: ProofOnly<Size>, lot: Lot, pro
   }
 
   edit depot = @depots.get_or_insert(lot.depot, Depot(procedure.start))
-  if sample.lot == @outcomes.size {
+  if event.lot() == @outcomes.size {
     level = depot.level
-    @outcomes.push(Outcome { level, inspection: inspect_lot(lot, procedure, level) })
+    inspection = inspect_lot(lot, deadline, procedure, level)
+    @outcomes.push(Outcome { level, deadline, inspection })
   }
 
-  outcome = @outcomes[sample.lot]
-  if sample.first <= outcome.inspection.cut <= sample.last {
+  outcome = @outcomes[event.lot()]
+  if ends(event, outcome.inspection) {
     entry = Entry { lot: lot.name, level: outcome.level, verdict: outcome.inspection.verdict }
     is_disregarded = depot.disregards(entry)
-    switch = depot.add(entry, procedure.edition_on(sample.date).rules)
-    @endings.push(Ending { lot: sample.lot, sample: at, date: sample.date, is_disregarded, switch })
+    switch = depot.add(entry, procedure.edition_on(event.date()).rules)
+    @endings.push(Ending {
+      lot: event.lot(),
+      event: at,
+      date: event.date(),
+      is_disregarded,
+      switch,
+    })
+  }
+}
+
+// A graded lot ends when its last cut bean arrives. Any other stays open until it closes.
+fn ends(event: Event, inspection: Inspection) -> Bool {
+  match event {
+    :sample(sample) => inspection.rank is not none and sample.first <= inspection.cut <= sample.last
+    :closing(_, _) => inspection.rank is none
   }
 }

@@ -7,7 +7,7 @@ fn story(rows: Str, procedure: Str = small) -> List<Text> {
   season = read_season(header + rows)
   grading = grade_season(season, language.parse(procedure))
   grading.endings.map(ending => {
-    Outcome { level, inspection } = grading.outcomes[ending.lot]
+    Outcome { level, inspection, .. } = grading.outcomes[ending.lot]
     var line = "{season.lots[ending.lot].name} {level} {inspection.verdict} {inspection.cut}"
     if ending.switch is some(switch) { line.add(", to {switch.rule.counted.switches_to}") }
     line
@@ -59,9 +59,9 @@ test "a failure doesn't reach the record before the sample that shows it" {
 test "a lot that runs out enters the record as undecided, and never as a pass" {
   expect story("""
     2026-10-01,Ho,a,9,
-    2026-10-02,Ho,b,30,
-    2026-10-03,Ho,c,29,
-    2026-10-04,Ho,d,30,
+    2026-10-16,Ho,b,30,
+    2026-10-17,Ho,c,29,
+    2026-11-01,Ho,d,30,
     """)
     == [
       "a light undecided 9, to strict",
@@ -75,6 +75,34 @@ test "a late bean doesn't change the grade of a lot in between" {
   rows = "2026-10-01,Ho,a,5,\n2026-11-01,Ho,b,30,#11 mouldy; #12 mouldy; #13 mouldy; #14 mouldy"
   expect story(rows + each("", "\n2027-01-09,Ho,a,1,"))
     == ["a light undecided 5, to strict", "b strict failed 30"]
+}
+
+test "a bean is cut on the closing day, and not on the day after" {
+  expect story("2026-10-01,Ho,a,9,\n2026-10-15,Ho,a,1,") == ["a light passed 10"]
+  expect story("2026-10-01,Ho,a,9,\n2026-10-16,Ho,a,1,") == ["a light undecided 9, to strict"]
+}
+
+test "lots close after all of the day's samples, in the order in which they began" {
+  expect story("""
+    2026-10-02,Ho,b,1,
+    2026-10-01,Ho,z,1,
+    2026-10-01,Ho,a,1,
+    2026-10-03,Ho,z,1,
+    2026-10-15,Ho,c,30,
+    2026-10-16,Ho,d,30,
+    """)
+    == [
+      "c light passed 10",
+      "z light undecided 2, to strict",
+      "a light undecided 1",
+      "d strict passed 30",
+      "b light undecided 1",
+    ]
+}
+
+test "lots close in order even after the last day that a file can name" {
+  expect story("9999-12-31,Ho,b,1,\n9999-12-30,Ho,a,1,\n9999-12-31,Ho,a,1,")
+    == ["a light undecided 2, to strict", "b light undecided 1"]
 }
 
 test "samples that come after the grade change nothing" {
@@ -94,6 +122,10 @@ test "a defect that the procedure doesn't know is refused" {
     line: 3,
     message: `the procedure has no defect named "moldy"`,
   }
+}
+
+test "an unknown defect is refused in a sample that came too late" {
+  expect story("2026-10-01,Ho,a,1,\n2027-01-09,Ho,a,1,#1 moldy") fails Mistake { line: 3, .. }
 }
 
 test "an unknown defect is refused beside a known one, and on a bean that isn't cut" {
@@ -123,21 +155,29 @@ test "a depot is switched by the rules of the day on which a lot ends" {
   expect story("2026-10-01,Ho,a,1,\n2026-10-02,Ho,a,1,", revised) == ["a light undecided 2"]
 }
 
+test "an undecided lot ends under the rules of its closing day" {
+  rows = "2026-10-01,Ho,a,1,"
+  expect story(rows, small + "revised 2026-10-15 never switch to strict") == ["a light undecided 1"]
+  expect story(rows, small + "revised 2026-10-16 never switch to strict")
+    == ["a light undecided 1, to strict"]
+}
+
 test "a revision keeps a depot's record, and a light failure still counts after a switch" {
   revised = small + "revised 2026-10-04 switch to light when 2 of the last 2 lots passed"
   rows = """
+    2026-09-18,Ho,b,1,
     2026-10-01,Ho,a,1,#1 mouldy
-    2026-10-02,Ho,b,1,
     2026-10-03,Ho,c,30,
     2026-10-05,Ho,d,30,
     """
   failure = "\n2026-10-04,Ho,a,9,#1 mouldy"
-  expect story(rows, revised).last() == "d strict passed 30, to light"
+  expect story(rows, revised).last_items(2)
+    == ["d strict passed 30, to light", "a light undecided 1, to strict"]
   expect story(rows + failure, revised).last_items(2) == ["a light failed 10", "d strict passed 30"]
 }
 
 test "an easier rule doesn't let an undecided lot relax a depot" {
   revised = small + "revised 2026-10-03 switch to light when 1 of the last 5 lots passed"
-  expect story("2026-10-01,Ho,a,1,\n2026-10-02,Ho,b,30,\n2026-10-03,Ho,c,1,", revised)
+  expect story("2026-09-01,Ho,a,1,\n2026-10-02,Ho,b,30,\n2026-10-03,Ho,c,1,", revised)
     == ["a light undecided 1, to strict", "b strict passed 30", "c strict undecided 1"]
 }

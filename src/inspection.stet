@@ -25,9 +25,11 @@ pub data Inspection {
   verdict: Verdict,
 }
 
-pub fn inspect(beans: Beans, standard: Standard, plan: Plan) -> Inspection {
-  claim 0 <= result.cut <= beans.supplied
-  claim if beans.supplied > 0 { result.cut > 0 }
+// Only the first `in_time` beans may be cut.
+pub fn inspect(beans: Beans, in_time: BeanCount, standard: Standard, plan: Plan) -> Inspection {
+  require in_time <= beans.supplied
+  claim 0 <= result.cut <= in_time
+  claim if in_time > 0 { result.cut > 0 }
   claim result.findings.size <= plan.size
   claim every at, finding in result.findings {
     finding
@@ -56,7 +58,7 @@ pub fn inspect(beans: Beans, standard: Standard, plan: Plan) -> Inspection {
   // A lot has no grade only if its next draw needs more beans than there are, and it never passes.
   claim if result.rank is none {
     result.verdict is :undecided
-      and result.cut == beans.supplied
+      and result.cut == in_time
       and result.missing > 0
       and result.findings.size < plan.size
       and result.cut + result.missing == plan[result.findings.size].total
@@ -64,9 +66,9 @@ pub fn inspect(beans: Beans, standard: Standard, plan: Plan) -> Inspection {
 
   var findings = List<Finding>()
   for draw in plan {
-    if draw.total > beans.supplied {
-      missing = draw.total - beans.supplied
-      return Inspection { findings, cut: beans.supplied, missing, rank: none, verdict: :undecided }
+    if draw.total > in_time {
+      missing = draw.total - in_time
+      return Inspection { findings, cut: in_time, missing, rank: none, verdict: :undecided }
     }
 
     finding = judge(standard.grades, beans.count(standard.ranking, draw.total), draw.margin)

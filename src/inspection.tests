@@ -10,7 +10,7 @@ fn inspect_lot(supplied: BeanCount, mouldy: [Int]) -> Inspection {
   ]
 
   flaws = mouldy.map(number => Flaw { number, defects: ["mouldy"] })
-  inspect(Beans(supplied, flaws), Standard { ranking, grades: cocoa_grades() }, plan)
+  inspect(Beans(supplied, flaws), supplied, Standard { ranking, grades: cocoa_grades() }, plan)
 }
 
 test "a clear lot stops at the first draw, whatever the later beans hold" {

@@ -148,10 +148,11 @@ fn delivery_text(delivery: Delivery) -> Text {
 data Bench {
   rules: Rules,
   level: Int,
+  closes: Int,
   cut: Int = 0,
   mouldy: Int = 0,
   other: Int = 0,
-  is_done: Bool,
+  is_done: Bool = false,
   rank: Int? = none,
 }
 
@@ -207,51 +208,50 @@ fn History.note(edit self, grade: Str, lot_level: Int, rules: Rules) {
 
 // `lines` has one for each lot's ending. `benches` is by depot and lot, in the order of beginning.
 data Run {
-  lines: List<Text>,
-  benches: Map<(Int, Int), Bench>,
-  ended: List<(Int, Int)>,
+  lines: List<Text> = [],
+  benches: Map<(Int, Int), Bench> = Map(),
+  ended: List<(Int, Int)> = [],
   histories: List<History>,
 }
 
-fn model(editions: [Rules], start: Int, shuffled: [Delivery]) -> Run {
-  var deliveries = List<Delivery>()
-  for day in 1..=20 {
-    deliveries += shuffled.filter(delivery => delivery.day == day)
-  }
+// `rules` are those of the day on which the lot ends.
+fn Run.end(edit self, key: (Int, Int), day: Int, rules: Rules) {
+  edit bench = @benches[key]
+  edit history = @histories[key.0]
+  grade = bench.rank.map(rank => "g{rank}") else "none"
+  bench.is_done = true
+  @ended.push(key)
+  history.note(grade, bench.level, rules)
+  levels = "{level_names[bench.level]} {level_names[history.level]}"
+  @lines.push("{day} {key.0} {key.1} {grade} {bench.cut} {levels}")
+}
 
-  var benches = Map<(Int, Int), Bench>(), lines = List<Text>(), ended = List<(Int, Int)>()
-  var histories = List.filled(2, History { level: start })
-  for at, delivery in deliveries {
-    var rules = copy editions[0]
-    for edition in editions {
-      if edition.since <= delivery.day { rules = edition }
+fn model(editions: [Rules], start: Int, deliveries: [Delivery]) -> Run {
+  var run = Run { histories: List.filled(2, History { level: start }) }
+
+  // Samples come for 20 days, and the last lots close up to 14 days later.
+  for day in 1..=34 {
+    rules = editions.last_where(edition => edition.since <= day) else panic("there's an original")
+    for delivery in deliveries.filter(delivery => delivery.day == day) {
+      key = (delivery.depot, delivery.lot)
+      level = run.histories[delivery.depot].level
+      edit bench = run.benches.get_or_insert(key, Bench { rules, level, closes: day + 14 })
+      if bench.is_done { continue }
+      for bean in delivery.beans {
+        if bench.rank is none { bench.rank = bench.cut_open(bean) }
+      }
+
+      if bench.rank is not none { run.end(key, day, rules) }
     }
 
-    key = (delivery.depot, delivery.lot)
-    edit history = histories[delivery.depot]
-    edit bench = benches.get_or_insert(key, Bench { rules, level: history.level, is_done: false })
-    if bench.is_done { continue }
-    var grade: Text = "none"
-    for bean in delivery.beans {
-      if bench.cut_open(bean) is some(rank) {
-        grade = "g{rank}"
-        bench.rank = rank
-        break
+    for key in run.benches.keys() {
+      if not run.benches[key].is_done and run.benches[key].closes == day {
+        run.end(key, day, rules)
       }
     }
-
-    if grade == "none" and deliveries[at + 1..].any(later => (later.depot, later.lot) == key) {
-      continue
-    }
-
-    bench.is_done = true
-    ended.push(key)
-    history.note(grade, bench.level, rules)
-    levels = "{level_names[bench.level]} {level_names[history.level]}"
-    lines.push("{delivery.day} {delivery.depot} {delivery.lot} {grade} {bench.cut} {levels}")
   }
 
-  Run { lines, benches, ended, histories }
+  run
 }
 
 // The model counts days from 2026-10-01, which is day 1.

@@ -1,19 +1,23 @@
 // The terms in which grading.stet claims what a season does to each depot. None of this is built.
 part of grading
 
-// Whether this sample has the last bean that's cut from its lot.
-spec fn is_final(sample: Sample, outcomes: [Outcome]) -> Bool {
-  outcomes.get(sample.lot) is some(outcome) and sample.brings(sample.lot, outcome.inspection.cut)
+// Whether this is the closing of an undecided lot, or brings the last cut bean of any other.
+spec fn is_final(event: Event, outcomes: [Outcome]) -> Bool {
+  outcome = outcomes.get(event.lot()) else return false
+  if outcome.inspection.verdict is :undecided {
+    event is :closing(_, _)
+  } else {
+    event.brings(event.lot(), outcome.inspection.cut)
+  }
 }
 
-// Whether each ending is at its lot's final sample, on that sample's date, and in the samples'
-// order.
-spec fn Grading.ends_on_time(self, samples: [Sample]) -> Bool {
+// Whether each ending is at its lot's final event, on that event's date, and in the events' order.
+spec fn Grading.ends_on_time(self, events: [Event]) -> Bool {
   every at, ending in @endings {
-    samples.get(ending.sample) is some(sample)
-      and is_final(sample, @outcomes)
-      and (ending.lot, ending.date) == (sample.lot, sample.date)
-      and every earlier in 0..at { @endings[earlier].sample < ending.sample }
+    events.get(ending.event) is some(event)
+      and is_final(event, @outcomes)
+      and (ending.lot, ending.date) == (event.lot(), event.date())
+      and every earlier in 0..at { @endings[earlier].event < ending.event }
   }
 }
 
@@ -21,22 +25,23 @@ spec fn entry_for(lot: Lot, outcome: Outcome) -> Entry {
   Entry { lot: lot.name, level: outcome.level, verdict: outcome.inspection.verdict }
 }
 
-// What a depot's level and record should be after the season's first `count` samples. Each of its
-// own lots enters at its final sample, with its own verdict, under the rules of that day.
+// What a depot's level and record should be after the season's first `count` events. Each of its
+// own lots enters at its final event, with its own verdict, under the rules of that day.
 spec fn history(
   depot: Str,
   count: Int,
+  events: [Event],
   season: Season,
   procedure: Procedure,
   outcomes: [Outcome],
 ) -> History {
   decreases count
 
-  sample = season.samples.get(count - 1) else return History { level: procedure.start, record: [] }
-  before = history(depot, count - 1, season, procedure, outcomes)
-  lot = season.lots[sample.lot]
-  if lot.depot != depot or not is_final(sample, outcomes) { return before }
-  before.after(entry_for(lot, outcomes[sample.lot]), procedure.edition_on(sample.date).rules)
+  event = events.get(count - 1) else return History { level: procedure.start, record: [] }
+  before = history(depot, count - 1, events, season, procedure, outcomes)
+  lot = season.lots[event.lot()]
+  if lot.depot != depot or not is_final(event, outcomes) { return before }
+  before.after(entry_for(lot, outcomes[event.lot()]), procedure.edition_on(event.date()).rules)
 }
 
 // A depot that has sent no samples yet is at the starting level.
@@ -45,45 +50,59 @@ spec fn Grading.history_of(self, depot: Str, procedure: Procedure) -> History {
   known.history()
 }
 
-// Whether each lot that began in the first `count` samples has the level that its depot had then.
-spec fn has_levels(outcomes: [Outcome], count: Int, season: Season, procedure: Procedure) -> Bool {
-  every at, sample in season.samples {
-    if at < count and sample.first == 1 {
-      outcomes.get(sample.lot) is some(outcome)
+// Whether each lot that began in the first `count` events has the level that its depot had then.
+spec fn has_levels(
+  outcomes: [Outcome],
+  count: Int,
+  events: [Event],
+  season: Season,
+  procedure: Procedure,
+) -> Bool {
+  every at, event in events {
+    if at < count and event.begins_lot() {
+      outcomes.get(event.lot()) is some(outcome)
         and outcome.level
-          == history(season.lots[sample.lot].depot, at, season, procedure, outcomes).level
+          == history(season.lots[event.lot()].depot, at, events, season, procedure, outcomes).level
     }
   }
 }
 
 // Whether the ending says what the lot did to its depot's record.
-spec fn Ending.is_true(self, season: Season, procedure: Procedure, outcomes: [Outcome]) -> Bool {
+spec fn Ending.is_true(
+  self,
+  events: [Event],
+  season: Season,
+  procedure: Procedure,
+  outcomes: [Outcome],
+) -> Bool {
   lot = season.lots.get(@lot) else return false
   outcome = outcomes.get(@lot) else return false
   entry = entry_for(lot, outcome)
-  before = history(lot.depot, @sample, season, procedure, outcomes)
+  before = history(lot.depot, @event, events, season, procedure, outcomes)
   @is_disregarded == before.disregards(entry)
     and before.reports(@switch, entry, procedure.edition_on(@date).rules)
 }
 
 proof fn later_lots_change_no_history(
   count: Int,
+  events: [Event],
   season: Season,
   procedure: Procedure,
   outcomes: [Outcome],
   more: [Outcome],
 ) {
-  require 0 <= count <= season.samples.size, outcomes.is_prefix_of(more)
-  require every at in 0..count { season.samples[at].lot < outcomes.size }
+  require 0 <= count <= events.size, outcomes.is_prefix_of(more)
+  require every at in 0..count { events[at].lot() < outcomes.size }
   decreases count
   claim every depot: Text {
     every at in 0..=count {
-      history(depot, at, season, procedure, more) == history(depot, at, season, procedure, outcomes)
+      history(depot, at, events, season, procedure, more)
+        == history(depot, at, events, season, procedure, outcomes)
     }
   }
 
   if count > 0 {
-    later_lots_change_no_history(count - 1, season, procedure, outcomes, more)
+    later_lots_change_no_history(count - 1, events, season, procedure, outcomes, more)
   }
 }
 
@@ -120,35 +139,40 @@ spec fn has_only_earned_levels(season: Season, procedure: Procedure, outcomes: [
 proof fn switches_are_earned(
   depot: Str,
   count: Int,
+  events: [Event],
   season: Season,
   procedure: Procedure,
   outcomes: [Outcome],
 ) {
-  require 0 <= count <= season.samples.size, outcomes.size == season.lots.size
-  require has_levels(outcomes, season.samples.size, season, procedure)
+  require 0 <= count <= events.size, outcomes.size == season.lots.size
+  require has_levels(outcomes, events.size, events, season, procedure)
   decreases count
 
-  spec level = history(depot, count, season, procedure, outcomes).level
-  spec begun = lots_begun(season.samples[..count])
+  spec level = history(depot, count, events, season, procedure, outcomes).level
+  spec begun = lots_begun(events[..count])
   claim is_earned(depot, level, begun, procedure.start, season.lots, outcomes)
 
   if count > 0 {
-    switches_are_earned(depot, count - 1, season, procedure, outcomes)
+    switches_are_earned(depot, count - 1, events, season, procedure, outcomes)
   }
 }
 
-proof fn levels_are_earned(season: Season, procedure: Procedure, outcomes: [Outcome]) {
+proof fn levels_are_earned(
+  events: [Event],
+  season: Season,
+  procedure: Procedure,
+  outcomes: [Outcome],
+) {
   require outcomes.size == season.lots.size
-  require has_levels(outcomes, season.samples.size, season, procedure)
+  require has_levels(outcomes, events.size, events, season, procedure)
   claim has_only_earned_levels(season, procedure, outcomes)
 
   // Every lot has a first sample, and gets the level that its depot had before that one.
   prove every at, lot in season.lots {
     is_earned(lot.depot, outcomes[at].level, at, procedure.start, season.lots, outcomes)
   } by {
-    prove times_brought(season.samples, at, 1) == 1
-    if season.samples.find_where(sample => sample.brings(at, 1)) is some(first) {
-      switches_are_earned(lot.depot, first, season, procedure, outcomes)
+    if events.find_where(event => event.brings(at, 1)) is some(first) {
+      switches_are_earned(lot.depot, first, events, season, procedure, outcomes)
     }
   }
 }

@@ -25,7 +25,7 @@ expect_text out 'Bekwai lot B-3: undecided'
 expect_text out 'Bekwai switches to strict: 2 of the last 5 lots did not pass (B-1, B-3).'
 
 expect_exit 0 "$PROGRAM" compare "$examples/season.csv" "$examples/full.cut" "$examples/staged.cut"
-expect_text out '2,550 to 2,650  950 to 1,050 fewer'
+expect_text out '2,450 to 2,550  1,050 to 1,150 fewer'
 
 expect_exit 1 "$PROGRAM" grade "$examples/season.csv" "$examples/season.csv"
 expect_text err 'season.csv:1:1: expected "defects"'
