@@ -25,6 +25,11 @@ pub fn describe_lot(lot: Lot, outcome: Outcome, ending: Ending, procedure: Proce
     "Under {regime}, {dates}. Cut {inspection.cut} of {lot.beans.supplied} beans.",
   ]
 
+  late = lot.beans.supplied - deadline.in_time
+  if late > 0 {
+    lines.push("{late.with_noun("bean")} came after {deadline.day}, too late to count.")
+  }
+
   for line in draws_table(lot, inspection, standard, edition.plan(level)).lines() {
     lines.push(line)
   }
@@ -32,6 +37,9 @@ pub fn describe_lot(lot: Lot, outcome: Outcome, ending: Ending, procedure: Proce
   if inspection.rank is some(rank) {
     counts = lot.beans.count(standard.ranking, inspection.cut)
     lines += reasons(standard.grades, rank, counts)
+  } else {
+    short = "{inspection.missing.with_noun("bean")} short of draw {inspection.findings.size + 1}"
+    lines.push("The samples ran out {short}, due by {deadline.day}.")
   }
 
   for flaw in lot.beans.flaws {
@@ -81,13 +89,7 @@ fn draws_table(lot: Lot, inspection: Inspection, standard: Standard, plan: Plan)
     rows.push(counts_row(counts, tallies, "not a full draw"))
   }
 
-  var table = unicode.format_table(rows, List.filled(tallies.size + 1, unicode.Align.right))
-  if inspection.rank is none {
-    short = inspection.missing.with_noun("bean")
-    table.add("The samples ran out {short} short of draw {inspection.findings.size + 1}.")
-  }
-
-  table
+  unicode.format_table(rows, List.filled(tallies.size + 1, unicode.Align.right))
 }
 
 fn counts_row(counts: Counts, tallies: [Tally], words: Str) -> List<Text> {

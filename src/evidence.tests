@@ -55,10 +55,37 @@ test "an undecided lot shows how far it got, and no grade" {
       beans  mouldy  slaty
          10       1      0  borderline for A on mouldy
          19       1      1  not a full draw
-      The samples ran out 1 bean short of draw 2.
+      The samples ran out 1 bean short of draw 2, due by 2026-10-15.
       Ho switches to strict: 1 of the last 1 lot did not pass (a).
 
     """
+}
+
+test "late beans count as supplied, and the dates are those of the samples that were cut" {
+  late = "\n2026-10-16,Ho,a,4,#1 mouldy + slaty\n2026-12-01,Ho,a,2,"
+  expect last_lot("2026-10-01,Ho,a,5,\n2026-10-03,Ho,a,2," + late) == """
+    Ho lot a: undecided
+      Under light inspection, 2026-10-01 to 2026-10-03. Cut 7 of 13 beans.
+      6 beans came after 2026-10-15, too late to count.
+      beans  mouldy  slaty
+          7       0      0  not a full draw
+      The samples ran out 3 beans short of draw 1, due by 2026-10-15.
+      Ho switches to strict: 1 of the last 1 lot did not pass (a).
+
+    """
+}
+
+test "a settled lot shows its late beans, and not those that were only spare" {
+  expect last_lot("2026-10-01,Ho,a,10,\n2026-10-15,Ho,a,5,\n2026-10-16,Ho,a,1,").starts_with("""
+    Ho lot a: grade A, passed
+      Under light inspection, on 2026-10-01. Cut 10 of 16 beans.
+      1 bean came after 2026-10-15, too late to count.
+      beans  mouldy  slaty
+    """)
+}
+
+test "a closing day may be after the year 9999" {
+  expect last_lot("9999-12-31,Ho,a,1,").contains("short of draw 1, due by 10000-01-14.\n")
 }
 
 test "a light pass that's left out of the record says so" {

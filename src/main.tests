@@ -42,7 +42,7 @@ test "grade prints every lot, and then each depot's totals" with scenarios {
           Under strict inspection, on 2026-10-03. Cut 20 of 20 beans.
           beans  mouldy  slaty
              20       0      0  not a full draw
-          The samples ran out 10 beans short of draw 1.
+          The samples ran out 10 beans short of draw 1, due by 2026-10-17.
 
         depot  passed  failed  undecided  strict lots  beans cut  ends on
         Ho          1       0          0            0         10  light
