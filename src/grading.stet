@@ -39,7 +39,7 @@ pub spec fn Grading.is_of(self, season: Season, procedure: Procedure) -> Bool {
 }
 
 pub fn grade_season(season: Season, procedure: Procedure) -> Grading {
-  spec events = Timeline(season).events
+  spec events = Timeline(season, procedure).events
   claim if succeeds { result.is_of(season, procedure) }
 
   // Every lot ends exactly once.
@@ -87,7 +87,7 @@ pub fn grade_season(season: Season, procedure: Procedure) -> Grading {
   }
 
   var grading = Grading {}
-  timeline = Timeline(season)
+  timeline = Timeline(season, procedure)
   for at, event in timeline.events {
     invariant grading.outcomes.size == lots_begun(events[..at])
     invariant every lot, outcome in grading.outcomes {

@@ -3,8 +3,10 @@
 import ./depots { Counted, Level, Rule }
 import ./grades { Grade, Grades, Limit, Margin, Tally }
 import ./inspection { Draw, Plan, Standard }
-import ./procedures { Edition, Procedure, Revision, Revisions }
+import ./procedures { DaysOpen, Edition, Procedure, Revision, Revisions, most_days_open }
 import ./words { Words, with_plain_spacing }
+
+const default_days_open: DaysOpen = 14
 
 type Parser {
   words: Words,
@@ -26,10 +28,15 @@ fn Parser.procedure(edit self) -> Procedure {
   if not @words.eat("grade") { fail @words.expected("\"tally\" or \"grade\"") }
   standard = Standard { ranking, grades: @grades() }
   @inspections()
-  if not @words.eat("start") { fail @words.expected("\"inspection\" or \"start\"") }
+  days_open = @closing()
+  if not @words.eat("start") {
+    others = if days_open is none { "\"inspection\", \"close after\" or " } else { "" }
+    fail @words.expected("{others}\"start\"")
+  }
+
   start = @defined_level()
   rules = @rules([])
-  original = Edition { standard, plans: @plans, rules }
+  original = Edition { standard, plans: @plans, days_open: days_open else default_days_open, rules }
   revisions = @revisions(original)
   if not @words.is_at_end() {
     fail @words.expected("\"switch to\", \"revised\" or the end of the file")
@@ -71,6 +78,7 @@ fn Parser.revise(edit self, edit edition: Edition) {
   if @words.eat("grade") { edition.standard.grades = @grades() }
   @inspections()
   edition.plans = @plans
+  if @closing() is some(days) { edition.days_open = days }
   edition.rules = @rules(edition.rules)
 }
 
@@ -235,6 +243,15 @@ fn Parser.margin(edit self) -> Margin {
   over = @words.percent()
   @words.need("over")
   Margin { under, over }
+}
+
+// close after 7 days
+fn Parser.closing(edit self) -> DaysOpen? {
+  if not @words.eat("close") { return none }
+  @words.need("after")
+  days = @words.whole_number("days", most_days_open)
+  if not @words.eat("day") { @words.need("days") }
+  days
 }
 
 // switch to strict when 2 of the last 5 lots failed

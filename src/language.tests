@@ -123,6 +123,45 @@ test "a revision keeps whatever it doesn't restate" {
   expect march == Edition { ..february, rules: [relax] }
 }
 
+test "lots close after 14 days unless it says otherwise, and a revision keeps the number" {
+  expect parse(small).original.days_open == 14
+  procedure = parse(
+    small.replace("start light", "close after 365# a year\n days start light") + """
+      revised 2027-01-01 inspection light draw 5 and decide
+      revised 2027-02-01 inspection light draw 9 and decide close after 0 days never switch to light
+      revised 2027-03-01
+      revised 2027-04-01 close after 1 day
+      """
+  )
+  expect procedure.original.days_open == 365
+  expect procedure.revisions.map(revision => revision.edition.days_open) == [365, 0, 0, 1]
+}
+
+test "a wrong number of days is refused with the range" {
+  number = each("366", "-1", "1.5", "1,000", "9223372036854775808", "seven", "7days")
+  message = "expected a whole number of days, from 0 to 365, but found \"{number}\""
+  expect mistake("start light", "close after {number} days start light") == "19:13: {message}"
+  expect mistake("2027-01-01", "2027-01-01 close after {number} days") == "24:32: {message}"
+}
+
+test "the days are given once, just after the inspections" {
+  expect mistake("start light", "close after 2 weeks")
+    == `19:15: expected "days", but found "weeks"`
+  expect mistake("start light", "closes after 2 days")
+    == `19:1: expected "inspection", "close after" or "start", but found "closes"`
+  expect mistake("start light", "close after 2 days close after 2 days")
+    == `19:20: expected "start", but found "close"`
+  expect mistake("inspection strict", "close after 2 days inspection strict")
+    == `15:20: expected "start", but found "inspection"`
+
+  unexpected = `expected "switch to", "revised" or the end of the file, but found`
+  expect mistake("start light", "start light close after 2 days") == "19:13: {unexpected} \"close\""
+  expect mistake("2027-01-01", "2027-01-01 close after 2 days close after 2 days")
+    == "24:39: {unexpected} \"close\""
+  expect mistake("2027-01-01", "2027-01-01 close after 2 days")
+    == "26:1: {unexpected} \"inspection\""
+}
+
 test "mistakes in a revision" {
   expect mistake("2027-01-01", "2027-02-30")
     == `24:9: expected a date like 2027-01-31, but found "2027-02-30"`

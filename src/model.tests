@@ -17,9 +17,17 @@ data Limits { mouldy: Int, other: Int }
 data Trigger { at_least: Int, window: Int, words: Text }
 
 // The parts that a revision can restate.
-type Part = ranking | limits | steps(level: Int) | triggers(level: Int)
+type Part = ranking | limits | steps(level: Int) | closing | triggers(level: Int)
 
-const parts: List<Part> = [:ranking, :limits, :steps(0), :steps(1), :triggers(0), :triggers(1)]
+const parts: List<Part> = [
+  :ranking,
+  :limits,
+  :steps(0),
+  :steps(1),
+  :closing,
+  :triggers(0),
+  :triggers(1),
+]
 
 data Rules {
   since: Int = 0,
@@ -27,6 +35,7 @@ data Rules {
   ranking: List<Text> = defect_names,
   limits: List<Limits> = [],                 // for the grades g0 and g1, which pass. g2 fails.
   steps: List<List<Step>> = [[], []],        // for light, and then strict
+  days_open: Int? = none,                    // if any edition has given them
   triggers: List<List<Trigger>> = [[], []],  // for a switch to light, and then to strict
 }
 
@@ -60,7 +69,8 @@ fn random_triggers(edit rng: Rng, level: Int) -> List<Trigger> {
   triggers
 }
 
-// The original states every part, and a revision states about half of them.
+// The original states every part, though it may leave out its closing. A revision states about
+// half.
 fn random_rules(edit rng: Rng, since: Int, earlier: Rules) -> Rules {
   var rules = Rules { ..earlier, since, stated: parts.filter(_ => since == 0 or rng.below(2) == 0) }
   for part in copy rules.stated {
@@ -70,6 +80,7 @@ fn random_rules(edit rng: Rng, since: Int, earlier: Rules) -> Rules {
         Limits { mouldy: random_percent(edit rng, 8), other: random_percent(edit rng, 11) }
       })
       :steps(level) => rules.steps[level] = random_steps(edit rng)
+      :closing => if since > 0 or rng.below(4) > 0 { rules.days_open = rng.below(6) }
       :triggers(level) => rules.triggers[level] = random_triggers(edit rng, level)
     }
   }
@@ -111,6 +122,7 @@ fn part_text(rules: Rules, part: Part) -> Text {
     }
     :steps(level) =>
       "inspection {level_names[level]}\n" + rules.steps[level].map(step_text).join("")
+    :closing => rules.days_open.map(days => "close after {days} days\n") else ""
     :triggers(level) => {
       switch = "switch to {level_names[level]}"
       if rules.triggers[level].is_empty() { return "never {switch}\n" }
@@ -129,7 +141,7 @@ fn rules_text(rules: Rules, start: Int) -> Text {
   for part in rules.stated {
     text.add(part_text(rules, part))
     if is_original and part == :ranking { text.add("tally other = slaty + flat\n") }
-    if is_original and part == :steps(1) { text.add("start {level_names[start]}\n") }
+    if is_original and part == :closing { text.add("start {level_names[start]}\n") }
   }
 
   text
@@ -148,7 +160,11 @@ fn delivery_text(delivery: Delivery) -> Text {
 data Bench {
   rules: Rules,
   level: Int,
+  began: Int,
   closes: Int,
+  last_cut: Int = 0,  // the day of the last sample that was cut
+  supplied: Int = 0,
+  late: Int = 0,
   cut: Int = 0,
   mouldy: Int = 0,
   other: Int = 0,
@@ -235,8 +251,12 @@ fn model(editions: [Rules], start: Int, deliveries: [Delivery]) -> Run {
     for delivery in deliveries.filter(delivery => delivery.day == day) {
       key = (delivery.depot, delivery.lot)
       level = run.histories[delivery.depot].level
-      edit bench = run.benches.get_or_insert(key, Bench { rules, level, closes: day + 14 })
+      closes = day + (rules.days_open else 14)
+      edit bench = run.benches.get_or_insert(key, Bench { rules, level, began: day, closes })
+      bench.supplied += delivery.beans.size
+      if day > bench.closes { bench.late += delivery.beans.size }
       if bench.is_done { continue }
+      bench.last_cut = day
       for bean in delivery.beans {
         if bench.rank is none { bench.rank = bench.cut_open(bean) }
       }
@@ -377,6 +397,35 @@ fn Bench.reasons(self) -> List<Text> {
   lines
 }
 
+fn date_text(day: Int) -> Text {
+  if day <= 31 { "2026-10-{day.zero_pad(2)}" } else { "2026-11-{(day - 31).zero_pad(2)}" }
+}
+
+fn beans_text(beans: Int) -> Text {
+  if beans == 1 { "1 bean" } else { "{beans} beans" }
+}
+
+// Returns the lines that say when a lot's beans came, and when any that it lacked were due.
+fn Bench.dates(self) -> List<Text> {
+  var under = "Under {level_names[@level]} inspection"
+  if @rules.since > 0 { under.add(" as revised {date_text(@rules.since)}") }
+  under.add(if @last_cut == @began { ", on " } else { ", {date_text(@began)} to " })
+  var lines: List<Text> = ["{under}{date_text(@last_cut)}. Cut {@cut} of {@supplied} beans."]
+  if @late > 0 {
+    lines.push("{beans_text(@late)} came after {date_text(@closes)}, too late to count.")
+  }
+
+  if @rank is not none { return lines }
+  var drawn = 0, draws = 0
+  while drawn <= @cut {
+    drawn += @rules.steps[@level][draws].beans
+    draws += 1
+  }
+
+  short = "{beans_text(drawn - @cut)} short of draw {draws}"
+  lines + ["The samples ran out {short}, due by {date_text(@closes)}."]
+}
+
 // These seasons are too small for a total to have a comma.
 fn totals(benches: [Bench]) -> Text {
   passed = benches.count(bench => bench.rank == 0 or bench.rank == 1)
@@ -391,7 +440,7 @@ fn printed_lines(output: Str) -> List<Text> {
   output.lines().filter(line => not line.is_blank()).map(line => line.words().list().join(" "))
 }
 
-test "a random season's report has each lot's grade and reasons, and each depot's totals" {
+test "a random season's report has each lot's grade, dates and reasons, and each depot's totals" {
   var rng = random.new(u64(each(400..600)))
   scheme = random_scheme(edit rng)
   deliveries = random_deliveries(edit rng)
@@ -400,7 +449,7 @@ test "a random season's report has each lot's grade and reasons, and each depot'
   for (depot, lot) in run.ended {
     bench = run.benches[(depot, lot)]
     lots.push("{depot} lot {lot}: {outcome_words(bench.rank)}")
-    lots += bench.reasons()
+    lots += bench.dates() + bench.reasons()
   }
 
   for depot, history in run.histories {
@@ -416,7 +465,9 @@ test "a random season's report has each lot's grade and reasons, and each depot'
   procedure = language.parse(scheme.source())
   lines = printed_lines(season_report(season, procedure, grade_season(season, procedure)))
   expect lines.filter(line => {
-    line.words().get(1) == "lot" or line.starts_with("Meets") or line.starts_with("Misses")
+    line.words().get(1) == "lot"
+      or line.words().first() is some("Under" | "The" | "Meets" | "Misses")
+      or line.contains("too late")
   }) == lots
 
   expect lines.last_items(table.size + 1)

@@ -3,8 +3,17 @@ import ./days { Day }
 import ./depots { Level, Rule }
 import ./inspection { Plan, Standard }
 
+// How many days after its first sample a lot closes.
+pub const most_days_open = 365
+pub type DaysOpen = Int where 0 <= it <= most_days_open
+
 // There's a plan for every level that a depot can start at or be switched to.
-pub data Edition { standard: Standard, plans: Map<Level, Plan>, rules: List<Rule> }
+pub data Edition {
+  standard: Standard,
+  plans: Map<Level, Plan>,
+  days_open: DaysOpen,
+  rules: List<Rule>,
+}
 
 // The edition is complete: it includes whatever the revision left as it was.
 pub data Revision { since: Day, edition: Edition }

@@ -1,9 +1,8 @@
 // When each lot closes, and the order in which a season's samples and closings happen.
 import ./beans { BeanCount }
 import ./days { Day }
+import ./procedures { Procedure }
 import ./samples { Sample, Season }
-
-const days_open = 14
 
 // A lot's closing day, how many of its beans had come by then, and when the last of those came.
 pub data Deadline { day: Day, in_time: BeanCount, latest: Day }
@@ -29,8 +28,8 @@ pub type Timeline {
   pub readonly events: List<Event>,
 }
 
-pub fn Timeline.new(season: Season) -> Timeline {
-  deadlines = find_deadlines(season)
+pub fn Timeline.new(season: Season, procedure: Procedure) -> Timeline {
+  deadlines = find_deadlines(season, procedure)
   var events = season.samples.map(sample => Event.sample(sample))
   for lot, deadline in deadlines { events.push(:closing(lot, deadline.day)) }
 
@@ -39,9 +38,10 @@ pub fn Timeline.new(season: Season) -> Timeline {
   Timeline { deadlines, events }
 }
 
-fn find_deadlines(season: Season) -> List<Deadline> {
+fn find_deadlines(season: Season, procedure: Procedure) -> List<Deadline> {
   var deadlines = season.lots.map(lot => {
-    Deadline { day: lot.began.plus(days_open), in_time: 0, latest: lot.began }
+    day = lot.began.plus(procedure.edition_on(lot.began).days_open)
+    Deadline { day, in_time: 0, latest: lot.began }
   })
 
   for sample in season.samples {

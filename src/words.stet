@@ -96,6 +96,22 @@ pub fn Words.count(edit self, noun: Str) -> Int {
   })
 }
 
+// The number runs to the next space or comment, so that 1,000 or 1.5 is refused whole, with the
+// range.
+pub fn Words.whole_number(edit self, noun: Str, most: Int) -> Int {
+  claim if succeeds { 0 <= result <= most }
+
+  _ = @mark()
+  var ahead = copy @scanner
+  digits = ahead.eat_chars_while(char => not char.is_space() and char != '#')
+  if digits.parse_digits(10) is some(number) and number <= most {
+    @scanner = ahead
+    return number
+  }
+
+  fail @expected("a whole number of {noun}, from 0 to {most}")
+}
+
 pub fn Words.date(edit self) -> Day { @value("a date like 2027-01-31", word => Day.read(word)) }
 
 pub fn Words.percent(edit self) -> Percent {
