@@ -36,9 +36,8 @@ test "an undecided lot tightens a depot only if a rule counts it" {
   expect levels(:light, "fuu", [Rule { ..two_of_five_fail, counted: :undecided }]) == "lls"
 }
 
-// NOTES.md asks the owner about this.
-test "undecided lots push a failure out of the window, as passes do" {
-  expect levels(:light, "fuuuuf") == "llllll"
+test "undecided lots don't push a failure out of the window" {
+  expect levels(:light, "fuuuuf") == "llllls"
 }
 
 test "a switch starts a fresh record" { expect levels(:light, "ffpppff") == "lssslls" }
