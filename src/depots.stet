@@ -57,6 +57,18 @@ spec fn is_met(rule: Rule, record: [Entry]) -> Bool {
     and counted_lots(rule, record).size >= rule.at_least
 }
 
+// Wherever an undecided lot comes before the latest one, it makes no difference to a rule that
+// counts failures.
+pub proof fn undecided_lots_hide_no_failure(
+  rule: Rule,
+  before: [Entry],
+  lot: Entry,
+  after: [Entry],
+) {
+  require rule.counted is :failed, lot.verdict is :undecided, not after.is_empty()
+  claim is_met(rule, before + [lot] + after) == is_met(rule, before + after)
+}
+
 // A depot as claims see it, so that they can follow one through a season.
 pub spec data History { level: Level, record: List<Entry> }
 

@@ -40,6 +40,22 @@ test "undecided lots don't push a failure out of the window" {
   expect levels(:light, "fuuuuf") == "llllls"
 }
 
+test "a rule on failures tightens a depot at the same lot, whatever undecided lots come between" {
+  window = each(1..=4)
+  rules = [Rule { at_least: each(1..=window), window, counted: :failed }]
+
+  // These are all the ways in which six lots can end.
+  for way in 0..3.pow(6) {
+    var all_lots = "", graded = ""
+    for place in 0..6 {
+      letter = "pfu"[way / 3.pow(place) % 3]
+      all_lots.push(letter)
+      if letter != 'u' { graded.push(letter) }
+      expect levels(:light, all_lots, rules).has('s') == levels(:light, graded, rules).has('s')
+    }
+  }
+}
+
 test "a switch starts a fresh record" { expect levels(:light, "ffpppff") == "lssslls" }
 
 test "a switch names the lots that caused it" {
