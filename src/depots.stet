@@ -4,7 +4,7 @@ import ./inspection { Verdict }
 pub type Level = light | strict
 
 // The lots that a rule counts. A rule can't relax a depot for anything but passes. A lot that it
-// doesn't count still takes a place in its window.
+// doesn't count still takes a place in its window, except that `failed` skips undecided lots.
 pub table Counted | words: Str       | switches_to: Level {
   passed          | "passed"         | :light
   failed          | "failed"         | :strict
@@ -45,9 +45,14 @@ pub type Depot { pub readonly level: Level, record: List<Entry> }
 
 pub fn Depot.new(level: Level) -> Depot { Depot { level, record: [] } }
 
+spec fn graded(record: [Entry]) -> [Entry] {
+  record.filter(entry => entry.verdict is not :undecided)
+}
+
 // The lots in the rule's window that are of the kind that it counts.
 spec fn counted_lots(rule: Rule, record: [Entry]) -> [Entry] {
-  record[max(record.size - rule.window, 0)..].filter(entry => includes(rule.counted, entry.verdict))
+  lots = if rule.counted is :failed { graded(record) } else { record }
+  lots[max(lots.size - rule.window, 0)..].filter(entry => includes(rule.counted, entry.verdict))
 }
 
 // A rule is only met by a lot that it counts, so that a switch never follows a contrary result.
@@ -99,6 +104,18 @@ pub spec fn History.reports(self, switch: Switch?, entry: Entry, rules: [Rule]) 
     and lots == counted_lots(rule, @record + [entry]).map(each => each.lot)
 }
 
+// Returns the end of the record that has its last `count` graded lots. It's searched from the end,
+// so that a long record isn't read again for each failure.
+fn back_to_graded(record: [Entry], count: Int) -> [Entry] {
+  var start = record.size, found = 0
+  while start > 0 and found < count {
+    start -= 1
+    if record[start].verdict is not :undecided { found += 1 }
+  }
+
+  record[start..]
+}
+
 fn Rule.apply(self, record: [Entry]) -> Switch? {
   claim (result is not none) == is_met(self, record)
   claim if result is some(switch) { switch.rule == self and switch.lots.size >= @at_least }
@@ -112,7 +129,13 @@ fn Rule.apply(self, record: [Entry]) -> Switch? {
 
   latest = try record.last()
   if not includes(@counted, latest.verdict) { return none }
-  matching = record.last_items(@window).filter(entry => includes(@counted, entry.verdict))
+  recent = if @counted is :failed {
+    back_to_graded(record, @window)
+  } else {
+    record.last_items(@window)
+  }
+
+  matching = recent.filter(entry => includes(@counted, entry.verdict))
   if matching.size < @at_least { return none }
 
   // The passes in the window are among those of the whole record.

@@ -40,6 +40,13 @@ test "undecided lots don't push a failure out of the window" {
   expect levels(:light, "fuuuuf") == "llllls"
 }
 
+test "passes still use up a window of failures, and undecided lots any other window" {
+  expect levels(:light, "fupupupuf") == "lllllllls"
+  expect levels(:light, "fupupupupf") == "llllllllll"
+  expect levels(:light, "uuf", [Rule { at_least: 3, window: 3, counted: :not_passed }]) == "lls"
+  expect levels(:light, "ufffu", [Rule { at_least: 2, window: 4, counted: :undecided }]) == "lllll"
+}
+
 test "a rule on failures tightens a depot at the same lot, whatever undecided lots come between" {
   window = each(1..=4)
   rules = [Rule { at_least: each(1..=window), window, counted: :failed }]

@@ -215,7 +215,8 @@ fn History.note(edit self, grade: Str, lot_level: Int, rules: Rules) {
   if @level == 1 and lot_level == 0 and is_counted(grade, "passed") { return }
   @grades.push(grade)
   is_triggered = rules.triggers[1 - @level].any(trigger => {
-    hits = @grades.last_items(trigger.window).count(each => is_counted(each, trigger.words))
+    seen = @grades.filter(each => each != "none" or trigger.words != "failed")
+    hits = seen.last_items(trigger.window).count(each => is_counted(each, trigger.words))
     is_counted(grade, trigger.words) and hits >= trigger.at_least
   })
 
