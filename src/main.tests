@@ -98,3 +98,321 @@ test "a reader that goes away ends the tool with 141" with scenarios {
     expect process.wait_for_exit(1m) == 141
   })
 }
+
+// The start of a procedure, as far as its inspections.
+const mould_only = """
+  defects mouldy
+  grade I passes if mouldy <= 10%
+  grade reject fails otherwise
+  inspection light
+    draw 10 and decide if clear by 5%
+    draw 10 and decide
+  inspection strict
+    draw 20 and decide
+
+  """
+
+// Runs a command on these rows, and on a procedure that ends in each of these ways.
+fn run_on(command: Str, rows: Str, endings: [(Text, Text)]) -> CommandResult {
+  write_file("s.csv", header + rows)
+  for (name, ending) in endings { write_file(name, mould_only + ending) }
+  run_command("{command} s.csv {endings.map(((name, _)) => name).join(" ")}")
+}
+
+test "a late bean is shown, and changes no grade" with scenarios {
+  rows = """
+    2026-10-01,Ho,A,10,#1 mouldy
+    2026-11-01,Ho,B,20,#11 mouldy; #12 mouldy; #13 mouldy; #14 mouldy; #15 mouldy
+    2027-01-09,Ho,A,1,
+    """
+  rules = """
+    start light
+    switch to strict when 1 of the last 3 lots did not pass
+    """
+  with_tool(() => {
+    expect run_on("grade", rows, [("p.cut", rules)]) == CommandResult {
+      stdout: """
+        Ho lot A: undecided
+          Under light inspection, on 2026-10-01. Cut 10 of 11 beans.
+          1 bean came after 2026-10-15, too late to count.
+          beans  mouldy
+             10       1  borderline for I on mouldy
+          The samples ran out 10 beans short of draw 2, due by 2026-10-15.
+          Ho switches to strict: 1 of the last 3 lots did not pass (A).
+
+        Ho lot B: grade reject, failed
+          Under strict inspection, on 2026-11-01. Cut 20 of 20 beans.
+          beans  mouldy
+             20       5  settled
+          Misses I: mouldy 5 > 2 (10%)
+
+        depot  passed  failed  undecided  strict lots  beans cut  ends on
+        Ho          0       1          1            1         30  strict
+        total       0       1          1            1         30
+
+        """,
+    }
+  })
+}
+
+test "undecided lots don't hide a failure from its rule" with scenarios {
+  rows = """
+    2026-10-01,Ho,A,10,#1 mouldy; #2 mouldy; #3 mouldy
+    2026-10-02,Ho,U1,1,
+    2026-10-02,Ho,U2,1,
+    2026-10-02,Ho,U3,1,
+    2026-10-02,Ho,U4,1,
+    2026-11-01,Ho,B,10,#1 mouldy; #2 mouldy; #3 mouldy
+    """
+  rules = """
+    start light
+    switch to strict when 2 of the last 5 lots failed
+    """
+  with_tool(() => {
+    expect run_on("grade", rows, [("p.cut", rules)]) == CommandResult {
+      stdout: """
+        Ho lot A: grade reject, failed
+          Under light inspection, on 2026-10-01. Cut 10 of 10 beans.
+          beans  mouldy
+             10       3  settled
+          Misses I: mouldy 3 > 1 (10%)
+
+        Ho lot U1: undecided
+          Under light inspection, on 2026-10-02. Cut 1 of 1 beans.
+          beans  mouldy
+              1       0  not a full draw
+          The samples ran out 9 beans short of draw 1, due by 2026-10-16.
+
+        Ho lot U2: undecided
+          Under light inspection, on 2026-10-02. Cut 1 of 1 beans.
+          beans  mouldy
+              1       0  not a full draw
+          The samples ran out 9 beans short of draw 1, due by 2026-10-16.
+
+        Ho lot U3: undecided
+          Under light inspection, on 2026-10-02. Cut 1 of 1 beans.
+          beans  mouldy
+              1       0  not a full draw
+          The samples ran out 9 beans short of draw 1, due by 2026-10-16.
+
+        Ho lot U4: undecided
+          Under light inspection, on 2026-10-02. Cut 1 of 1 beans.
+          beans  mouldy
+              1       0  not a full draw
+          The samples ran out 9 beans short of draw 1, due by 2026-10-16.
+
+        Ho lot B: grade reject, failed
+          Under light inspection, on 2026-11-01. Cut 10 of 10 beans.
+          beans  mouldy
+             10       3  settled
+          Misses I: mouldy 3 > 1 (10%)
+          Ho switches to strict: 2 of the last 5 lots failed (A, B).
+
+        depot  passed  failed  undecided  strict lots  beans cut  ends on
+        Ho          0       2          4            0         24  strict
+        total       0       2          4            0         24
+
+        """,
+    }
+  })
+}
+
+test "a lot takes beans on its closing day, and ends after that day's samples" with scenarios {
+  rows = """
+    2026-10-01,Ho,A,10,#1 mouldy
+    2026-10-01,Ho,B,10,#1 mouldy
+    2026-10-03,Ho,B,4,
+    2026-10-04,Ho,A,10,
+    2026-10-04,Ho,C,20,
+    2026-10-05,Ho,B,6,
+    2026-10-05,Ho,D,20,
+    """
+  rules = """
+    close after 3 days
+    start light
+    switch to strict when 1 of the last 3 lots did not pass
+    """
+  with_tool(() => {
+    expect run_on("grade", rows, [("p.cut", rules)]) == CommandResult {
+      stdout: """
+        Ho lot A: grade I, passed
+          Under light inspection, 2026-10-01 to 2026-10-04. Cut 20 of 20 beans.
+          beans  mouldy
+             10       1  borderline for I on mouldy
+             20       1  settled
+          Meets I: mouldy 1 <= 2 (10%)
+
+        Ho lot C: grade I, passed
+          Under light inspection, on 2026-10-04. Cut 10 of 20 beans.
+          beans  mouldy
+             10       0  settled
+          Meets I: mouldy 0 <= 1 (10%)
+
+        Ho lot B: undecided
+          Under light inspection, 2026-10-01 to 2026-10-03. Cut 14 of 20 beans.
+          6 beans came after 2026-10-04, too late to count.
+          beans  mouldy
+             10       1  borderline for I on mouldy
+             14       1  not a full draw
+          The samples ran out 6 beans short of draw 2, due by 2026-10-04.
+          Ho switches to strict: 1 of the last 3 lots did not pass (B).
+
+        Ho lot D: grade I, passed
+          Under strict inspection, on 2026-10-05. Cut 20 of 20 beans.
+          beans  mouldy
+             20       0  settled
+          Meets I: mouldy 0 <= 2 (10%)
+
+        depot  passed  failed  undecided  strict lots  beans cut  ends on
+        Ho          3       0          1            1         64  strict
+        total       3       0          1            1         64
+
+        """,
+    }
+  })
+}
+
+test "each lot closes by its own revision, even after the file's last date" with scenarios {
+  rows = """
+    2026-10-08,Ho,A,10,#1 mouldy
+    2026-10-10,Ho,B,10,#1 mouldy
+    2026-10-12,Ho,B,10,
+    2026-10-21,Ho,C,5,
+    """
+  rules = """
+    start light
+    switch to strict when 3 of the last 3 lots failed
+    revised 2026-10-10
+    close after 1 day
+    revised 2026-10-22
+    switch to strict when 3 of the last 3 lots were undecided
+    """
+  with_tool(() => {
+    expect run_on("grade", rows, [("p.cut", rules)]) == CommandResult {
+      stdout: """
+        Ho lot B: undecided
+          Under light inspection as revised 2026-10-10, on 2026-10-10. Cut 10 of 20 beans.
+          10 beans came after 2026-10-11, too late to count.
+          beans  mouldy
+             10       1  borderline for I on mouldy
+          The samples ran out 10 beans short of draw 2, due by 2026-10-11.
+
+        Ho lot A: undecided
+          Under light inspection, on 2026-10-08. Cut 10 of 10 beans.
+          beans  mouldy
+             10       1  borderline for I on mouldy
+          The samples ran out 10 beans short of draw 2, due by 2026-10-22.
+
+        Ho lot C: undecided
+          Under light inspection as revised 2026-10-10, on 2026-10-21. Cut 5 of 5 beans.
+          beans  mouldy
+              5       0  not a full draw
+          The samples ran out 5 beans short of draw 1, due by 2026-10-22.
+          Ho switches to strict: 3 of the last 3 lots were undecided (B, A, C).
+
+        depot  passed  failed  undecided  strict lots  beans cut  ends on
+        Ho          0       0          3            0         25  strict
+        total       0       0          3            0         25
+
+        """,
+    }
+  })
+}
+
+test "with 0 days, a lot closes on the day that it began, and can still break a run"
+    with scenarios {
+  rows = """
+    2026-10-01,Ho,A,20,
+    2026-10-02,Ho,B,5,
+    2026-10-03,Ho,C,20,
+    2026-10-04,Ho,D,20,
+    2026-12-01,Ho,A,20,#1 mouldy; #2 mouldy; #3 mouldy; #4 mouldy; #5 mouldy
+    """
+  rules = """
+    close after 0 days
+    start strict
+    switch to light when 2 of the last 2 lots passed
+    """
+  with_tool(() => {
+    expect run_on("grade", rows, [("p.cut", rules)]) == CommandResult {
+      stdout: """
+        Ho lot A: grade I, passed
+          Under strict inspection, on 2026-10-01. Cut 20 of 40 beans.
+          20 beans came after 2026-10-01, too late to count.
+          beans  mouldy
+             20       0  settled
+          Meets I: mouldy 0 <= 2 (10%)
+
+        Ho lot B: undecided
+          Under strict inspection, on 2026-10-02. Cut 5 of 5 beans.
+          beans  mouldy
+              5       0  not a full draw
+          The samples ran out 15 beans short of draw 1, due by 2026-10-02.
+
+        Ho lot C: grade I, passed
+          Under strict inspection, on 2026-10-03. Cut 20 of 20 beans.
+          beans  mouldy
+             20       0  settled
+          Meets I: mouldy 0 <= 2 (10%)
+
+        Ho lot D: grade I, passed
+          Under strict inspection, on 2026-10-04. Cut 20 of 20 beans.
+          beans  mouldy
+             20       0  settled
+          Meets I: mouldy 0 <= 2 (10%)
+          Ho switches to light: 2 of the last 2 lots passed (C, D).
+
+        depot  passed  failed  undecided  strict lots  beans cut  ends on
+        Ho          3       0          1            4         65  light
+        total       3       0          1            4         65
+
+        """,
+    }
+  })
+}
+
+test "compare closes lots by each procedure's own days" with scenarios {
+  rows = """
+    2026-10-01,Ho,A,10,#1 mouldy
+    2026-10-05,Ho,B,20,#11 mouldy; #12 mouldy; #13 mouldy; #14 mouldy; #15 mouldy
+    2026-10-08,Ho,A,10,
+    """
+  slow = """
+    start light
+    switch to strict when 1 of the last 3 lots did not pass
+    """
+  quick = """
+    close after 2 days
+    start light
+    switch to strict when 1 of the last 3 lots did not pass
+    """
+  with_tool(() => {
+    expect run_on("compare", rows, [("slow.cut", slow), ("quick.cut", quick)]) == CommandResult {
+      stdout: """
+        2 lots, with 40 beans supplied.
+
+        procedure  passed  failed  undecided  strict lots  beans cut  beans needed  against the first
+        slow.cut        2       0          0            0         30            30
+        quick.cut       0       1          1            1         30            40  10 more
+
+        An undecided lot needs at least the draw that ran out, and at most every draw.
+        Deciding it could also change how its depot's later lots are inspected.
+
+        The results differ on 2 lots:
+        depot  lot  slow.cut         quick.cut
+        Ho     A    grade I, passed  undecided
+        Ho     B    grade I, passed  grade reject, failed
+
+        """,
+    }
+  })
+}
+
+test "more than 365 days is a mistake" with scenarios {
+  rules =
+    "close after 366 days\nstart light\nswitch to strict when 1 of the last 3 lots did not pass"
+  with_tool(() => {
+    expect run_on("grade", "2026-10-01,Ho,A,10,", [("p.cut", rules)])
+      == refusal(1, `p.cut:9:13: expected a whole number of days, from 0 to 365, but found "366"`)
+  })
+}
