@@ -104,15 +104,29 @@ pub spec fn History.reports(self, switch: Switch?, entry: Entry, rules: [Rule]) 
     and lots == counted_lots(rule, @record + [entry]).map(each => each.lot)
 }
 
+proof fn failures_are_graded(record: [Entry], counted: Counted) {
+  claim if counted is :failed {
+    record.filter(entry => includes(counted, entry.verdict))
+      == graded(record).filter(entry => includes(counted, entry.verdict))
+  }
+}
+
 // Returns the end of the record that has its last `count` graded lots. It's searched from the end,
 // so that a long record isn't read again for each failure.
 fn back_to_graded(record: [Entry], count: Int) -> [Entry] {
+  require count >= 0
+  claim graded(result) == graded(record)[max(graded(record).size - count, 0)..]
+
   var start = record.size, found = 0
   while start > 0 and found < count {
+    invariant found == graded(record[start..]).size and found <= count
+
     start -= 1
     if record[start].verdict is not :undecided { found += 1 }
   }
 
+  prove record == record[..start] + record[start..]
+  prove graded(record) == graded(record[..start]) + graded(record[start..])
   record[start..]
 }
 
@@ -136,6 +150,8 @@ fn Rule.apply(self, record: [Entry]) -> Switch? {
   }
 
   matching = recent.filter(entry => includes(@counted, entry.verdict))
+  proof failures_are_graded(recent, @counted)
+  prove matching == counted_lots(self, record)
   if matching.size < @at_least { return none }
 
   // The passes in the window are among those of the whole record.

@@ -6,7 +6,9 @@ import ./depots { Depot, Entry, History, Level, Switch }
 import ./inspection { Inspection, inspect }
 import ./procedures { Procedure }
 import ./samples { Lot, Mistake, Season }
-import ./timeline { Deadline, Event, Timeline, lots_begun }
+import ./timeline {
+  Deadline, Event, Timeline, begin_in_order, closing_day, lots_begun, times_brought, times_closed,
+}
 
 // A lot's inspection, and the level that its depot was at when it began.
 pub data Outcome { level: Level, deadline: Deadline, inspection: Inspection }
@@ -41,6 +43,11 @@ pub spec fn Grading.is_of(self, season: Season, procedure: Procedure) -> Bool {
 pub fn grade_season(season: Season, procedure: Procedure) -> Grading {
   spec events = Timeline(season, procedure).events
   claim if succeeds { result.is_of(season, procedure) }
+  claim if succeeds {
+    every at, outcome in result.outcomes {
+      outcome.deadline == Timeline(season, procedure).deadlines[at]
+    }
+  }
 
   // Every lot ends exactly once.
   claim if succeeds {
@@ -48,6 +55,19 @@ pub fn grade_season(season: Season, procedure: Procedure) -> Grading {
   }
 
   claim if succeeds { result.ends_on_time(events) }
+
+  // A bean that comes after its lot's closing day is never cut, and a lot is only undecided if
+  // every bean that came by then was.
+  claim if succeeds {
+    every sample in season.samples {
+      inspection = result.outcomes[sample.lot].inspection
+      if sample.date.number > closing_day(season.lots[sample.lot], procedure) {
+        inspection.cut < sample.first
+      } else {
+        inspection.verdict is not :undecided or sample.last <= inspection.cut
+      }
+    }
+  }
 
   // Each depot's record comes from its own lots, and sets the level of each lot that begins.
   claim if succeeds {
@@ -68,7 +88,7 @@ pub fn grade_season(season: Season, procedure: Procedure) -> Grading {
   // Whatever the rules say, a depot is never trusted or suspected for another depot's lots, and
   // never trusted for a lot that failed or ran out.
   claim if succeeds { has_only_earned_levels(season, procedure, result.outcomes) } by {
-    levels_are_earned(events, season, procedure, result.outcomes)
+    levels_are_earned(Timeline(season, procedure), season, procedure, result.outcomes)
   }
 
   // No flawed bean is taken for a sound one. A season is only refused for an unranked defect.
@@ -96,14 +116,19 @@ pub fn grade_season(season: Season, procedure: Procedure) -> Grading {
 
     invariant every earlier in events[..at] { earlier.lot() < grading.outcomes.size }
     invariant every lot, outcome in grading.outcomes {
-      lot < season.lots.size and 1 <= outcome.inspection.cut <= season.lots[lot].beans.supplied
+      lot < season.lots.size
+        and outcome.deadline == timeline.deadlines[lot]
+        and 1 <= outcome.inspection.cut <= outcome.deadline.in_time
     }
 
     invariant every ending in grading.endings { ending.lot < grading.outcomes.size }
-    invariant every lot in 0..grading.outcomes.size {
-      grading.endings.count(ending => ending.lot == lot) == events[..at].count(
-        earlier => earlier.lot() == lot and is_final(earlier, grading.outcomes)
-      )
+    invariant every lot, outcome in grading.outcomes {
+      grading.endings.count(ending => ending.lot == lot)
+        == if outcome.inspection.verdict is :undecided {
+          times_closed(events[..at], lot)
+        } else {
+          times_brought(events[..at], lot, outcome.inspection.cut)
+        }
     }
 
     invariant grading.ends_on_time(events[..at])
@@ -120,8 +145,21 @@ pub fn grade_season(season: Season, procedure: Procedure) -> Grading {
     // The event may add an outcome, which leaves the replay of the earlier events as it was.
     spec before = grading.outcomes
     lot = event.lot()
+    prove events[..at + 1] == events[..at] + [event]
+    prove if lot == before.size {
+      times_closed(events[..at], lot) == 0
+        and grading.endings.count(ending => ending.lot == lot) == 0
+        and every bean: Int { times_brought(events[..at], lot, bean) == 0 }
+    }
+
     grading.handle(event, proof_only(at), season.lots[lot], timeline.deadlines[lot], procedure)
     proof later_lots_change_no_history(at, events, season, procedure, before, grading.outcomes)
+  }
+
+  // A lot has ended as often as it has closed or its last cut bean has come, and each happens once.
+  prove events[..events.size] == events
+  prove every lot, outcome in grading.outcomes {
+    times_closed(events, lot) == 1 and times_brought(events, lot, outcome.inspection.cut) == 1
   }
 
   grading
@@ -204,8 +242,9 @@ fn Grading.handle(
 
 // A graded lot ends when its last cut bean arrives. Any other stays open until it closes.
 fn ends(event: Event, inspection: Inspection) -> Bool {
+  is_undecided = inspection.verdict is :undecided
   match event {
-    :sample(sample) => inspection.rank is not none and sample.first <= inspection.cut <= sample.last
-    :closing(_, _) => inspection.rank is none
+    :sample(sample) => not is_undecided and sample.first <= inspection.cut <= sample.last
+    :closing(_, _) => is_undecided
   }
 }

@@ -39,7 +39,7 @@ spec fn history(
 
   event = events.get(count - 1) else return History { level: procedure.start, record: [] }
   before = history(depot, count - 1, events, season, procedure, outcomes)
-  lot = season.lots[event.lot()]
+  lot = season.lots.get(event.lot()) else return before
   if lot.depot != depot or not is_final(event, outcomes) { return before }
   before.after(entry_for(lot, outcomes[event.lot()]), procedure.edition_on(event.date()).rules)
 }
@@ -61,8 +61,8 @@ spec fn has_levels(
   every at, event in events {
     if at < count and event.begins_lot() {
       outcomes.get(event.lot()) is some(outcome)
-        and outcome.level
-          == history(season.lots[event.lot()].depot, at, events, season, procedure, outcomes).level
+        and season.lots.get(event.lot()) is some(lot)
+        and outcome.level == history(lot.depot, at, events, season, procedure, outcomes).level
     }
   }
 }
@@ -145,6 +145,7 @@ proof fn switches_are_earned(
   outcomes: [Outcome],
 ) {
   require 0 <= count <= events.size, outcomes.size == season.lots.size
+  require begin_in_order(events)
   require has_levels(outcomes, events.size, events, season, procedure)
   decreases count
 
@@ -158,19 +159,23 @@ proof fn switches_are_earned(
 }
 
 proof fn levels_are_earned(
-  events: [Event],
+  timeline: Timeline,
   season: Season,
   procedure: Procedure,
   outcomes: [Outcome],
 ) {
-  require outcomes.size == season.lots.size
+  spec events = timeline.events
+
+  require outcomes.size == season.lots.size, timeline.deadlines.size == season.lots.size
   require has_levels(outcomes, events.size, events, season, procedure)
+
   claim has_only_earned_levels(season, procedure, outcomes)
 
   // Every lot has a first sample, and gets the level that its depot had before that one.
   prove every at, lot in season.lots {
     is_earned(lot.depot, outcomes[at].level, at, procedure.start, season.lots, outcomes)
   } by {
+    prove times_brought(events, at, 1) == 1
     if events.find_where(event => event.brings(at, 1)) is some(first) {
       switches_are_earned(lot.depot, first, events, season, procedure, outcomes)
     }
