@@ -125,8 +125,6 @@ fn back_to_graded(record: [Entry], count: Int) -> [Entry] {
     if record[start].verdict is not :undecided { found += 1 }
   }
 
-  prove record == record[..start] + record[start..]
-  prove graded(record) == graded(record[..start]) + graded(record[start..])
   record[start..]
 }
 
@@ -151,7 +149,6 @@ fn Rule.apply(self, record: [Entry]) -> Switch? {
 
   matching = recent.filter(entry => includes(@counted, entry.verdict))
   proof failures_are_graded(recent, @counted)
-  prove matching == counted_lots(self, record)
   if matching.size < @at_least { return none }
 
   // The passes in the window are among those of the whole record.

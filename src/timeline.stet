@@ -51,22 +51,14 @@ pub fn Timeline.new(season: Season, procedure: Procedure) -> Timeline {
 
   deadlines = find_deadlines(season, procedure)
   var events = season.samples.map(sample => Event.sample(sample))
-  for lot, deadline in deadlines {
-    invariant every other: Int {
-      times_closed(events, other) == if 0 <= other < lot { 1 } else { 0 }
-    }
-
-    events.push(:closing(lot, deadline.day))
-  }
+  for lot, deadline in deadlines { events.push(:closing(lot, deadline.day)) }
 
   // The sort is stable, so a day's samples come first, and then its lots close as they began.
   spec unsorted = events
   events.sort_by_int(event => event.date().number)
-  prove are_in_order(events)
   proof samples_stay_in_order(events, unsorted, season)
   proof lots_begin_in_order(events, season)
   proof samples_begin_the_lots(events)
-  prove every lot in 0..deadlines.size { times_closed(unsorted, lot) == 1 }
   prove every lot in 0..deadlines.size { times_closed(events, lot) == 1 }
   proof samples_bring_the_beans(events)
   Timeline { deadlines, events }
@@ -81,7 +73,6 @@ fn find_deadlines(season: Season, procedure: Procedure) -> List<Deadline> {
   })
 
   for at, sample in season.samples {
-    invariant deadlines.size == season.lots.size
     invariant every lot, deadline in deadlines {
       deadline.day.number == closing_day(season.lots[lot], procedure)
         and deadline.in_time <= season.lots[lot].beans.supplied

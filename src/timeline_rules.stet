@@ -86,9 +86,6 @@ proof fn samples_stay_in_order(events: [Event], unsorted: [Event], season: Seaso
 
   samples = season.samples
   prove every at, arrival in arrivals { position_in(samples, arrival) == at }
-  prove every at, event in unsorted {
-    if event is :sample(_) { position_in(samples, event) == at }
-  }
 
   prove every later in 0..events.size {
     every earlier in 0..later {
@@ -108,7 +105,6 @@ proof fn samples_stay_in_order(events: [Event], unsorted: [Event], season: Seaso
   permutation_filter(events, unsorted, event => event is :sample(_))
   permutation_sorted(kept, arrivals, (a, b) => position_in(samples, a) < position_in(samples, b))
   closings_bring_no_samples(events)
-  prove samples_among(arrivals) == samples
 }
 
 proof fn samples_begin_the_lots(events: [Event]) {
@@ -133,9 +129,7 @@ proof fn sample_keeps_its_lot(events: [Event], at: Int, season: Season) {
 
   if events[at] is :sample(sample) {
     before = samples_among(events[..at])
-    prove events == events[..at] + [events[at]] + events[at + 1..]
     prove season.samples == before + [sample] + samples_among(events[at + 1..])
-    prove season.samples[..before.size] == before and season.samples[before.size] == sample
     samples_begin_the_lots(events[..at])
   }
 }
@@ -153,11 +147,8 @@ proof fn lots_begin_in_order(events: [Event], season: Season) {
     if event is :closing(lot, _) { lot < lots_begun(events[..at]) }
   } by {
     prove samples.times_brought(season.samples, event.lot(), 1) == 1
-    prove any other in events { other.brings(event.lot(), 1) }
     if events.find_where(other => other.brings(event.lot(), 1)) is some(first) {
       sample_keeps_its_lot(events, first, season)
-      prove events[first].date() == season.lots[event.lot()].began
-      prove if event is :closing(_, _) { first < at }
     }
   }
 
