@@ -52,6 +52,17 @@ fn season_need(season: Season, trial: Trial) -> Need {
 
   var total = Need { least: 0, most: 0 }
   for at, outcome in trial.grading.outcomes {
+    // The totals so far meet each of the claims.
+    invariant total.least
+      == outcomes[..at].sum(each => each.inspection.cut + each.inspection.missing)
+    invariant total.most == range_list(0, at).sum(lot => most_needed(season, trial, lot))
+    invariant outcomes[..at].sum(each => each.inspection.cut)
+        + outcomes[..at].count(each => each.inspection.verdict is :undecided)
+      <= total.least
+      <= total.most
+    invariant outcomes[..at].count(each => each.inspection.verdict is :undecided) > 0
+      or total.most == outcomes[..at].sum(each => each.inspection.cut)
+
     plan = trial.procedure.edition_on(season.lots[at].began).plan(outcome.level)
     need = lot_need(outcome.inspection, plan)
     total.least += need.least
