@@ -20,3 +20,21 @@ test "$(tail -n 1 out | tr -s ' ')" = 'total 45,000 5,000 0 0 5,000,000'
 "$PROGRAM" compare season.csv "$examples/full.cut" "$examples/staged.cut" > out
 grep -q '5,000,000  10,000,000 fewer$' out
 grep -q 'Every lot has the same result' out
+
+# One depot fails every hundredth of 100,000 lots. The others have one bean in time, and 99 too late.
+# A lot begins in each month, so that it closes before the next.
+awk 'BEGIN {
+  print "date,depot,lot,beans,defects"
+  for (bean = 1; bean <= 10; bean++) mouldy = mouldy "#" bean " mouldy;"
+  for (lot = 1; lot <= 100000; lot++) {
+    month = sprintf("%04d-%02d", 1000 + int(lot / 12), 1 + lot % 12)
+    if (lot % 100 == 0) print month "-01,Ho," lot ",100," mouldy
+    else print month "-01,Ho," lot ",1,\n" month "-16,Ho," lot ",99,"
+  }
+}' > season.csv
+sed '/^revised/,$d; s/2 of the last 5 lots did not pass/1000 of the last 1000 lots failed/' \
+  "$examples/staged.cut" > failures.cut
+
+"$PROGRAM" grade season.csv failures.cut > out
+test "$(grep -c '^  99 beans came after ....-..-15, too late to count.$' out)" = 99000
+test "$(tail -n 2 out | head -n 1 | tr -s ' ')" = 'Ho 0 1,000 99,000 0 199,000 strict'
