@@ -10,13 +10,6 @@ and when a depot switches between light and strict inspection. `cuttest` runs it
 
 `grade` prints each lot with its evidence, and then each depot's totals. Here are two of the lots:
 
-    Bekwai lot B-3: undecided
-      Under light inspection, on 2026-10-20. Cut 100 of 100 beans.
-      beans  mouldy  slaty  insect  germinated  flat  other
-        100       4      3       0           1     0      1  borderline for I on mouldy, slaty
-      The samples ran out 100 beans short of draw 2.
-      Bekwai switches to strict: 2 of the last 5 lots did not pass (B-1, B-3).
-
     Bekwai lot B-2: grade II, passed
       Under light inspection, 2026-10-19 to 2026-10-22. Cut 200 of 300 beans.
       beans  mouldy  slaty  insect  germinated  flat  other
@@ -24,16 +17,22 @@ and when a depot switches between light and strict inspection. `cuttest` runs it
         200       3     10       1           0     1      2  settled
       Misses I: slaty 10 > 6 (3%)
       Meets II: mouldy 3 <= 8 (4%), slaty 10 <= 16 (8%), other 2 <= 12 (6%)
-      Bekwai has since gone strict, so this light pass is left out of its record.
 
-`compare` runs each procedure on the same beans, with its own depot records. It prints the beans that
-each needs, and the lots whose results differ. An undecided lot needs at least the draw that ran out
-and at most every draw, so the need may be a range. The range keeps the other lots at the levels
-that they had. Deciding the lot could change those, and take the need outside it.
+    Bekwai lot B-3: undecided
+      Under light inspection, on 2026-10-20. Cut 100 of 100 beans.
+      beans  mouldy  slaty  insect  germinated  flat  other
+        100       4      3       0           1     0      1  borderline for I on mouldy, slaty
+      The samples ran out 100 beans short of draw 2, due by 2026-11-03.
+      Bekwai switches to strict: 2 of the last 5 lots did not pass (B-1, B-3).
+
+`compare` runs each procedure on the same beans, with its own closing days and depot records. It
+prints the beans that each needs, and the lots whose results differ. An undecided lot needs at least
+the draw that ran out and at most every draw, so the need may be a range. The range keeps the other
+lots at the levels that they had. Deciding the lot could change those, and take the need outside it.
 
     procedure            passed  failed  undecided  strict lots  beans cut    beans needed  against the first
     examples/full.cut        10       1          1           12      3,400           3,600
-    examples/staged.cut      10       1          1            3      2,450  2,550 to 2,650  950 to 1,050 fewer
+    examples/staged.cut      10       1          1            3      2,350  2,450 to 2,550  1,050 to 1,150 fewer
 
 The exit code is 0 for a report, whatever the grades are. It's 1 for a mistake in a file, 2 for a
 wrong command line or a file that can't be read, and 3 if the report couldn't be written. A closed
@@ -58,6 +57,8 @@ The parts come in this order. `#` begins a comment, and line breaks count as spa
       draw 300 and decide if clear by 1% under and 0.5% over
       draw 300 and decide
 
+    close after 7 days
+
     start light
     switch to strict when 2 of the last 5 lots did not pass
     switch to light when 3 of the last 3 lots passed
@@ -74,17 +75,26 @@ The parts come in this order. `#` begins a comment, and line breaks count as spa
   with every limit two points lower, and with every limit two points higher. So against a limit of
   3%, 1 bean in 100 is clearly within, 2 to 5 are borderline, and 6 are clearly over. `under` and
   `over` set the two sides separately. The last draw has no `if`, and always decides. A lot without
-  enough beans for its next draw is undecided.
+  enough beans for its next draw by its closing day is undecided.
+- **`close after`** gives each lot a closing day, that many days after its first sample. The number
+  is whole, from 0 to 365, and is 14 if the line is left out. Samples count up to and on that day.
+  Later ones are never cut, but they count as supplied, and a mistake in one still stops the run.
 - **`start`** is every depot's level at the start of the season. A procedure that never switches
   needs only that one inspection.
 - **`switch`** looks at the lots that a depot has finished since its last switch, and means "at
   least". A switch to strict counts lots that `failed`, `were undecided` or `did not pass`. A switch
-  to light can only count lots that `passed`. If there are several rules, any one is enough.
+  to light can only count lots that `passed`. If there are several rules, any one is enough. A
+  `failed` rule skips undecided lots, and looks at the last lots that got a grade. Under the other
+  rules an undecided lot takes a place, so it breaks a run of passes.
 - **`revised`** applies to lots that begin on or after its date. It can rank the same defects again,
-  add tallies, restate all the grades, replace an inspection, or replace the rules for switching to
-  a level. `never switch to light` (or `strict`) removes those rules. All the rest stays.
+  add tallies, restate all the grades, replace an inspection, restate `close after`, or replace the
+  rules for switching to a level. `never switch to light` (or `strict`) removes those rules. All the
+  rest stays.
 
-A lot's first sample fixes both its level and the revision that grades it.
+A lot's first sample fixes both its level and the revision that grades and closes it. A lot ends
+with the sample that settles it. Any other ends undecided on its closing day, after all of that
+day's samples, even if the file stops sooner. Only then does it enter its depot's record. Lots that
+close on one day end in the order in which they began.
 
 ## Samples
 
@@ -95,6 +105,12 @@ the file's order, so a draw needn't be the same size as a sample.
     date,depot,lot,beans,defects
     2026-10-05,Tafo,T-1,100,#7 mouldy; #23 slaty + flat
     2026-10-06,Tafo,T-1,100,
+
+There are two limits to watch for:
+
+- There's no list of depots, so a misspelled one is a new depot, at the starting level.
+- A lot's number names one lot at its depot for the whole season. If it's used again, the new
+  samples join the old lot, and aren't cut if that has ended.
 
 ## What's proved, and what's tested
 
@@ -113,19 +129,23 @@ reports are laid out. They cover any season and any procedure, in a run that doe
 - A graded lot has the best grade whose limits its cut beans meet, with no rounding, and passes only
   if that grade does.
 - Cutting stops at the first draw that settles the grade, and never takes more than was supplied.
-- A lot is undecided exactly when it runs out before a draw settles it, and then it hasn't passed.
+- A lot closes by the days of the revision that grades it, and a bean that comes later is never cut.
+- A lot is undecided exactly when the beans that came by then run out before a draw settles it, and
+  then it hasn't passed.
 - A lot is inspected under the revision in force on the day that it began, at the level that its
-  depot had when its first sample came. That's for one file of samples: adding a sample to an
-  undecided lot can change the level of lots that began after it.
+  depot had when its first sample came.
 
 **A depot's record**
 
-- Every lot ends exactly once, with the sample that has its last cut bean.
+- Every lot ends exactly once. A graded lot ends with the sample that has its last cut bean, and an
+  undecided one on its closing day, after that day's samples and in the order of beginning.
 - It then enters its own depot's record with its own result, under that day's switching rules,
   unless it's a light pass at a depot that has since gone strict. Nothing else enters a record.
 - The depot switches exactly if a rule is met, and the switch names such a rule and the lots that
   met it. It's only relaxed by a pass under strict inspection, and failed or undecided lots never
   make up the number. It's never tightened by a pass.
+- An undecided lot among those since the last switch makes no difference to whether a later lot
+  meets a `failed` rule.
 
 **The evidence and the comparison**
 
@@ -140,12 +160,15 @@ reports are laid out. They cover any season and any procedure, in a run that doe
 
 **Checked as the program runs:** that draws grow and the last one always decides, that the last
 grade has no limits, that revisions are in order of date, that each level in use has an inspection,
-that a sample has a bean and a flawed bean has a defect, and that no sum overflows. The readers
-refuse a file that would break one of these. If they ever missed one, the program would stop.
+that a lot closes within 365 days, that a sample has a bean and a flawed bean has a defect, and that
+no sum overflows. The readers refuse a file that would break one of these. If they ever missed one,
+the program would stop.
 
-**Only tested:** turning both kinds of file into rows and procedures, including what a revision
-keeps and which files are refused; that the report prints every lot that ended, under the name of
-its grade; the table of draws, the depots' totals, the list of lots that differ and all other
-wording; and the exit codes. The tests compare 800 random seasons with a separate grader that cuts
-one bean at a time, half of them through the printed reports. They also run the built program on
-50,000 lots.
+**Only tested:** that adding samples dated after some day changes no level of a lot that had begun
+by then, and no result or switch of one that had ended; turning both kinds of file into rows and
+procedures, including the usual 14 days, what a revision keeps and which files are refused; that the
+report prints every lot that ended, under the name of its grade; its dates and late beans, the table
+of draws, the depots' totals, the list of lots that differ and all other wording; and the exit
+codes. The tests compare 800 random seasons with a separate grader that cuts one bean at a time,
+half of them through the printed reports, and cut 100 more short at every day. They also run the
+built program on seasons of 50,000 and 100,000 lots.

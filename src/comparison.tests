@@ -71,7 +71,7 @@ test "neither is called cheaper while their ranges overlap" {
   expect against_single_draw(10, "2026-10-01,Ho,a,10,").contains("  the same\n")
 }
 
-// NOTES.md asks the owner about this.
+// The report warns of this.
 test "deciding a lot can switch its depot, and so reverse the comparison" {
   lax = small.replace("did not pass", "failed")
   rows = "2026-10-01,Ho,a,5,\n2026-10-02,Ho,b,30,\n2026-10-03,Ho,c,30,\n2026-10-04,Ho,d,30,"
