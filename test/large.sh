@@ -21,7 +21,7 @@ test "$(tail -n 1 out | tr -s ' ')" = 'total 45,000 5,000 0 0 5,000,000'
 grep -q '5,000,000  10,000,000 fewer$' out
 grep -q 'Every lot has the same result' out
 
-# One depot fails every hundredth of 100,000 lots. The others have one bean in time, and 99 too late.
+# One depot fails every hundredth of 100,000 lots. The others have one bean in time, and 99 late.
 # A lot begins in each month, so that it closes before the next.
 awk 'BEGIN {
   print "date,depot,lot,beans,defects"
