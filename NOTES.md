@@ -2,10 +2,7 @@
 
 ## Open questions about the spec
 
-- **Should a failure outlast a switch that undecided lots caused?** Every switch starts a fresh
-  record. So if another rule sends a depot strict for an undecided lot, and it then earns light
-  again, its earlier failure no longer counts towards "2 of the last 5 lots failed". Rule 13 is
-  taken to be about the lots since the last switch, as the switching rules are.
+None.
 
 ## Rules that must always hold
 
@@ -23,13 +20,22 @@
 11. Adding samples dated after some day never changes the level of a lot that had begun by that day,
     or the result or switch of one that had ended by then.
 12. A bean that comes after its lot's closing day is never cut.
-13. Undecided lots never keep a `failed` rule from being met.
+13. Among the lots since a depot's last switch, undecided ones never keep a `failed` rule from being
+    met.
+14. If an open lot gets `send` more beans by its closing day, `grade` completes its next draw. Fewer
+    never settle it, and `at most` always does.
+15. `status` agrees with `grade`. A depot's next lot, if it begins on that date, gets the level and
+    first draw that were shown. The warnings are just the switches that `grade` would still make
+    with no more samples.
+16. Samples dated after the date that `status` is given change nothing in its report.
 
 ## Other rules
 
 - Lots enter a depot's record, and are printed, in the order in which their inspections end.
 - A depot is switched by the rules in force on the day that a lot ends, even if an earlier revision
   graded that lot. A revision doesn't clear a depot's level or its record.
+- Every switch starts a fresh record, even one that undecided lots caused, so the failures before it
+  no longer count.
 - A lot that was still open when its depot switched enters the new record, except that a light pass
   is left out at a depot that has since gone strict.
 - A rule can be met before the record has as many lots as it looks at: two failures out of two meet
@@ -53,3 +59,6 @@
 - `compare` gives a range for undecided lots with the other lots at the levels that they had, and
   warns that those could change.
 - `compare` tells results apart by the grade's name and whether it passes.
+- `status` refuses an impossible date before it reads either file.
+- `status` shows `1` under `switches after` if a revision has brought in a rule that the record
+  already has enough lots for, since only a further lot can meet it.

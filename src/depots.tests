@@ -65,7 +65,6 @@ test "a rule on failures tightens a depot at the same lot, whatever undecided lo
 
 test "a switch starts a fresh record" { expect levels(:light, "ffpppff") == "lssslls" }
 
-// NOTES.md asks the owner about this.
 test "a switch that undecided lots cause clears earlier failures too" {
   rules = [two_of_five_fail, Rule { at_least: 1, window: 1, counted: :undecided }, three_pass]
   expect levels(:light, "fpppf", rules) == "lllls"
