@@ -1,5 +1,6 @@
 // Values that several modules' tests share.
 import unicode
+import ./days { Day }
 import ./grades { Grade, Grades, Limit, Percent, Tally }
 
 pub const ranking: List<Text> = ["mouldy", "slaty"]
@@ -15,6 +16,8 @@ pub fn cocoa_grades() -> Grades {
     Grade { name: "substandard", passes: false, limits: [] },
   ]
 }
+
+pub fn day(date: Str) -> Day { Day.read(date) else panic("it's a date") }
 
 pub const staged: Str = embed "../examples/staged.cut"
 

@@ -68,14 +68,19 @@ const columns: List<Text> = ["date", "depot", "lot", "beans", "defects"]
 // Its flaws are numbered within the row's own sample.
 data Row { line: Int, date: Day, depot: Text, lot: Text, beans: Beans } where beans.supplied >= 1
 
-pub fn read_season(text: Str) -> Season {
+pub fn read_season(text: Str) -> Season { join(checked_rows(text)) }
+
+// Leaves out the samples dated after `date`, but refuses the same files as `read_season`.
+pub fn read_season_until(text: Str, date: Day) -> Season { join_until(checked_rows(text), date) }
+
+fn checked_rows(text: Str) -> List<Row> {
   rows = read_rows(text) catch csv.ParseError(e) {
     fail Mistake { line: e.line, message: "{e.kind.message()}" }
   }
 
   check_spellings(rows)
   check_total(rows)
-  join(rows)
+  rows
 }
 
 spec fn Sample.flaws(self, lot: Lot) -> [Flaw] {
@@ -134,6 +139,13 @@ fn join(take rows: List<Row>) -> Season {
   }
 
   season
+}
+
+// The later rows' defects are still listed, so that grading refuses one that isn't ranked.
+fn join_until(take rows: List<Row>, date: Day) -> Season {
+  defects = first_mentions(rows)
+  rows.retain(row => row.date <= date)
+  Season { ..join(rows), defects }
 }
 
 fn first_mentions(rows: [Row]) -> Map<Text, Int> {

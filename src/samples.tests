@@ -1,4 +1,4 @@
-import ./fixtures { chars_with, header }
+import ./fixtures { chars_with, day, header }
 
 fn mistake(rows: Str) -> Text {
   _ = read_season(header + rows) catch e { return "{e.line}: {e.message}" }
@@ -219,4 +219,25 @@ test "damaged samples are read or refused, and never panic" (position: u8, new_b
     expect e.line >= 1
     return
   }
+}
+
+test "a season that's read up to a date has that day's samples, and no later one" {
+  rows = """
+    2026-10-06,Ho,a,5,#1 flat
+    2026-10-04,Ho,a,10,#2 slaty
+    2026-10-06,Tafo,b,10,
+    2026-10-05,Ho,a,20,
+    """
+  season = read_season_until(header + rows, day("2026-10-05"))
+  expect season.lots.map(lot => lot.beans) == [Beans(30, [Flaw { number: 2, defects: ["slaty"] }])]
+  expect season.samples.size == 2
+  expect season.defects.get("flat") == 2
+}
+
+test "a mistake after that date is still refused" {
+  later = each("2026-10-06,Ho,b,5,#6 flat", "2026-10-06,HO,b,5,", "2026-10-06,Ho,A,5,")
+  expect read_season_until(
+    "{header}2026-10-04,Ho,a,10,\n{later}",
+    day("2026-10-05"),
+  ) fails Mistake { line: 3, .. }
 }
