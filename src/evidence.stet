@@ -96,6 +96,19 @@ fn counts_row(counts: Counts, tallies: [Tally], words: Str) -> List<Text> {
   ["{counts.cut}"] + tallies.map(tally => "{counts.total(tally.defects)}") + [words]
 }
 
+// Returns the words that the table has beside the lot's last full draw, if it has had one.
+pub fn describe_last_draw(
+  lot: Lot,
+  inspection: Inspection,
+  standard: Standard,
+  plan: Plan,
+) -> Text? {
+  finding = try inspection.findings.last()
+  draw = plan[inspection.findings.size - 1]
+  counts = lot.beans.count(standard.ranking, draw.total)
+  describe_finding(finding, standard.grades[finding.rank], counts, draw.margin)
+}
+
 fn describe_finding(finding: Finding, grade: Grade, counts: Counts, margin: Margin) -> Text {
   if finding.is_settled { return "settled" }
   near = grade.limits.filter(limit => limit.standing(counts, margin) is :borderline)

@@ -416,3 +416,31 @@ test "more than 365 days is a mistake" with scenarios {
       == refusal(1, `p.cut:9:13: expected a whole number of days, from 0 to 365, but found "366"`)
   })
 }
+
+test "status refuses a missing or impossible date as a wrong command line" with scenarios {
+  date = each("2026-02-30", "2026-10-9", "today")
+  with_tool(() => {
+    message = "DATE: expected a real date, written like 2026-10-05, but found \"{date}\""
+    expect run_command("status season.csv small.cut {date}") == refusal(2, message)
+    expect run_command("status missing.csv small.cut {date}") == refusal(2, message)
+    expect run_command("status season.csv small.cut")
+      == refusal(2, "too few arguments for SAMPLES PROCEDURE DATE: expected 3 (see --help)")
+  })
+}
+
+test "a mistake stops status as it stops grade, even in a later sample" with scenarios {
+  row = each("2026-12-01,Ho,d,10,#1 moldy", "2026-12-01,Ho,d,5,#6 slaty", "2026-12-01,HO,d,5,")
+  with_tool(() => {
+    write_file("bad.csv", "{season}\n{row}")
+    result = run_command("status bad.csv small.cut 2026-10-02")
+    expect result.exit_code == 1
+    expect result == run_command("grade bad.csv small.cut")
+  })
+}
+
+test "before the first sample, status has nothing to list" with scenarios {
+  with_tool(() => {
+    expect run_command("status season.csv small.cut 2026-09-30")
+      == CommandResult { stdout: "No lots are open on 2026-09-30.\n" }
+  })
+}

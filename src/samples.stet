@@ -68,19 +68,15 @@ const columns: List<Text> = ["date", "depot", "lot", "beans", "defects"]
 // Its flaws are numbered within the row's own sample.
 data Row { line: Int, date: Day, depot: Text, lot: Text, beans: Beans } where beans.supplied >= 1
 
-pub fn read_season(text: Str) -> Season { join(checked_rows(text)) }
-
-// Leaves out the samples dated after `date`, but refuses the same files as `read_season`.
-pub fn read_season_until(text: Str, date: Day) -> Season { join_until(checked_rows(text), date) }
-
-fn checked_rows(text: Str) -> List<Row> {
+// Samples dated after `until` are left out, but a mistake in one is still refused.
+pub fn read_season(text: Str, until: Day? = none) -> Season {
   rows = read_rows(text) catch csv.ParseError(e) {
     fail Mistake { line: e.line, message: "{e.kind.message()}" }
   }
 
   check_spellings(rows)
   check_total(rows)
-  rows
+  if until is some(date) { join_until(rows, date) } else { join(rows) }
 }
 
 spec fn Sample.flaws(self, lot: Lot) -> [Flaw] {

@@ -228,7 +228,7 @@ test "a season that's read up to a date has that day's samples, and no later one
     2026-10-06,Tafo,b,10,
     2026-10-05,Ho,a,20,
     """
-  season = read_season_until(header + rows, day("2026-10-05"))
+  season = read_season(header + rows, day("2026-10-05"))
   expect season.lots.map(lot => lot.beans) == [Beans(30, [Flaw { number: 2, defects: ["slaty"] }])]
   expect season.samples.size == 2
   expect season.defects.get("flat") == 2
@@ -236,8 +236,8 @@ test "a season that's read up to a date has that day's samples, and no later one
 
 test "a mistake after that date is still refused" {
   later = each("2026-10-06,Ho,b,5,#6 flat", "2026-10-06,HO,b,5,", "2026-10-06,Ho,A,5,")
-  expect read_season_until(
-    "{header}2026-10-04,Ho,a,10,\n{later}",
-    day("2026-10-05"),
-  ) fails Mistake { line: 3, .. }
+  expect read_season("{header}2026-10-04,Ho,a,10,\n{later}", day("2026-10-05")) fails Mistake {
+    line: 3,
+    ..,
+  }
 }

@@ -1,0 +1,52 @@
+import ./fixtures { day, header, small }
+import ./grading { grade_season }
+import ./language
+import ./samples { read_season }
+
+// Returns the parts of the report, without their last line breaks.
+fn parts_on(date: Str, rows: Str, source: Str = small) -> List<Text> {
+  season = read_season(header + rows, day(date))
+  procedure = language.parse(source)
+  report = status_report(season, procedure, grade_season(season, procedure), day(date))
+  report.trim_end().split_text("\n\n").map(part => "{part}")
+}
+
+test "a lot is open from its first sample to its closing day" {
+  rows = "2026-10-01,Ho,a,4,"
+  expect parts_on("2026-09-30", rows)[0] == "No lots are open on 2026-09-30."
+  expect parts_on("2026-10-01", rows)[0] == "1 lot is open on 2026-10-01."
+  expect parts_on("2026-10-15", rows)[0] == "1 lot is open on 2026-10-15."
+  expect parts_on("2026-10-16", rows)[0] == "No lots are open on 2026-10-16."
+}
+
+test "a lot is no longer open on the day of the sample that settles it" {
+  rows = "2026-10-01,Ho,a,4,\n2026-10-03,Ho,a,6,"
+  expect parts_on("2026-10-02", rows)[0] == "1 lot is open on 2026-10-02."
+  expect parts_on("2026-10-03", rows)[0] == "No lots are open on 2026-10-03."
+}
+
+test "open lots are listed as they'd close, each by its own level and revision" {
+  rows = """
+    2026-10-01,Ho,a,13,#1 mouldy; #12 slaty; #13 slaty
+    2026-10-02,Ho,b,10,#1 mouldy; #2 mouldy
+    2026-10-03,Tafo,d,1200,
+    2026-10-03,Ho,c,5,
+    """
+  revision = """
+    revised 2026-10-03
+    inspection light
+      draw 2000 and decide if clear by 1%
+      draw 3000 and decide
+    close after 1 day
+    """
+  expect parts_on("2026-10-04", rows, small + revision)[1] == """
+    depot  lot  level   beans  send  at most  due by      so far
+    Tafo   d    light   1,200   800    3,800  2026-10-04  no full draw
+    Ho     c    strict      5    25       25  2026-10-04  no full draw
+    Ho     a    light      13     7        7  2026-10-15  borderline for A on mouldy
+    """
+}
+
+test "a lot can be due after the last day that a date can name" {
+  expect parts_on("9999-12-31", "9999-12-31,Ho,a,4,")[1].ends_with("10000-01-14  no full draw")
+}
