@@ -160,6 +160,31 @@ fn Rule.apply(self, record: [Entry]) -> Switch? {
   Switch { rule: self, lots: matching.map(entry => entry.lot) }
 }
 
+// Returns how many more lots in a row, of the kind that the rule counts, would meet it. It's worked
+// out and not tried, since a rule can ask for any number of lots.
+fn Rule.lots_needed(self, record: [Entry]) -> Int {
+  lots = record.filter(entry => @counted is not :failed or entry.verdict is not :undecided)
+
+  // An earlier lot helps only if the window has spare places for the uncounted ones after it.
+  var needed = @at_least, spare = @window - @at_least
+  for entry in reverse lots {
+    if includes(@counted, entry.verdict) { needed -= 1 } else { spare -= 1 }
+    if spare < 0 { break }
+  }
+
+  // However full the record is, it takes a lot to meet a rule.
+  max(needed, 1)
+}
+
+// Returns the fewest further lots in a row, all with this verdict and inspected at the depot's
+// level, that would switch it. It's none if no number would.
+pub fn Depot.lots_to_switch(self, verdict: Verdict, rules: [Rule]) -> Int? {
+  rules
+    .filter(rule => rule.counted.switches_to != @level and includes(rule.counted, verdict))
+    .map(rule => rule.lots_needed(@record))
+    .min()
+}
+
 // Whether this is a pass under light inspection, at a depot that went strict in the meantime.
 pub fn Depot.disregards(self, entry: Entry) -> Bool {
   claim result == @history().disregards(entry)

@@ -94,3 +94,61 @@ test "light passes don't relax a depot that has since gone strict" {
     expect depot.add(Entry { lot: "a", level: :light, verdict: :passed }, [three_pass]) is none
   }
 }
+
+// Returns a depot whose record has a lot for each letter, with no rule to switch it on the way.
+fn depot_with(level: Level, verdicts: Str) -> Depot {
+  var depot = Depot(level)
+  for letter in verdicts.bytes {
+    _ = depot.add(Entry { lot: "a", level, verdict: verdict_of(letter) }, [])
+  }
+
+  depot
+}
+
+test "an earlier lot brings a switch nearer only if it would still be in the window" {
+  expect depot_with(:light, "").lots_to_switch(:failed, [two_of_five_fail]) == 2
+  expect depot_with(:light, "fpppuu").lots_to_switch(:failed, [two_of_five_fail]) == 1
+  expect depot_with(:light, "fpppp").lots_to_switch(:failed, [two_of_five_fail]) == 2
+  expect depot_with(:strict, "ppup").lots_to_switch(:passed, [three_pass]) == 2
+}
+
+test "the nearest rule gives the number, and one for another result or level gives none" {
+  rules = [three_pass, Rule { at_least: 4, window: 4, counted: :not_passed }, two_of_five_fail]
+  expect Depot(:light).lots_to_switch(:failed, rules) == 2
+  expect Depot(:light).lots_to_switch(:undecided, rules) == 4
+  expect Depot(:light).lots_to_switch(:passed, rules) is none
+  expect Depot(:strict).lots_to_switch(:failed, rules) is none
+}
+
+test "a record that already has enough lots for a new rule still needs one more" {
+  expect depot_with(:light, "fff").lots_to_switch(:failed, [two_of_five_fail]) == 1
+}
+
+test "a rule can ask for more lots than could ever be tried" {
+  rule = Rule { at_least: Int.max_value(), window: Int.max_value(), counted: :failed }
+  expect depot_with(:light, "fpff").lots_to_switch(:failed, [rule]) == Int.max_value() - 2
+}
+
+test "a depot switches after just the number of lots that was given" {
+  window = each(1..=4)
+  rules = [Rule { at_least: each(1..=window), window, counted: each(Counted.all) }]
+  level = each(Level.all)
+
+  // These are all the records of up to four lots.
+  for size in 0..=4 {
+    for way in 0..3.pow(size) {
+      var record = ""
+      for place in 0..size { record.push("pfu"[way / 3.pow(place) % 3]) }
+      for verdict in Verdict.all {
+        var depot = depot_with(level, record), switched_at: Int? = none
+        given = depot.lots_to_switch(verdict, rules)
+        for lot in 1..=6 {
+          _ = depot.add(Entry { lot: "a", level, verdict }, rules)
+          if switched_at is none and depot.level != level { switched_at = lot }
+        }
+
+        expect given == switched_at
+      }
+    }
+  }
+}
