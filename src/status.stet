@@ -2,8 +2,11 @@
 // from the grading of the samples so far, in which each lot that's still open goes on to close.
 import ./beans { BeanCount }
 import ./days { Day }
+import ./depots { Depot, Entry }
 import ./grading { Ending, Grading }
-import ./inspection { Inspection, Plan }
+import ./inspection { Inspection, Plan, Verdict }
+import ./procedures { Procedure }
+import ./samples { Season }
 
 fn is_to_come(ending: Ending, grading: Grading, date: Day) -> Bool {
   grading.outcomes[ending.lot].inspection.verdict is :undecided and ending.date >= date
@@ -19,4 +22,33 @@ pub data Request { send: BeanCount, at_most: BeanCount }
 
 pub fn request(inspection: Inspection, plan: Plan) -> Request {
   Request { send: inspection.missing, at_most: plan[plan.size - 1].total - inspection.cut }
+}
+
+// `since` is the day of the depot's last switch. `results` has those of all its lots that have
+// ended, whether or not they're in its record.
+pub data Progress { depot: Depot, since: Day? = none, results: List<Verdict> = [], open: Size = 0 }
+
+// The grading's own depots have taken in the closings to come, so their records are built again.
+pub fn progress_by_depot(
+  season: Season,
+  procedure: Procedure,
+  grading: Grading,
+  date: Day,
+) -> Map<Text, Progress> {
+  var by_depot = Map<Text, Progress>()
+  for ending in grading.endings {
+    lot = season.lots[ending.lot]
+    outcome = grading.outcomes[ending.lot]
+    edit progress = by_depot.get_or_insert(lot.depot, Progress { depot: Depot(procedure.start) })
+    if is_to_come(ending, grading, date) {
+      progress.open += 1
+    } else {
+      entry = Entry { lot: lot.name, level: outcome.level, verdict: outcome.inspection.verdict }
+      switch = progress.depot.add(entry, procedure.edition_on(ending.date).rules)
+      if switch is not none { progress.since = ending.date }
+      progress.results.push(entry.verdict)
+    }
+  }
+
+  by_depot
 }

@@ -1,18 +1,25 @@
-// The daily report: which lots need more beans.
+// The daily report: which lots need more beans, and how each depot's next lot is inspected.
 import unicode
 import ./days { Day }
+import ./depots { Depot, Rule }
 import ./evidence { describe_last_draw }
 import ./grading { Ending, Grading, Outcome }
-import ./procedures { Procedure }
+import ./inspection { Verdict }
+import ./procedures { Edition, Procedure }
 import ./samples { Lot, Season }
-import ./status { closings_to_come, request }
+import ./status { Progress, closings_to_come, progress_by_depot, request }
 
 // The season has no samples from after `date`.
 pub fn status_report(season: Season, procedure: Procedure, grading: Grading, date: Day) -> Text {
   closings = closings_to_come(grading, date)
+  by_depot = progress_by_depot(season, procedure, grading, date)
   var parts = List<Text>()
   parts.push("{count_words(closings.size)} open on {date}.\n")
   if not closings.is_empty() { parts.push(lots_table(closings, season, procedure, grading)) }
+  if not by_depot.is_empty() {
+    parts.push(depots_table(by_depot, procedure.edition_on(date)))
+  }
+
   parts.join("\n")
 }
 
@@ -50,4 +57,38 @@ fn lot_row(lot: Lot, outcome: Outcome, procedure: Procedure) -> List<Text> {
     "{deadline.day}",
     describe_last_draw(lot, inspection, edition.standard, plan) else "no full draw",
   ]
+}
+
+fn depots_table(by_depot: Map<Text, Progress>, edition: Edition) -> Text {
+  var rows: List<List<Text>> = [
+    [
+      "depot", "passed", "failed", "undecided", "open", "level", "since", "first draw",
+      "switches after",
+    ],
+  ]
+  for name in by_depot.keys().sorted() { rows.push(depot_row(name, by_depot[name], edition)) }
+  unicode.format_table(rows, [:left, :right, :right, :right, :right, :left, :left, :right])
+}
+
+fn depot_row(name: Str, progress: Progress, edition: Edition) -> List<Text> {
+  Progress { depot, since, results, open } = progress
+  [
+    name,
+    results.count(verdict => verdict is :passed).with_commas(),
+    results.count(verdict => verdict is :failed).with_commas(),
+    results.count(verdict => verdict is :undecided).with_commas(),
+    open.with_commas(),
+    depot.level.name,
+    since.map(day => "{day}") else "start",
+    edition.plan(depot.level)[0].total.with_commas(),
+    switches_after(depot, edition.rules),
+  ]
+}
+
+fn switches_after(depot: Depot, rules: [Rule]) -> Text {
+  ways = Verdict.all.filter_map(verdict => {
+    depot.lots_to_switch(verdict, rules).map(lots => "{lots.with_commas()} {verdict}")
+  })
+
+  if ways.is_empty() { "never" } else { ways.join(" or ") }
 }

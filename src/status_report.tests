@@ -50,3 +50,52 @@ test "open lots are listed as they'd close, each by its own level and revision" 
 test "a lot can be due after the last day that a date can name" {
   expect parts_on("9999-12-31", "9999-12-31,Ho,a,4,")[1].ends_with("10000-01-14  no full draw")
 }
+
+// Returns the depots' rows, with one space between words.
+fn depots_on(date: Str, rows: Str, source: Str = small) -> List<Text> {
+  table = parts_on(date, rows, source).first_where(part => part.starts_with("depot  passed"))
+    else return []
+  table.lines()[1..].map(line => line.words().list().join(" "))
+}
+
+test "a lot that's due today hasn't yet changed its depot" {
+  rows = "2026-10-01,Ho,a,4,"
+  expect depots_on("2026-10-15", rows) == ["Ho 0 0 0 1 light start 10 1 failed or 1 undecided"]
+  expect depots_on("2026-10-16", rows) == ["Ho 0 0 1 0 strict 2026-10-15 30 2 passed"]
+}
+
+test "a depot is listed from its first sample, in the order of names" {
+  rows = "2026-10-01,Tafo,a,10,\n2026-10-02,Ho,b,4,"
+  expect depots_on("2026-09-30", rows) == []
+  expect depots_on("2026-10-01", rows).map(row => row.first_bytes(2)) == ["Ta"]
+  expect depots_on("2026-10-02", rows).map(row => row.first_bytes(2)) == ["Ho", "Ta"]
+}
+
+test "a light pass that's left out of the record counts as passed, and brings no switch nearer" {
+  rows = """
+    2026-10-01,Ho,a,10,#1 mouldy
+    2026-10-02,Ho,b,10,#1 mouldy; #2 mouldy
+    2026-10-03,Ho,a,10,
+    2026-10-04,Ho,c,30,
+    2026-10-05,Ho,d,30,
+    """
+  expect depots_on("2026-10-03", rows) == ["Ho 1 1 0 0 strict 2026-10-02 30 2 passed"]
+  expect depots_on("2026-10-04", rows) == ["Ho 2 1 0 0 strict 2026-10-02 30 1 passed"]
+  expect depots_on("2026-10-05", rows) == ["Ho 3 1 0 0 light 2026-10-05 10 1 failed or 1 undecided"]
+}
+
+test "the first draw and the next switch go by the revision that's in force on the date" {
+  rows = "2026-10-01,Ho,a,10,"
+  source = small + """
+    revised 2026-10-05
+    inspection light
+      draw 1500 and decide
+    switch to strict when 1000 of the last 2000 lots were undecided
+    revised 2026-10-06
+    never switch to strict
+    """
+  expect depots_on("2026-10-04", rows, source)
+    == ["Ho 1 0 0 0 light start 10 1 failed or 1 undecided"]
+  expect depots_on("2026-10-05", rows, source) == ["Ho 1 0 0 0 light start 1,500 1,000 undecided"]
+  expect depots_on("2026-10-06", rows, source) == ["Ho 1 0 0 0 light start 1,500 never"]
+}
