@@ -20,6 +20,8 @@ pub fn status_report(season: Season, procedure: Procedure, grading: Grading, dat
     parts.push(depots_table(by_depot, procedure.edition_on(date)))
   }
 
+  warnings = closings.filter_map(closing => warning(season.lots[closing.lot], closing))
+  if not warnings.is_empty() { parts.push(warnings.join("")) }
   parts.join("\n")
 }
 
@@ -91,4 +93,10 @@ fn switches_after(depot: Depot, rules: [Rule]) -> Text {
   })
 
   if ways.is_empty() { "never" } else { ways.join(" or ") }
+}
+
+fn warning(lot: Lot, closing: Ending) -> Text? {
+  switch = try closing.switch
+  change = "{lot.depot} switches to {switch.rule.counted.switches_to} on {closing.date}"
+  "If no more samples come, {change}, when {lot.name} closes.\n"
 }

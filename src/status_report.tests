@@ -99,3 +99,21 @@ test "the first draw and the next switch go by the revision that's in force on t
   expect depots_on("2026-10-05", rows, source) == ["Ho 1 0 0 0 light start 1,500 1,000 undecided"]
   expect depots_on("2026-10-06", rows, source) == ["Ho 1 0 0 0 light start 1,500 never"]
 }
+
+test "each switch that closings would cause has a warning, in the order of closing" {
+  rows = """
+    2026-10-01,Tafo,a,4,
+    2026-10-02,Tafo,b,4,
+    2026-10-02,Ho,c,4,
+    """
+  tafo = "If no more samples come, Tafo switches to strict on 2026-10-15, when a closes."
+  ho = "If no more samples come, Ho switches to strict on 2026-10-16, when c closes."
+  expect parts_on("2026-10-15", rows)[3..] == ["{tafo}\n{ho}"]
+  expect parts_on("2026-10-16", rows)[3..] == [ho]
+}
+
+test "a warning goes by the rules of the closing day" {
+  source = small + "revised 2026-10-15\nnever switch to strict"
+  expect parts_on("2026-10-02", "2026-09-30,Ho,a,4,", source).size == 4
+  expect parts_on("2026-10-02", "2026-10-01,Ho,a,4,", source).size == 3
+}
