@@ -3,10 +3,12 @@
 import random { Rng }
 import ./comparison { Trial, comparison_report }
 import ./days { Day }
+import ./fixtures
 import ./grading { grade_season }
 import ./language
 import ./report { season_report }
 import ./samples { read_season }
+import ./status_report { status_report }
 
 const defect_names: List<Text> = ["mouldy", "slaty", "flat"]
 const level_names: List<Text> = ["light", "strict"]
@@ -168,6 +170,7 @@ data Bench {
   cut: Int = 0,
   mouldy: Int = 0,
   other: Int = 0,
+  so_far: Text = "no full draw",
   is_done: Bool = false,
   rank: Int? = none,
 }
@@ -183,6 +186,16 @@ fn Bench.grade(self, shift: Int) -> Int {
   2
 }
 
+// Says what a draw that didn't settle the grade left in doubt.
+fn Bench.doubts(self, step: Step) -> Text {
+  rank = @grade(step.over)
+  limits = @rules.limits[rank]
+  var near = List<Text>()
+  if @mouldy * 10_000 > (limits.mouldy - step.under) * @cut { near.push("mouldy") }
+  if @other * 10_000 > (limits.other - step.under) * @cut { near.push("other") }
+  "borderline for g{rank} on {near.join(", ")}"
+}
+
 // Returns the grade, if this bean completes a draw that settles it.
 fn Bench.cut_open(edit self, bean: [Text]) -> Int? {
   @cut += 1
@@ -196,6 +209,7 @@ fn Bench.cut_open(edit self, bean: [Text]) -> Int? {
   for step in @rules.steps[@level] {
     drawn += step.beans
     if drawn == @cut and @grade(-step.under) == @grade(step.over) { return @grade(0) }
+    if drawn == @cut { @so_far = @doubts(step) }
   }
 
   none
@@ -223,12 +237,15 @@ fn History.note(edit self, grade: Str, lot_level: Int, rules: Rules) {
   if is_triggered { self = History { level: 1 - @level } }
 }
 
+data Change { day: Int, depot: Int, lot: Int, level: Int }
+
 // `lines` has one for each lot's ending. `benches` is by depot and lot, in the order of beginning.
 data Run {
   lines: List<Text> = [],
   benches: Map<(Int, Int), Bench> = Map(),
   ended: List<(Int, Int)> = [],
   histories: List<History>,
+  switches: List<Change> = [],
 }
 
 // `rules` are those of the day on which the lot ends.
@@ -238,17 +255,27 @@ fn Run.end(edit self, key: (Int, Int), day: Int, rules: Rules) {
   grade = bench.rank.map(rank => "g{rank}") else "none"
   bench.is_done = true
   @ended.push(key)
+  before = copy history.level
   history.note(grade, bench.level, rules)
+  if history.level != before {
+    @switches.push(Change { day, depot: key.0, lot: key.1, level: history.level })
+  }
+
   levels = "{level_names[bench.level]} {level_names[history.level]}"
   @lines.push("{day} {key.0} {key.1} {grade} {bench.cut} {levels}")
 }
 
-fn model(editions: [Rules], start: Int, deliveries: [Delivery]) -> Run {
+fn rules_on(day: Int, editions: [Rules]) -> Rules {
+  editions.last_where(edition => edition.since <= day) else panic("there's an original")
+}
+
+// If there's a `today`, it stops after that day's samples.
+fn model(editions: [Rules], start: Int, deliveries: [Delivery], today: Int? = none) -> Run {
   var run = Run { histories: List.filled(2, History { level: start }) }
 
   // Samples come for 20 days, and the last lots close up to 14 days later.
   for day in 1..=34 {
-    rules = editions.last_where(edition => edition.since <= day) else panic("there's an original")
+    rules = rules_on(day, editions)
     for delivery in deliveries.filter(delivery => delivery.day == day) {
       key = (delivery.depot, delivery.lot)
       level = run.histories[delivery.depot].level
@@ -265,6 +292,7 @@ fn model(editions: [Rules], start: Int, deliveries: [Delivery]) -> Run {
       if bench.rank is not none { run.end(key, day, rules) }
     }
 
+    if today == day { break }
     for key in run.benches.keys() {
       if not run.benches[key].is_done and run.benches[key].closes == day {
         run.end(key, day, rules)
@@ -541,4 +569,96 @@ test "a random comparison has each procedure's own need, and the lots that diffe
     } else {
       ["depot lot p0 p1 p2"] + differing
     }
+}
+
+fn Bench.status_cells(self) -> Text {
+  var drawn = 0, send = 0
+  for step in @rules.steps[@level] {
+    drawn += step.beans
+    if send <= 0 { send = drawn - @supplied }
+  }
+
+  "{level_names[@level]} {@supplied} {send} {drawn - @supplied} {date_text(@closes)} {@so_far}"
+}
+
+// Tries lots of each result one at a time. No random rule asks for more than three.
+fn History.switches_after(self, rules: Rules) -> Text {
+  var ways = List<Text>()
+  for (grade, word) in [("g0", "passed"), ("g2", "failed"), ("none", "undecided")] {
+    var tried = copy self, lots = 0
+    while tried.level == @level and lots < 10 {
+      tried.note(grade, @level, rules)
+      lots += 1
+    }
+
+    if tried.level != @level { ways.push("{lots} {word}") }
+  }
+
+  if ways.is_empty() { "never" } else { ways.join(" or ") }
+}
+
+fn Run.depot_row(self, depot: Int, rules: Rules) -> Text? {
+  own = @benches.keys().filter(key => key.0 == depot).map(key => @benches[key])
+  if own.is_empty() { return none }
+  passed = own.count(bench => bench.rank == 0 or bench.rank == 1)
+  failed = own.count(bench => bench.rank == 2)
+  open = own.count(bench => not bench.is_done)
+  counts = "{passed} {failed} {own.size - passed - failed - open} {open}"
+  history = @histories[depot]
+  last_switch = @switches.last_where(change => change.depot == depot)
+  since = last_switch.map(change => date_text(change.day)) else "start"
+  next = "{rules.steps[history.level][0].beans} {history.switches_after(rules)}"
+  "{depot} {counts} {level_names[history.level]} {since} {next}"
+}
+
+fn model_status(today: Int, scheme: Scheme, deliveries: [Delivery]) -> List<Text> {
+  run = model(scheme.editions, scheme.start, deliveries, today)
+  open = run.benches.keys()
+    .filter(key => not run.benches[key].is_done)
+    .sorted_by(key => run.benches[key].closes)
+  count: Text = match open.size {
+    0 => "No lots are"
+    1 => "1 lot is"
+    else => "{open.size} lots are"
+  }
+
+  var lines: List<Text> = ["{count} open on {date_text(today)}."]
+  if not open.is_empty() {
+    lines.push("depot lot level beans send at most due by so far")
+  }
+
+  for key in open {
+    lines.push("{key.0} {key.1} {run.benches[key].status_cells()}")
+  }
+
+  depots = [0, 1].filter_map(depot => run.depot_row(depot, rules_on(today, scheme.editions)))
+  if not depots.is_empty() {
+    lines += ["depot passed failed undecided open level since first draw switches after"] + depots
+  }
+
+  finished = model(scheme.editions, scheme.start, deliveries.filter(each => each.day <= today))
+  for change in finished.switches[run.switches.size..] {
+    switch = "{change.depot} switches to {level_names[change.level]} on {date_text(change.day)}"
+    lines.push("If no more samples come, {switch}, when {change.lot} closes.")
+  }
+
+  lines
+}
+
+fn real_status(today: Int, scheme: Scheme, deliveries: [Delivery]) -> Text {
+  date = fixtures.day(date_text(today))
+  season = read_season(season_text(deliveries), date)
+  procedure = language.parse(scheme.source())
+  status_report(season, procedure, grade_season(season, procedure), date)
+}
+
+test "a random season's status is as the model has it on every day, with or without later samples" {
+  var rng = random.new(u64(each(900..1000)))
+  scheme = random_scheme(edit rng)
+  deliveries = random_deliveries(edit rng)
+  for today in 1..=35 {
+    report = real_status(today, scheme, deliveries)
+    expect printed_lines(report) == model_status(today, scheme, deliveries)
+    expect report == real_status(today, scheme, deliveries.filter(each => each.day <= today))
+  }
 }
