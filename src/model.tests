@@ -4,7 +4,7 @@ import random { Rng }
 import ./comparison { Trial, comparison_report }
 import ./days { Day }
 import ./fixtures
-import ./grading { grade_season }
+import ./grading { Outcome, grade_season }
 import ./language
 import ./report { season_report }
 import ./samples { read_season }
@@ -150,7 +150,7 @@ fn rules_text(rules: Rules, start: Int) -> Text {
 }
 
 fn delivery_text(delivery: Delivery) -> Text {
-  var text = "2026-10-{delivery.day.zero_pad(2)},{delivery.depot},{delivery.lot},"
+  var text = "{date_text(delivery.day)},{delivery.depot},{delivery.lot},"
   text.add("{delivery.beans.size},")
   for at, defects in delivery.beans {
     if not defects.is_empty() { text.add("#{at + 1} {defects.join(" + ")};") }
@@ -660,5 +660,64 @@ test "a random season's status is as the model has it on every day, with or with
     report = real_status(today, scheme, deliveries)
     expect printed_lines(report) == model_status(today, scheme, deliveries)
     expect report == real_status(today, scheme, deliveries.filter(each => each.day <= today))
+  }
+}
+
+// Returns the words of each row in the part of the report whose heading has this word.
+fn rows_under(heading: Str, report: Str) -> List<List<Text>> {
+  part = report.split_text("\n\n").first_where(part => part.contains(heading)) else return []
+  part.lines()[1..].map(line => line.words().map(word => "{word}"))
+}
+
+fn whole(word: Str) -> Int { word.to_int() else panic("it's a number") }
+
+// Returns what `grade` makes of the lot that gets this sample, after all the others.
+fn outcome_with(sample: Delivery, scheme: Scheme, deliveries: [Delivery]) -> Outcome {
+  season = read_season(season_text(deliveries) + delivery_text(sample))
+  at = season.lots.find_where(lot => lot.depot == "{sample.depot}" and lot.name == "{sample.lot}")
+    else panic("the sample joined a lot")
+  grade_season(season, language.parse(scheme.source())).outcomes[at]
+}
+
+test "sending the beans that status asks for completes a draw, and fewer settle nothing" {
+  var rng = random.new(u64(each(1000..1100)))
+  scheme = random_scheme(edit rng)
+  today = 1 + rng.below(20)
+  so_far = random_deliveries(edit rng).filter(delivery => delivery.day <= today)
+  for row in rows_under("due by", real_status(today, scheme, so_far)) {
+    (depot, lot, send, at_most) = (whole(row[0]), whole(row[1]), whole(row[4]), whole(row[5]))
+    due = day_of_season(fixtures.day(row[6]))
+    before = outcome_with(Delivery { day: due + 1, depot, lot, beans: [[]] }, scheme, so_far)
+    for size in 1..=at_most {
+      beans = List.filled_by(size, _ => defect_names.filter(_ => rng.below(7) == 0))
+      day = if rng.below(2) == 0 { today } else { due }
+      after = outcome_with(Delivery { day, depot, lot, beans }, scheme, so_far).inspection
+      expect (after.findings.size > before.inspection.findings.size) == (size >= send)
+      if size < send { expect after.verdict is :undecided }
+      if size == at_most { expect after.verdict is not :undecided }
+    }
+  }
+}
+
+test "a lot that begins on the date gets the level and the first draw that status showed" {
+  var rng = random.new(u64(each(1100..1200)))
+  scheme = random_scheme(edit rng)
+  deliveries = random_deliveries(edit rng)
+  for today in 1..=25 {
+    for row in rows_under("first draw", real_status(today, scheme, deliveries)) {
+      first_draw = whole(row[7])
+      for size in max(first_draw - 1, 1)..=first_draw {
+        sample = Delivery {
+          day: today,
+          depot: whole(row[0]),
+          lot: 99,
+          beans: List.filled(size, []),
+        }
+
+        outcome = outcome_with(sample, scheme, deliveries)
+        expect outcome.level.name == row[5]
+        expect outcome.inspection.findings.size == size / first_draw
+      }
+    }
   }
 }
