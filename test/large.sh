@@ -1,5 +1,5 @@
 #!/bin/sh
-# Runs both commands on a national season: 50,000 lots of 600 beans, at 500 depots.
+# Runs each command on a national season: 50,000 lots of 600 beans, at 500 depots.
 set -eu
 examples=$(dirname "$0")/../examples
 
@@ -21,6 +21,15 @@ test "$(tail -n 1 out | tr -s ' ')" = 'total 45,000 5,000 0 0 5,000,000'
 grep -q '5,000,000  10,000,000 fewer$' out
 grep -q 'Every lot has the same result' out
 
+# With a first draw of 1,000 beans, every lot is open, and the second at each depot would switch it.
+sed 's/draw 100 and decide if clear by 2%/draw 1000 and decide if clear by 2%/' \
+  "$examples/staged.cut" > long.cut
+"$PROGRAM" status season.csv long.cut 2026-10-19 > out
+test "$(head -n 1 out)" = '50,000 lots are open on 2026-10-19.'
+test "$(grep -c ' light    600   400      600  2026-10-19  no full draw$' out)" = 50000
+test "$(grep -c ' 100  light  start       1,000  2 failed or 2 undecided$' out)" = 500
+test "$(grep -c ' switches to strict on 2026-10-19, when 1 closes.$' out)" = 500
+
 # One depot fails every hundredth of 100,000 lots. The others have one bean in time, and 99 late.
 # A lot begins in each month, so that it closes before the next.
 awk 'BEGIN {
@@ -38,3 +47,8 @@ sed '/^revised/,$d; s/2 of the last 5 lots did not pass/1000 of the last 1000 lo
 "$PROGRAM" grade season.csv failures.cut > out
 test "$(grep -c '^  99 beans came after ....-..-15, too late to count.$' out)" = 99000
 test "$(tail -n 2 out | head -n 1 | tr -s ' ')" = 'Ho 0 1,000 99,000 0 199,000 strict'
+
+# The last failure is still to come, and the lot before it is due.
+"$PROGRAM" status season.csv failures.cut 9333-04-15 > out
+test "$(head -n 1 out)" = '1 lot is open on 9333-04-15.'
+test "$(tail -n 1 out | tr -s ' ')" = 'Ho 0 999 98,999 1 light start 100 1 failed'
