@@ -160,29 +160,121 @@ fn Rule.apply(self, record: [Entry]) -> Switch? {
   Switch { rule: self, lots: matching.map(entry => entry.lot) }
 }
 
+// Whether `count` more lots of the kind that the rule counts would leave enough in its window.
+// `lots` are the earlier ones that take a place there.
+spec fn would_fill(rule: Rule, lots: [Entry], count: Int) -> Bool {
+  kept = lots[max(lots.size - max(rule.window - count, 0), 0)..]
+  count + kept.count(entry => includes(rule.counted, entry.verdict)) >= rule.at_least
+}
+
+proof fn a_run_fills_the_window(rule: Rule, record: [Entry], more: [Entry]) {
+  require more.size >= 1, every entry in more { includes(rule.counted, entry.verdict) }
+
+  spec lots = if rule.counted is :failed { graded(record) } else { record }
+  claim is_met(rule, record + more) == would_fill(rule, lots, more.size)
+
+  prove if rule.counted is :failed { graded(record + more) == lots + more }
+  kept = lots[max(lots.size - max(rule.window - more.size, 0), 0)..]
+  added = more[max(more.size - rule.window, 0)..]
+  prove (lots + more)[max(lots.size + more.size - rule.window, 0)..] == kept + added
+  prove added.count(entry => includes(rule.counted, entry.verdict)) == added.size
+}
+
 // Returns how many more lots in a row, of the kind that the rule counts, would meet it. It's worked
 // out and not tried, since a rule can ask for any number of lots.
 fn Rule.lots_needed(self, record: [Entry]) -> Int {
+  claim result >= 1
+  claim every more: [Entry] {
+    if more.size >= 1 and every entry in more { includes(@counted, entry.verdict) } {
+      is_met(self, record + more) == (more.size >= result)
+    }
+  } by {
+    a_run_fills_the_window(self, record, more)
+  }
+
   lots = record.filter(entry => @counted is not :failed or entry.verdict is not :undecided)
+  prove lots == if @counted is :failed { graded(record) } else { record }
 
   // An earlier lot helps only if the window has spare places for the uncounted ones after it.
-  var needed = @at_least, spare = @window - @at_least
-  for entry in reverse lots {
-    if includes(@counted, entry.verdict) { needed -= 1 } else { spare -= 1 }
-    if spare < 0 { break }
+  var start = lots.size, needed = @at_least, spare = @window - @at_least
+  while start > 0 and spare >= 0 {
+    invariant needed == @at_least - lots[start..].count(entry => includes(@counted, entry.verdict))
+    invariant needed + spare == @window - (lots.size - start) and spare >= -1
+    invariant spare >= 0 or not includes(@counted, lots[start].verdict)
+
+    start -= 1
+    if includes(@counted, lots[start].verdict) { needed -= 1 } else { spare -= 1 }
+  }
+
+  prove every count: Int {
+    if count >= 1 { would_fill(self, lots, count) == (count >= needed) }
   }
 
   // However full the record is, it takes a lot to meet a rule.
   max(needed, 1)
 }
 
+pub spec fn History.after_all(self, entries: [Entry], rules: [Rule]) -> History {
+  last = entries.last() else return self
+  @after_all(entries[..entries.size - 1], rules).after(last, rules)
+}
+
+pub spec fn is_run_of(entries: [Entry], verdict: Verdict, level: Level) -> Bool {
+  every entry in entries { entry.verdict == verdict and entry.level == level }
+}
+
+// Whether the last of these lots would meet a rule for a switch, if none before it had.
+spec fn History.is_switched_by(self, more: [Entry], rules: [Rule]) -> Bool {
+  any rule in rules {
+    rule.counted.switches_to != @level and is_met(rule, @record + more)
+  }
+}
+
+proof fn a_run_joins_the_record(history: History, more: [Entry], verdict: Verdict, rules: [Rule]) {
+  require is_run_of(more, verdict, history.level)
+  require every size in 1..more.size { not history.is_switched_by(more[..size], rules) }
+  decreases more.size
+  claim if more.size >= 1 and history.is_switched_by(more, rules) {
+    history.after_all(more, rules).level != history.level
+  } else {
+    history.after_all(more, rules) == History { ..history, record: history.record + more }
+  }
+
+  if more.last() is some(last) {
+    earlier = more[..more.size - 1]
+    prove every size in 1..earlier.size { earlier[..size] == more[..size] }
+    a_run_joins_the_record(history, earlier, verdict, rules)
+    prove history.record + earlier + [last] == history.record + more
+  }
+}
+
 // Returns the fewest further lots in a row, all with this verdict and inspected at the depot's
 // level, that would switch it. It's none if no number would.
 pub fn Depot.lots_to_switch(self, verdict: Verdict, rules: [Rule]) -> Int? {
-  rules
+  claim if result is some(lots) { lots >= 1 }
+  claim every more: [Entry] {
+    if is_run_of(more, verdict, @level) and more.size <= (result else more.size) {
+      (@history().after_all(more, rules).level != @level) == (result == more.size)
+    }
+  } by {
+    prove every size in 1..more.size { not @history().is_switched_by(more[..size], rules) } by {
+      prove is_run_of(more[..size], verdict, @level)
+    }
+
+    a_run_joins_the_record(@history(), more, verdict, rules)
+  }
+
+  fewest = rules
     .filter(rule => rule.counted.switches_to != @level and includes(rule.counted, verdict))
     .map(rule => rule.lots_needed(@record))
     .min()
+  prove every more: [Entry] {
+    if more.size >= 1 and is_run_of(more, verdict, @level) {
+      @history().is_switched_by(more, rules) == (fewest is some(lots) and more.size >= lots)
+    }
+  }
+
+  fewest
 }
 
 // Whether this is a pass under light inspection, at a depot that went strict in the meantime.

@@ -31,6 +31,7 @@ pub fn inspect(beans: Beans, in_time: BeanCount, standard: Standard, plan: Plan)
   claim 0 <= result.cut <= in_time
   claim if in_time > 0 { result.cut > 0 }
   claim result.findings.size <= plan.size
+  claim every at in 0..result.findings.size { plan[at].total <= in_time }
   claim every at, finding in result.findings {
     finding
       == judge(standard.grades, beans.count(standard.ranking, plan[at].total), plan[at].margin)

@@ -139,6 +139,12 @@ fn join(take rows: List<Row>) -> Season {
 
 // The later rows' defects are still listed, so that grading refuses one that isn't ranked.
 fn join_until(take rows: List<Row>, date: Day) -> Season {
+  // The lots and samples are those of a file without the later rows.
+  spec so_far = join((old rows).filter(row => row.date <= date))
+  claim result.lots == so_far.lots and result.samples == so_far.samples
+  claim every sample in result.samples { sample.date <= date }
+  claim identical(result.defects, first_mentions(old rows))
+
   defects = first_mentions(rows)
   rows.retain(row => row.date <= date)
   Season { ..join(rows), defects }

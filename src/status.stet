@@ -1,10 +1,10 @@
 // How a season stands on a date, after that day's samples and before its closings. It's all read
 // from the grading of the samples so far, in which each lot that's still open goes on to close.
-import ./beans { BeanCount }
+import ./beans { BeanCount, Beans }
 import ./days { Day }
 import ./depots { Depot, Entry }
 import ./grading { Ending, Grading }
-import ./inspection { Inspection, Plan, Verdict }
+import ./inspection { Inspection, Plan, Standard, Verdict, inspect }
 import ./procedures { Procedure }
 import ./samples { Season }
 
@@ -22,6 +22,37 @@ pub data Request { send: BeanCount, at_most: BeanCount }
 
 pub fn request(inspection: Inspection, plan: Plan) -> Request {
   Request { send: inspection.missing, at_most: plan[plan.size - 1].total - inspection.cut }
+}
+
+// Whatever is wrong with the beans that follow the first `had`, sending `send` of them completes
+// the next draw, fewer settle nothing, and `at_most` settle the lot.
+pub proof fn requests_are_right(
+  beans: Beans,
+  had: BeanCount,
+  has: BeanCount,
+  standard: Standard,
+  plan: Plan,
+) {
+  require had <= has <= beans.supplied
+
+  spec before = inspect(beans, had, standard, plan)
+  spec after = inspect(beans, has, standard, plan)
+  spec wanted = request(before, plan)
+  claim if before.verdict is :undecided {
+    1 <= wanted.send <= wanted.at_most
+      and (after.findings.size > before.findings.size) == (has - had >= wanted.send)
+      and (has - had >= wanted.send or after.verdict is :undecided)
+      and (has - had < wanted.at_most or after.verdict is not :undecided)
+  }
+
+  // The draws that were full before are judged as they were, so none of them settles the lot.
+  prove every later in 0..plan.size {
+    every earlier in 0..later { plan[earlier].total < plan[later].total }
+  }
+
+  prove every at in 0..min(before.findings.size, after.findings.size) {
+    before.findings[at] == after.findings[at]
+  }
 }
 
 // `since` is the day of the depot's last switch. `results` has those of all its lots that have
