@@ -42,7 +42,10 @@ pub spec fn Grading.is_of(self, season: Season, procedure: Procedure) -> Bool {
 
 pub fn grade_season(season: Season, procedure: Procedure) -> Grading {
   spec events = Timeline(season, procedure).events
-  claim if succeeds { result.is_of(season, procedure) }
+  claim if succeeds {
+    result.is_of(season, procedure) and Timeline(season, procedure) returns _
+  }
+
   claim if succeeds {
     every at, outcome in result.outcomes {
       outcome.deadline == Timeline(season, procedure).deadlines[at]
@@ -54,7 +57,9 @@ pub fn grade_season(season: Season, procedure: Procedure) -> Grading {
     every lot in 0..season.lots.size { result.endings.count(ending => ending.lot == lot) == 1 }
   }
 
-  claim if succeeds { result.ends_on_time(events) }
+  claim if succeeds {
+    result.ends_on_time(events) and result.misses_no_ending(events)
+  }
 
   // A bean that comes after its lot's closing day is never cut, and a lot is only undecided if
   // every bean that came by then was.
@@ -132,6 +137,7 @@ pub fn grade_season(season: Season, procedure: Procedure) -> Grading {
     }
 
     invariant grading.ends_on_time(events[..at])
+    invariant grading.misses_no_ending(events[..at])
     invariant every depot: Text {
       grading.history_of(depot, procedure)
         == history(depot, at, events, season, procedure, grading.outcomes)

@@ -70,6 +70,10 @@ data Row { line: Int, date: Day, depot: Text, lot: Text, beans: Beans } where be
 
 // Samples dated after `until` are left out, but a mistake in one is still refused.
 pub fn read_season(text: Str, until: Day? = none) -> Season {
+  claim if succeeds and until is some(date) {
+    every sample in result.samples { sample.date <= date }
+  }
+
   rows = read_rows(text) catch csv.ParseError(e) {
     fail Mistake { line: e.line, message: "{e.kind.message()}" }
   }

@@ -2,7 +2,7 @@
 part of grading
 
 // Whether this is the closing of an undecided lot, or brings the last cut bean of any other.
-spec fn is_final(event: Event, outcomes: [Outcome]) -> Bool {
+pub spec fn is_final(event: Event, outcomes: [Outcome]) -> Bool {
   outcome = outcomes.get(event.lot()) else return false
   if outcome.inspection.verdict is :undecided {
     event is :closing(_, _)
@@ -12,7 +12,7 @@ spec fn is_final(event: Event, outcomes: [Outcome]) -> Bool {
 }
 
 // Whether each ending is at its lot's final event, on that event's date, and in the events' order.
-spec fn Grading.ends_on_time(self, events: [Event]) -> Bool {
+pub spec fn Grading.ends_on_time(self, events: [Event]) -> Bool {
   every at, ending in @endings {
     events.get(ending.event) is some(event)
       and is_final(event, @outcomes)
@@ -21,13 +21,21 @@ spec fn Grading.ends_on_time(self, events: [Event]) -> Bool {
   }
 }
 
-spec fn entry_for(lot: Lot, outcome: Outcome) -> Entry {
+pub spec fn Grading.misses_no_ending(self, events: [Event]) -> Bool {
+  every at, event in events {
+    if is_final(event, @outcomes) {
+      any ending in @endings { ending.event == at }
+    }
+  }
+}
+
+pub spec fn entry_for(lot: Lot, outcome: Outcome) -> Entry {
   Entry { lot: lot.name, level: outcome.level, verdict: outcome.inspection.verdict }
 }
 
 // What a depot's level and record should be after the season's first `count` events. Each of its
 // own lots enters at its final event, with its own verdict, under the rules of that day.
-spec fn history(
+pub spec fn history(
   depot: Str,
   count: Int,
   events: [Event],

@@ -1,12 +1,15 @@
 // How a season stands on a date, after that day's samples and before its closings. It's all read
 // from the grading of the samples so far, in which each lot that's still open goes on to close.
+part status_rules
+
 import ./beans { BeanCount, Beans }
 import ./days { Day }
-import ./depots { Depot, Entry }
-import ./grading { Ending, Grading }
+import ./depots { Depot, Entry, History }
+import ./grading { Ending, Grading, entry_for, history, is_final }
 import ./inspection { Inspection, Plan, Standard, Verdict, inspect }
 import ./procedures { Procedure }
 import ./samples { Season }
+import ./timeline { Event, Timeline, are_in_order, closing_day }
 
 fn is_to_come(ending: Ending, grading: Grading, date: Day) -> Bool {
   grading.outcomes[ending.lot].inspection.verdict is :undecided and ending.date >= date
@@ -66,8 +69,27 @@ pub fn progress_by_depot(
   grading: Grading,
   date: Day,
 ) -> Map<Text, Progress> {
+  proved require is_graded_until(date, grading, season, procedure)
+
+  // Each depot has the level and the record that grading gives it after that day's samples.
+  spec events = Timeline(season, procedure).events
+  spec now = events.count(event => has_happened(event, date))
+  claim every depot: Text {
+    history_in(result, depot, procedure)
+      == history(depot, now, events, season, procedure, grading.outcomes)
+  }
+
+  proof what_has_happened_comes_first(events, date)
+  proof nothing_ends_before_the_first(now, grading, events, season, procedure)
   var by_depot = Map<Text, Progress>()
-  for ending in grading.endings {
+  for at, ending in grading.endings {
+    invariant every depot: Text {
+      history_in(by_depot, depot, procedure)
+        == history(depot, reached(at, now, grading), events, season, procedure, grading.outcomes)
+    }
+
+    prove is_to_come(ending, grading, date) == (ending.event >= now)
+    proof only_endings_change_a_history(at, now, grading, events, season, procedure)
     lot = season.lots[ending.lot]
     outcome = grading.outcomes[ending.lot]
     edit progress = by_depot.get_or_insert(lot.depot, Progress { depot: Depot(procedure.start) })

@@ -7,10 +7,11 @@ import ./grading { Ending, Grading, Outcome }
 import ./inspection { Verdict }
 import ./procedures { Edition, Procedure }
 import ./samples { Lot, Season }
-import ./status { Progress, closings_to_come, progress_by_depot, request }
+import ./status { Progress, closings_to_come, is_graded_until, progress_by_depot, request }
 
-// The season has no samples from after `date`.
 pub fn status_report(season: Season, procedure: Procedure, grading: Grading, date: Day) -> Text {
+  proved require is_graded_until(date, grading, season, procedure)
+
   closings = closings_to_come(grading, date)
   by_depot = progress_by_depot(season, procedure, grading, date)
   var parts = List<Text>()
