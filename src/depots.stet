@@ -177,7 +177,6 @@ proof fn a_run_fills_the_window(rule: Rule, record: [Entry], more: [Entry]) {
   kept = lots[max(lots.size - max(rule.window - more.size, 0), 0)..]
   added = more[max(more.size - rule.window, 0)..]
   prove (lots + more)[max(lots.size + more.size - rule.window, 0)..] == kept + added
-  prove added.count(entry => includes(rule.counted, entry.verdict)) == added.size
 }
 
 // Returns how many more lots in a row, of the kind that the rule counts, would meet it. It's worked
@@ -242,9 +241,7 @@ proof fn a_run_joins_the_record(history: History, more: [Entry], verdict: Verdic
 
   if more.last() is some(last) {
     earlier = more[..more.size - 1]
-    prove every size in 1..earlier.size { earlier[..size] == more[..size] }
     a_run_joins_the_record(history, earlier, verdict, rules)
-    prove history.record + earlier + [last] == history.record + more
   }
 }
 
@@ -257,10 +254,6 @@ pub fn Depot.lots_to_switch(self, verdict: Verdict, rules: [Rule]) -> Int? {
       (@history().after_all(more, rules).level != @level) == (result == more.size)
     }
   } by {
-    prove every size in 1..more.size { not @history().is_switched_by(more[..size], rules) } by {
-      prove is_run_of(more[..size], verdict, @level)
-    }
-
     a_run_joins_the_record(@history(), more, verdict, rules)
   }
 

@@ -48,13 +48,9 @@ pub proof fn requests_are_right(
       and (has - had < wanted.at_most or after.verdict is not :undecided)
   }
 
-  // The draws that were full before are judged as they were, so none of them settles the lot.
+  // Draws grow, so the beans that complete one also complete all those before it.
   prove every later in 0..plan.size {
     every earlier in 0..later { plan[earlier].total < plan[later].total }
-  }
-
-  prove every at in 0..min(before.findings.size, after.findings.size) {
-    before.findings[at] == after.findings[at]
   }
 }
 

@@ -50,11 +50,6 @@ proof fn what_has_happened_comes_first(events: [Event], date: Day) {
 
   spec now = events.count(event => has_happened(event, date))
   claim every at, event in events { has_happened(event, date) == (at < now) }
-
-  first = events.find_where(event => not has_happened(event, date)) else events.size
-  prove every at, event in events { has_happened(event, date) == (at < first) }
-  prove events[..first].count(event => has_happened(event, date)) == first
-  prove events[first..].count(event => has_happened(event, date)) == 0
 }
 
 proof fn histories_stand_still(
@@ -74,7 +69,6 @@ proof fn histories_stand_still(
   }
 
   if from < to {
-    prove not is_final(events[to - 1], grading.outcomes)
     histories_stand_still(from, to - 1, grading, events, season, procedure)
   }
 }
@@ -91,8 +85,6 @@ proof fn nothing_ends_before_the_first(
     history(depot, reached(0, now, grading), events, season, procedure, grading.outcomes)
       == History { level: procedure.start, record: [] }
   }
-
-  histories_stand_still(0, reached(0, now, grading), grading, events, season, procedure)
 }
 
 proof fn only_endings_change_a_history(
