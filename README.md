@@ -7,6 +7,7 @@ and when a depot switches between light and strict inspection. `cuttest` runs it
     stet release -o out/cuttest
     out/cuttest grade examples/season.csv examples/staged.cut
     out/cuttest compare examples/season.csv examples/full.cut examples/staged.cut
+    out/cuttest status examples/season.csv examples/staged.cut 2026-10-21
 
 `grade` prints each lot with its evidence, and then each depot's totals. Here are two of the lots:
 
@@ -37,6 +38,40 @@ lots at the levels that they had. Deciding the lot could change those, and take 
 The exit code is 0 for a report, whatever the grades are. It's 1 for a mistake in a file, 2 for a
 wrong command line or a file that can't be read, and 3 if the report couldn't be written. A closed
 pipe, as with `| head`, gives 141.
+
+## During the season
+
+`grade` treats the season as over, so it calls every open lot undecided. To see which lots need more
+beans, add the day's samples to the file and run `status` with the day's date:
+
+    out/cuttest status examples/season.csv examples/staged.cut 2026-10-21
+
+    2 lots are open on 2026-10-21.
+
+    depot   lot  level  beans  send  at most  due by      so far
+    Bekwai  B-2  light    100   100      200  2026-11-02  borderline for I on mouldy, slaty
+    Bekwai  B-3  light    100   100      200  2026-11-03  borderline for I on mouldy, slaty
+
+    depot   passed  failed  undecided  open  level  since  first draw  switches after
+    Bekwai       0       1          0     2  light  start         100  1 failed or 1 undecided
+    Tafo         2       0          0     0  light  start         100  2 failed or 2 undecided
+
+    If no more samples come, Bekwai switches to strict on 2026-11-02, when B-2 closes.
+
+That's how things stand after the day's samples and before its closings, so a lot that's due that
+day is still open. Samples dated later are left out, but a mistake in one still stops the run. A
+missing or impossible date is a wrong command line. A part with nothing to list is left out.
+
+- **The open lots** come soonest closing day first, and then in the order in which they began. Each
+  goes by its own level and revision. `send` more beans complete its next draw, and `at most`
+  complete all of its draws. `so far` has the words that `grade` puts beside its last full draw.
+- **The depots** are those that have sent a sample. Each lot is counted once, and a light pass that
+  was left out of the record still counts as passed. `since` is the day of the last switch, and
+  `first draw` is for a lot that begins now. `switches after` is the fewest further lots in a row,
+  all with one result and at the depot's present level, that would switch it, or else `never`. It
+  goes by the depot's record and that day's rules, and ignores the open lots.
+- **The warnings** are the switches that the open lots would cause by closing undecided, in the
+  order in which they'd happen. Each goes by the rules of its own day.
 
 ## Procedures
 
@@ -158,6 +193,19 @@ reports are laid out. They cover any season and any procedure, in a run that doe
   they don't allow more, and only "more" if they don't allow fewer. Its wording, and which two needs
   are compared, are only tested.
 
+**The status on a date**
+
+- The lots and samples are those that the rows would give without the later ones.
+- The open lots are just those that have no grade and aren't due before that date. Each is listed
+  once, by closing day and then in the order of beginning.
+- However flawed a lot's further beans are, `send` of them complete its next draw, fewer never
+  settle it, and `at most` always do. That the table works these out from the lot's own level and
+  revision is only tested.
+- Each depot has the level and the record that grading those samples gives it after that day's
+  samples and before its closings.
+- A run of lots with one result switches a depot at just the number that's worked out for it, and
+  never if there's no number. That the table uses that day's rules for this is only tested.
+
 **Checked as the program runs:** that draws grow and the last one always decides, that the last
 grade has no limits, that revisions are in order of date, that each level in use has an inspection,
 that a lot closes within 365 days, that a sample has a bean and a flawed bean has a defect, and that
@@ -172,3 +220,8 @@ of draws, the depots' totals, the list of lots that differ and all other wording
 codes. The tests compare 800 random seasons with a separate grader that cuts one bean at a time,
 half of them through the printed reports, and cut 100 more short at every day. They also run the
 built program on seasons of 50,000 and 100,000 lots.
+
+**Only tested, for `status`:** the depots' counts, `since` and `first draw`; `beans` and `so far`;
+which warnings are printed; and that the printed report agrees with `grade` and is the same without
+the later samples. The tests compare its report with the separate grader's on every day of 100
+random seasons. In 200 more, they grade again with the beans that it asked for, or with a new lot.

@@ -27,6 +27,10 @@ expect_text out 'Bekwai switches to strict: 2 of the last 5 lots did not pass (B
 expect_exit 0 "$PROGRAM" compare "$examples/season.csv" "$examples/full.cut" "$examples/staged.cut"
 expect_text out '2,450 to 2,550  1,050 to 1,150 fewer'
 
+expect_exit 0 "$PROGRAM" status "$examples/season.csv" "$examples/staged.cut" 2026-10-21
+expect_text out 'Bekwai  B-3  light    100   100      200  2026-11-03  borderline for I on mouldy'
+expect_text out 'If no more samples come, Bekwai switches to strict on 2026-11-02, when B-2 closes.'
+
 expect_exit 1 "$PROGRAM" grade "$examples/season.csv" "$examples/season.csv"
 expect_text err 'season.csv:1:1: expected "defects"'
 
