@@ -2,7 +2,11 @@
 
 ## Open questions about the spec
 
-None.
+- How should a new defect count in a lot that was already open when a revision added it? Graders may
+  write it in that lot's later samples, but the lot's own ranking has no place for it. Its revised
+  place could take a bean out of a limit that the lot is held to (rule 5), and ignoring it would
+  make the bean sound (rule 9). For now it ranks below all of the lot's own defects and has its
+  column there, and no limit counts it. So such a lot can pass however smoky it is.
 
 ## Rules that must always hold
 
@@ -28,6 +32,8 @@ None.
     first draw that were shown. The warnings are just the switches that `grade` would still make
     with no more samples.
 16. Samples dated after the date that `status` is given change nothing in its report.
+17. A lot that begins on or after the date of a revision that adds a defect gets the same counts as
+    if the revised ranking had been there from the start.
 
 ## Other rules
 
@@ -36,6 +42,11 @@ None.
   graded that lot. A revision doesn't clear a depot's level or its record.
 - Every switch starts a fresh record, even one that undecided lots caused, so the failures before it
   no longer count.
+- A revision's `defects` line may add names anywhere. Leaving out a defect of the ranking that it
+  replaces, listing a name twice or using a tally's name is a mistake, and the message names it.
+- A lot has a column for each defect that's ranked on the day that it ends, even if it has no such
+  bean. Those that were added since it began come after its own, in that day's order, and a bean
+  with several of them counts under the first.
 - A lot that was still open when its depot switched enters the new record, except that a light pass
   is left out at a depot that has since gone strict.
 - A rule can be met before the record has as many lots as it looks at: two failures out of two meet
@@ -48,9 +59,10 @@ None.
 - A lot is known by its depot and its name, so two depots may use the same lot number. The office
   doesn't list its depots, and a number names one lot at its depot for the whole season.
 - One mistake in a file stops the run, and nothing is graded. These are mistakes too: a defect that
-  the procedure doesn't rank, a bean that's listed twice, and a depot's or a lot's name that differs
-  from an earlier one only in case, in how an accent is encoded, in the kind or width of a space,
-  in the kind of dash, or in characters that can't be seen.
+  the procedure doesn't rank on its sample's date, a bean that's listed twice, and a depot's or a
+  lot's name that differs from an earlier one only in case, in how an accent is encoded, in the kind
+  or width of a space, in the kind of dash, or in characters that can't be seen.
+- Of several rows with a defect that's unknown or too early, the first in the file is reported.
 - The samples' columns may come in any order and case, and other columns are ignored. But one with
   no name has to be empty if it's to the right of `defects`, since defects may have spilled into it.
 - In a procedure, a name is made of letters, digits, `_` and `-`, so an accent has to be part of its
