@@ -100,15 +100,31 @@ fn Parser.ranking(edit self) -> List<Text> {
   }
 }
 
-// Every edition ranks the same defects, so a sample means the same whenever its lot began.
+// A revision may add defects but never drops one, so earlier tallies and grades keep their meaning.
 fn Parser.reranking(edit self, earlier: [Text]) -> List<Text> {
-  claim if succeeds { is_permutation(result, earlier) }
+  claim if succeeds {
+    every defect in earlier { result.has(defect) }
+  }
 
-  mark = @words.mark()
-  var ranking: List<Text> = [@words.name("a defect")]
-  while @words.eat_sign(">") { ranking.push(@words.name("a defect")) }
-  if ranking.sorted() != earlier.sorted() {
-    fail @words.error_at(mark, "a revision has to rank the same defects: {earlier.join(", ")}")
+  start = @words.mark()
+  var ranking = List<Text>()
+  loop {
+    mark = @words.mark()
+    name = @words.name("a defect")
+    if ranking.has(name) { fail @words.error_at(mark, "\"{name}\" is listed twice") }
+    if @tallies.has(name) and not earlier.has(name) {
+      fail @words.error_at(mark, "\"{name}\" is already the name of a tally")
+    }
+
+    @tallies[name] = Tally { name, defects: [name] }
+    ranking.push(name)
+    if not @words.eat_sign(">") { break }
+  }
+
+  left_out = earlier.filter(defect => not ranking.has(defect))
+  if not left_out.is_empty() {
+    message = "a revision has to keep every defect, but this leaves out {left_out.join(", ")}"
+    fail @words.error_at(start, message)
   }
 
   ranking

@@ -168,7 +168,7 @@ test "mistakes in a revision" {
   expect mistake("2027-01-01", "2027-01-01 revised 2027-01-01")
     == "24:28: this revision has to be dated after 2027-01-01"
   expect mistake("2027-01-01", "2027-01-01 defects slaty > mouldy")
-    == "24:28: a revision has to rank the same defects: mouldy, slaty, insect, germinated, flat"
+    == "24:28: a revision has to keep every defect, but this leaves out insect, germinated, flat"
   expect mistake("2027-01-01", "2027-01-01 tally other = flat")
     == `24:26: "other" is already defined`
   expect mistake("lots passed", "lots passed never switch to light")
@@ -178,11 +178,54 @@ test "mistakes in a revision" {
 test "a revision can't go back in time, swap a defect, or bar a switch and then allow it" {
   expect mistake("2027-01-01", "2027-01-01 revised 2026-12-31")
     == "24:28: this revision has to be dated after 2027-01-01"
-  last = each("slaty", "broken")
-  expect mistake("2027-01-01", "2027-01-01 defects slaty > mouldy > insect > germinated > {last}")
-    == "24:28: a revision has to rank the same defects: mouldy, slaty, insect, germinated, flat"
+  most = "2027-01-01 defects slaty > mouldy > insect > germinated"
+  expect mistake("2027-01-01", "{most} > slaty") == `24:67: "slaty" is listed twice`
+  expect mistake("2027-01-01", "{most} > broken")
+    == "24:28: a revision has to keep every defect, but this leaves out flat"
   expect mistake("switch to light", "never switch to light switch to light")
     == "21:23: this contradicts another rule for the switch to light"
+}
+
+test "a revision can add a defect anywhere, and leaves the earlier tallies and grades alone" {
+  original = parse(staged).original.standard
+  var ranking = copy original.ranking
+  ranking.insert(each(0..=ranking.size), "smoky")
+  procedure = parse("{staged} revised 2027-02-01 defects {ranking.join(" > ")}")
+  expect procedure.revisions.map(revision => revision.edition.standard)
+    == [original, Standard { ranking, grades: original.grades }]
+}
+
+test "later revisions keep a new defect, and can use it and add more" {
+  procedure = parse(
+    small + """
+      revised 2027-01-01 defects mouldy > smoky > slaty
+      revised 2027-02-01 grade A passes if smoky <= 5% grade B fails otherwise
+      revised 2027-03-01 defects hammy > slaty > mouldy > smoky > flat
+        tally tainted = smoky + hammy
+        grade A passes if tainted <= 9% grade B fails otherwise
+      """
+  )
+  [_, february, march] =
+    procedure.revisions.map(revision => revision.edition.standard) else panic("there are three")
+  expect february.ranking == ["mouldy", "smoky", "slaty"]
+  expect february.grades[0].limits == [limit("smoky", 5)]
+  expect march.ranking == ["hammy", "slaty", "mouldy", "smoky", "flat"]
+  expect march.grades[0].limits[0].tally == Tally { name: "tainted", defects: ["smoky", "hammy"] }
+}
+
+test "mistakes in adding a defect" {
+  known = "defects mouldy > slaty > insect > germinated > flat"
+  adding = "2027-01-01 {known} > smoky"
+  expect mistake("2027-01-01", "{adding} > smoky") == `24:82: "smoky" is listed twice`
+  expect mistake("2027-01-01", "{adding} > other")
+    == `24:82: "other" is already the name of a tally`
+  expect mistake("2027-01-01", "{adding} tally smoky = flat") == `24:86: "smoky" is already defined`
+  expect mistake("2027-01-01", "{adding} revised 2027-02-01 {known}")
+    == "24:107: a revision has to keep every defect, but this leaves out smoky"
+  expect mistake("2027-01-01", "2026-12-01 tally tainted = smoky revised {adding}")
+    == `24:36: no defect or tally is named "smoky"`
+  expect mistake("2027-01-01", "2026-12-01 tally smoky = flat revised {adding}")
+    == `24:112: "smoky" is already the name of a tally`
 }
 
 test "a comment in a file whose lines end in CR doesn't hide the rules after it" {
