@@ -13,6 +13,7 @@ pub fn describe_lot(lot: Lot, outcome: Outcome, ending: Ending, procedure: Proce
 
   edition = procedure.edition_on(lot.began)
   standard = edition.standard
+  ranking = procedure.ranking_over(lot.began, ending.date)
   Outcome { level, deadline, inspection } = outcome
   last_cut = if inspection.rank is none { deadline.latest } else { ending.date }
   dates = if last_cut == lot.began { "on {lot.began}" } else { "{lot.began} to {last_cut}" }
@@ -30,7 +31,7 @@ pub fn describe_lot(lot: Lot, outcome: Outcome, ending: Ending, procedure: Proce
     lines.push("{late.with_noun("bean")} came after {deadline.day}, too late to count.")
   }
 
-  for line in draws_table(lot, inspection, standard, edition.plan(level)).lines() {
+  for line in draws_table(lot, inspection, ranking, standard.grades, edition.plan(level)).lines() {
     lines.push(line)
   }
 
@@ -44,7 +45,7 @@ pub fn describe_lot(lot: Lot, outcome: Outcome, ending: Ending, procedure: Proce
 
   for flaw in lot.beans.flaws {
     if flaw.number <= inspection.cut and flaw.defects.size > 1 {
-      lines.push(counted_once(flaw, standard.ranking))
+      lines.push(counted_once(flaw, ranking))
     }
   }
 
@@ -62,9 +63,9 @@ pub fn headline(inspection: Inspection, standard: Standard) -> Text {
 }
 
 // Returns each defect by rank, and then the other tallies that a grade limits.
-fn shown_tallies(standard: Standard) -> List<Tally> {
-  var tallies = standard.ranking.map(name => Tally { name, defects: [name] })
-  for grade in standard.grades {
+fn shown_tallies(ranking: [Text], grades: [Grade]) -> List<Tally> {
+  var tallies = ranking.map(name => Tally { name, defects: [name] })
+  for grade in grades {
     for limit in grade.limits { _ = tallies.push_unique(limit.tally) }
   }
 
@@ -72,20 +73,26 @@ fn shown_tallies(standard: Standard) -> List<Tally> {
 }
 
 // Has a row of running totals for each draw, including any that was only partly supplied.
-fn draws_table(lot: Lot, inspection: Inspection, standard: Standard, plan: Plan) -> Text {
-  tallies = shown_tallies(standard)
+fn draws_table(
+  lot: Lot,
+  inspection: Inspection,
+  ranking: [Text],
+  grades: [Grade],
+  plan: Plan,
+) -> Text {
+  tallies = shown_tallies(ranking, grades)
   var rows: List<List<Text>> = [["beans"]]
   rows[0] += tallies.map(tally => tally.name)
   var shown = 0
   for at, finding in inspection.findings {
-    counts = lot.beans.count(standard.ranking, plan[at].total)
-    words = describe_finding(finding, standard.grades[finding.rank], counts, plan[at].margin)
+    counts = lot.beans.count(ranking, plan[at].total)
+    words = describe_finding(finding, grades[finding.rank], counts, plan[at].margin)
     rows.push(counts_row(counts, tallies, words))
     shown = counts.cut
   }
 
   if inspection.cut > shown {
-    counts = lot.beans.count(standard.ranking, inspection.cut)
+    counts = lot.beans.count(ranking, inspection.cut)
     rows.push(counts_row(counts, tallies, "not a full draw"))
   }
 

@@ -133,3 +133,22 @@ test "the evidence follows the lot's own revision, and each draw's own grade and
 
     """
 }
+
+const smoke_added = small + """
+  revised 2026-10-15
+  defects smoky > mouldy > slaty
+  grade A passes if mouldy <= 10% and smoky <= 10%
+  grade B fails otherwise
+
+  """
+
+test "a lot has a column for a new defect unless it ended before the revision" {
+  (rows, headings) = each(
+    ("2026-10-14,Ho,a,10,\n2026-10-15,Ho,a,10,", "beans  mouldy  slaty"),
+    ("2026-10-14,Ho,a,9,\n2026-10-15,Ho,a,1,", "beans  mouldy  slaty  smoky"),
+    ("2026-09-30,Ho,a,9,\n2026-10-15,Ho,a,1,", "beans  mouldy  slaty"),
+    ("2026-10-01,Ho,a,9,", "beans  mouldy  slaty  smoky"),
+    ("2026-10-15,Ho,a,10,", "beans  smoky  mouldy  slaty"),
+  )
+  expect last_lot(rows, smoke_added).contains("\n  {headings}\n")
+}

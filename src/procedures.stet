@@ -64,3 +64,10 @@ pub fn Procedure.edition_on(self, date: Day) -> read Edition {
   at = @revision_on(date) else return @original
   @revisions[at].edition
 }
+
+// Returns the ranking that a lot's beans are shown under. A defect that was added while the lot was
+// open comes after the lot's own, so that it takes no bean out of a limit that the lot is held to.
+pub fn Procedure.ranking_over(self, began: Day, ended: Day) -> List<Text> {
+  own = @edition_on(began).standard.ranking
+  own + @edition_on(ended).standard.ranking.filter(defect => not own.has(defect))
+}
