@@ -152,3 +152,43 @@ test "a lot has a column for a new defect unless it ended before the revision" {
   )
   expect last_lot(rows, smoke_added).contains("\n  {headings}\n")
 }
+
+test "a lot that was already open counts a new defect last, and keeps its own limits" {
+  rows = """
+    2026-10-14,Ho,a,10,#1 mouldy
+    2026-10-15,Ho,a,10,#1 smoky; #2 smoky; #3 smoky; #4 smoky + slaty
+    """
+  expect last_lot(rows, smoke_added) == """
+    Ho lot a: grade A, passed
+      Under light inspection, 2026-10-14 to 2026-10-15. Cut 20 of 20 beans.
+      beans  mouldy  slaty  smoky
+         10       1      0      0  borderline for A on mouldy
+         20       1      1      3  settled
+      Meets A: mouldy 1 <= 2 (10%), slaty 1 <= 4 (20%)
+      Bean #14 counts as slaty, and not as smoky.
+
+    """
+}
+
+test "several new defects rank as on the day that the lot ends, whatever is revised after that" {
+  revised = smoke_added
+    + "revised 2026-10-16 defects slaty > hammy > mouldy > smoky "
+    + each("", "revised 2026-10-29 defects flat > smoky > hammy > mouldy > slaty")
+  rows = "2026-10-14,Ho,a,1,\n2026-10-16,Ho,a,3,#1 smoky + hammy; #2 smoky; #3 slaty + mouldy"
+  expect last_lot(rows, revised) == """
+    Ho lot a: undecided
+      Under light inspection, 2026-10-14 to 2026-10-16. Cut 4 of 4 beans.
+      beans  mouldy  slaty  hammy  smoky
+          4       1      0      1      1  not a full draw
+      The samples ran out 6 beans short of draw 1, due by 2026-10-28.
+      Bean #2 counts as hammy, and not as smoky.
+      Bean #4 counts as mouldy, and not as slaty.
+      Ho switches to strict: 1 of the last 1 lot did not pass (a).
+
+    """
+}
+
+test "a new defect that comes after a lot has ended changes none of its evidence" {
+  rows = "{each("2026-10-14,Ho,a,10,", "2026-09-30,Ho,a,9,")}\n2026-10-15,Ho,a,10,"
+  expect last_lot("{rows}#1 smoky; #2 smoky + slaty", smoke_added) == last_lot(rows)
+}

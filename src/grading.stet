@@ -5,7 +5,7 @@ import ./days { Day }
 import ./depots { Depot, Entry, History, Level, Switch }
 import ./inspection { Inspection, inspect }
 import ./procedures { Procedure }
-import ./samples { Lot, Mistake, Season }
+import ./samples { Lot, Mention, Mistake, Season }
 import ./timeline {
   Deadline, Event, Timeline, begin_in_order, closing_day, lots_begun, times_brought, times_closed,
 }
@@ -101,13 +101,12 @@ pub fn grade_season(season: Season, procedure: Procedure) -> Grading {
     known_defects_are_ranked(season, procedure)
   }
 
-  claim fails
-    == any defect, _ in season.defects { not procedure.original.standard.ranking.has(defect) }
+  claim fails == any mention, _ in season.mentions { not is_ranked(mention, procedure) }
 
   // A misspelled defect would otherwise make its bean count as sound.
-  for defect, line in season.defects {
-    if not procedure.original.standard.ranking.has(defect) {
-      fail Mistake { line, message: "the procedure has no defect named \"{defect}\"" }
+  for mention, line in season.mentions {
+    if not procedure.edition_on(mention.date).standard.ranking.has(mention.defect) {
+      fail Mistake { line, message: describe_unranked(mention.defect, procedure) }
     }
   }
 
@@ -169,6 +168,13 @@ pub fn grade_season(season: Season, procedure: Procedure) -> Grading {
   }
 
   grading
+}
+
+fn describe_unranked(defect: Str, procedure: Procedure) -> Text {
+  message = "the procedure has no defect named \"{defect}\""
+  adding = procedure.revisions.first_where(each => each.edition.standard.ranking.has(defect))
+    else return message
+  "{message} before {adding.since}"
 }
 
 fn inspect_lot(lot: Lot, deadline: Deadline, procedure: Procedure, level: Level) -> Inspection {

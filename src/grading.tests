@@ -133,6 +133,37 @@ test "an unknown defect is refused beside a known one, and on a bean that isn't 
   expect story("2026-10-01,Ho,a,30,{entry}") fails Mistake { line: 2, .. }
 }
 
+const smoke_added = small + """
+  revised 2026-10-05 close after 20 days
+  revised 2026-10-10 defects smoky > mouldy > slaty
+  revised 2026-10-20 defects mouldy > slaty > smoky
+  """
+
+test "a new defect may be written from its revision's date on, whenever its lot began" {
+  date = each("2026-10-10", "2026-10-20", "9999-12-31")
+  expect story("{date},Ho,a,10,#1 smoky", smoke_added) == ["a light passed 10"]
+  expect story("2026-10-09,Ho,a,10,\n{date},Ho,a,10,#1 smoky", smoke_added) == ["a light passed 10"]
+}
+
+test "the first row in the file that has a defect too early is refused, even if it isn't cut" {
+  rows = """
+    2026-10-10,Ho,a,10,#1 smoky
+    2026-10-09,Ho,b,30,{each("#1 smoky", "#1 mouldy + smoky", "#30 smoky")}
+    2026-10-01,Ho,c,10,#1 smoky; #2 moldy
+    2026-10-09,Ho,d,10,#1 smoky
+    """
+  expect story(rows, smoke_added) fails Mistake {
+    line: 3,
+    message: `the procedure has no defect named "smoky" before 2026-10-10`,
+  }
+}
+
+test "a new defect that outranks mould doesn't rescue a mouldy lot that was already open" {
+  beans = "10,#1 mouldy + smoky; #2 smoky + mouldy"
+  rows = "2026-10-09,Ho,a,1,\n2026-10-10,Tafo,b,{beans}\n2026-10-10,Ho,a,{beans}"
+  expect story(rows, smoke_added) == ["b light passed 10", "a light failed 10, to strict"]
+}
+
 test "a lot that's open on the day of a revision keeps its ranking, limits and draws" {
   revised = small + """
     revised 2026-10-02

@@ -13,10 +13,13 @@ pub data Lot { depot: Text, name: Text, began: Day, beans: Beans }
 // This sample has the beans numbered `first` to `last` of the lot at position `lot`.
 pub data Sample { date: Day, lot: Size, first: Int, last: Int }
 
+// A defect that's written in a sample with this date.
+pub data Mention { defect: Text, date: Day }
+
 pub type Season {
-  pub readonly lots: List<Lot>,          // in the order in which they began
-  pub readonly samples: List<Sample>,    // by date, and on the same date in the file's order
-  pub readonly defects: Map<Text, Int>,  // the first line that mentions each defect
+  pub readonly lots: List<Lot>,              // in the order in which they began
+  pub readonly samples: List<Sample>,        // by date, and on the same date in the file's order
+  pub readonly mentions: Map<Mention, Int>,  // the first line with each, in the file's order
 }
   claim every sample in @samples {
     sample.lot < @lots.size and 1 <= sample.first <= sample.last <= @lots[sample.lot].beans.supplied
@@ -39,9 +42,9 @@ pub type Season {
       and lot.began <= sample.date
       and (sample.first > 1 or lot.began == sample.date)
   }
-  // `defects` leaves out none that a bean has.
-  claim every lot in @lots {
-    every defect: Text { @defects.has(defect) or not lot.beans.has_defect(defect) }
+  // `mentions` has each defect of each bean, with the date of the sample that brought the bean.
+  claim every sample in @samples {
+    @lots.get(sample.lot) is some(lot) and are_mentioned(sample.flaws(lot), sample.date, @mentions)
   }
   // Lots are listed in the order of their first samples.
   claim @lots.size == lots_begun(@samples)
@@ -62,6 +65,12 @@ pub spec fn times_brought(samples: [Sample], lot: Int, bean: Int) -> Int {
 }
 
 pub spec fn lots_begun(samples: [Sample]) -> Int { samples.count(sample => sample.first == 1) }
+
+spec fn are_mentioned(flaws: [Flaw], date: Day, mentions: Map<Mention, Int>) -> Bool {
+  every flaw in flaws {
+    every defect in flaw.defects { mentions.has(Mention { defect, date }) }
+  }
+}
 
 const columns: List<Text> = ["date", "depot", "lot", "beans", "defects"]
 
@@ -106,7 +115,7 @@ fn join(take rows: List<Row>) -> Season {
   // A lot's samples are never split between two lots.
   claim result.lots.all_distinct(lot => (lot.depot, lot.name))
 
-  var season = Season { lots: [], samples: [], defects: first_mentions(rows) }
+  var season = Season { lots: [], samples: [], mentions: first_mentions(rows) }
   var positions = Map<(Text, Text), Size>()
   rows.sort_by(row => row.date)
 
@@ -147,34 +156,38 @@ fn join_until(take rows: List<Row>, date: Day) -> Season {
   spec so_far = join((old rows).filter(row => row.date <= date))
   claim result.lots == so_far.lots and result.samples == so_far.samples
   claim every sample in result.samples { sample.date <= date }
-  claim identical(result.defects, first_mentions(old rows))
+  claim identical(result.mentions, first_mentions(old rows))
 
-  defects = first_mentions(rows)
+  mentions = first_mentions(rows)
   rows.retain(row => row.date <= date)
-  Season { ..join(rows), defects }
+  Season { ..join(rows), mentions }
 }
 
-fn first_mentions(rows: [Row]) -> Map<Text, Int> {
-  claim every defect: Text {
-    result.has(defect) == any row in rows { row.beans.has_defect(defect) }
-  }
-
-  var defects = Map<Text, Int>()
-  for row in rows {
-    for flaw in row.beans.flaws {
-      for defect in flaw.defects { _ = defects.get_or_insert(defect, row.line) }
+fn first_mentions(rows: [Row]) -> Map<Mention, Int> {
+  claim every mention: Mention {
+    result.has(mention) == any row in rows {
+      row.date == mention.date and row.beans.has_defect(mention.defect)
     }
   }
 
-  defects
+  var mentions = Map<Mention, Int>()
+  for row in rows {
+    for flaw in row.beans.flaws {
+      for defect in flaw.defects {
+        _ = mentions.get_or_insert(Mention { defect, date: row.date }, row.line)
+      }
+    }
+  }
+
+  mentions
 }
 
 fn Season.add(edit self, position: Size, take row: Row) {
   proved require position == @lots.size
     or @lots.get(position) is some(lot) and (lot.depot, lot.name) == (row.depot, row.lot)
   proved require every sample in @samples { sample.date <= row.date }
-  proved require every defect: Text { @defects.has(defect) or not row.beans.has_defect(defect) }
-  claim identical(@defects, old @defects)
+  proved require are_mentioned(row.beans.flaws, row.date, @mentions)
+  claim identical(@mentions, old @mentions)
 
   // The row becomes the last sample, of the lot at `position`.
   claim @samples.last() is some(sample)

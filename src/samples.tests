@@ -24,7 +24,7 @@ test "a lot's samples are joined by date, and then in the file's order" {
 
   expect season.samples.map(sample => (sample.lot, sample.first, sample.last))
     == [(0, 1, 10), (1, 1, 100), (1, 101, 120), (1, 121, 170)]
-  expect season.defects.get("flat") == 2
+  expect season.mentions.get(Mention { defect: "flat", date: day("2026-10-06") }) == 2
 }
 
 test "a lot begins with its earliest sample, wherever that is in the file" {
@@ -231,7 +231,7 @@ test "a season that's read up to a date has that day's samples, and no later one
   season = read_season(header + rows, day("2026-10-05"))
   expect season.lots.map(lot => lot.beans) == [Beans(30, [Flaw { number: 2, defects: ["slaty"] }])]
   expect season.samples.size == 2
-  expect season.defects.get("flat") == 2
+  expect season.mentions.get(Mention { defect: "flat", date: day("2026-10-06") }) == 2
 }
 
 test "a mistake after that date is still refused" {

@@ -190,6 +190,10 @@ proof fn levels_are_earned(
   }
 }
 
+spec fn is_ranked(mention: Mention, procedure: Procedure) -> Bool {
+  procedure.edition_on(mention.date).standard.ranking.has(mention.defect)
+}
+
 // Whether every flawed bean has a defect to count under, in the edition that grades its lot.
 spec fn ranks_every_flaw(season: Season, procedure: Procedure) -> Bool {
   every lot in season.lots {
@@ -199,7 +203,7 @@ spec fn ranks_every_flaw(season: Season, procedure: Procedure) -> Bool {
 }
 
 proof fn known_defects_are_ranked(season: Season, procedure: Procedure) {
-  require every defect, _ in season.defects { procedure.original.standard.ranking.has(defect) }
+  require every mention, _ in season.mentions { is_ranked(mention, procedure) }
   claim ranks_every_flaw(season, procedure)
 
   prove every lot in season.lots {
