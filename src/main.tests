@@ -616,3 +616,190 @@ test "status quotes an impossible date, and a later sample's unknown defect" wit
       == refusal(1, `s.csv:3: the procedure has no defect named "moldy" (in p.cut)`)
   })
 }
+
+// A procedure from before the wet season, and a revision of it.
+const dry_season = """
+  defects mouldy > slaty
+  grade I passes if mouldy <= 10% and slaty <= 20%
+  grade reject fails otherwise
+  inspection light
+    draw 10 and decide if clear by 5%
+    draw 10 and decide
+  start light
+
+  """
+
+const smoke_limited = """
+  revised 2026-11-01
+  defects mouldy > smoky > slaty
+  grade I passes if mouldy <= 10% and smoky <= 10% and slaty <= 20%
+  grade reject fails otherwise
+  """
+
+// Runs a command on these rows, and on the dry season's procedure with these revisions.
+fn run_revised(command: Str, rows: Str, revisions: Str) -> CommandResult {
+  write_file("s.csv", header + rows)
+  write_file("p.cut", dry_season + revisions)
+  run_command(command)
+}
+
+test "a revision adds a defect in the middle of the ranking, and limits it" with scenarios {
+  rows = """
+    2026-10-31,Ho,A,10,#3 slaty
+    2026-11-01,Ho,B,10,#2 smoky; #5 slaty + smoky; #8 smoky
+    2026-11-02,Ho,C,10,#4 smoky + mouldy
+    2026-11-03,Ho,C,10,#1 smoky; #9 slaty
+    """
+  with_tool(() => {
+    expect run_revised("grade s.csv p.cut", rows, smoke_limited) == CommandResult {
+      stdout: """
+        Ho lot A: grade I, passed
+          Under light inspection, on 2026-10-31. Cut 10 of 10 beans.
+          beans  mouldy  slaty
+             10       0      1  settled
+          Meets I: mouldy 0 <= 1 (10%), slaty 1 <= 2 (20%)
+
+        Ho lot B: grade reject, failed
+          Under light inspection as revised 2026-11-01, on 2026-11-01. Cut 10 of 10 beans.
+          beans  mouldy  smoky  slaty
+             10       0      3      0  settled
+          Misses I: smoky 3 > 1 (10%)
+          Bean #5 counts as smoky, and not as slaty.
+
+        Ho lot C: grade I, passed
+          Under light inspection as revised 2026-11-01, 2026-11-02 to 2026-11-03. Cut 20 of 20 beans.
+          beans  mouldy  smoky  slaty
+             10       1      0      0  borderline for I on mouldy
+             20       1      1      1  settled
+          Meets I: mouldy 1 <= 2 (10%), smoky 1 <= 2 (10%), slaty 1 <= 4 (20%)
+          Bean #4 counts as mouldy, and not as smoky.
+
+        depot  passed  failed  undecided  strict lots  beans cut  ends on
+        Ho          2       1          0            0         40  light
+        total       2       1          0            0         40
+
+        """,
+    }
+  })
+}
+
+test "a new defect has a column without a limit, and later revisions keep it" with scenarios {
+  rows = """
+    2026-11-12,Tafo,T1,10,#1 smoky; #2 smoky; #3 smoky; #4 smoky + slaty
+    2026-12-01,Tafo,T2,10,#1 smoky; #7 mouldy + hammy
+    """
+  revisions = """
+    revised 2026-11-01
+    defects mouldy > slaty > smoky
+    revised 2026-11-10
+    close after 7 days
+    revised 2026-12-01
+    defects hammy > mouldy > slaty > smoky
+    tally tainted = smoky + hammy
+    grade I passes if mouldy <= 10% and tainted <= 10%
+    grade reject fails otherwise
+    """
+  with_tool(() => {
+    expect run_revised("grade s.csv p.cut", rows, revisions) == CommandResult {
+      stdout: """
+        Tafo lot T1: grade I, passed
+          Under light inspection as revised 2026-11-10, on 2026-11-12. Cut 10 of 10 beans.
+          beans  mouldy  slaty  smoky
+             10       0      1      3  settled
+          Meets I: mouldy 0 <= 1 (10%), slaty 1 <= 2 (20%)
+          Bean #4 counts as slaty, and not as smoky.
+
+        Tafo lot T2: grade reject, failed
+          Under light inspection as revised 2026-12-01, on 2026-12-01. Cut 10 of 10 beans.
+          beans  hammy  mouldy  slaty  smoky  tainted
+             10      1       0      0      1        2  settled
+          Misses I: tainted 2 > 1 (10%)
+          Bean #7 counts as hammy, and not as mouldy.
+
+        depot  passed  failed  undecided  strict lots  beans cut  ends on
+        Tafo        1       1          0            0         20  light
+        total       1       1          0            0         20
+
+        """,
+    }
+  })
+}
+
+const smoky_rows = """
+  2026-10-20,Ho,A,10,
+  2026-11-02,Ho,B,10,#6 smoky
+  2026-11-05,Ho,B,10,#1 smoky; #2 smoky
+  """
+
+test "status shows a lot that's borderline on a new defect" with scenarios {
+  with_tool(() => {
+    expect run_revised("status s.csv p.cut 2026-11-03", smoky_rows, smoke_limited)
+      == CommandResult {
+        stdout: """
+          1 lot is open on 2026-11-03.
+
+          depot  lot  level  beans  send  at most  due by      so far
+          Ho     B    light     10    10       10  2026-11-16  borderline for I on smoky
+
+          depot  passed  failed  undecided  open  level  since  first draw  switches after
+          Ho          1       0          0     1  light  start          10  never
+
+          """,
+      }
+  })
+}
+
+test "compare sets watching a new defect against limiting it" with scenarios {
+  with_tool(() => {
+    write_file("s.csv", header + smoky_rows)
+    write_file("watch.cut", dry_season + "revised 2026-11-01\ndefects mouldy > slaty > smoky\n")
+    write_file("limit.cut", dry_season + smoke_limited)
+    expect run_command("compare s.csv watch.cut limit.cut") == CommandResult {
+      stdout: """
+        2 lots, with 30 beans supplied.
+
+        procedure  passed  failed  undecided  strict lots  beans cut  beans needed  against the first
+        watch.cut       2       0          0            0         20            20
+        limit.cut       1       1          0            0         30            30  10 more
+
+        The results differ on 1 lot:
+        depot  lot  watch.cut        limit.cut
+        Ho     B    grade I, passed  grade reject, failed
+
+        """,
+    }
+  })
+}
+
+test "every command refuses a new defect in a sample from before its revision" with scenarios {
+  rows = """
+    2026-11-02,Ho,B,10,#6 smoky
+    2026-10-31,Ho,A,10,#2 smoky
+    """
+  command = each(
+    "grade s.csv p.cut",
+    "status s.csv p.cut 2026-10-01",
+    "status s.csv p.cut 2026-11-03",
+    "compare s.csv sooner.cut p.cut",
+  )
+  with_tool(() => {
+    write_file("sooner.cut", dry_season + smoke_limited.replace("11-01", "10-31"))
+    expect run_revised(command, rows, smoke_limited) == refusal(
+      1,
+      `s.csv:3: the procedure has no defect named "smoky" before 2026-11-01 (in p.cut)`,
+    )
+  })
+}
+
+test "a revision can't leave out a defect, or give a new one a tally's name" with scenarios {
+  row = "2026-10-20,Ho,A,10,"
+  with_tool(() => {
+    expect run_revised("grade s.csv p.cut", row, "revised 2026-11-01\ndefects mouldy > smoky\n")
+      == refusal(1, "p.cut:9:9: a revision has to keep every defect, but this leaves out slaty")
+
+    tallied = dry_season.replace("grade I", "tally tainted = mouldy + slaty\ngrade I")
+    write_file("p.cut", tallied + "revised 2026-11-01\ndefects mouldy > slaty > tainted\n")
+    expect run_command("grade s.csv p.cut")
+      == refusal(1, `p.cut:10:26: "tainted" is already the name of a tally`)
+  })
+}
