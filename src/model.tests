@@ -7,15 +7,17 @@ import ./fixtures
 import ./grading { Outcome, grade_season }
 import ./language
 import ./report { season_report }
-import ./samples { read_season }
+import ./samples { Mistake, read_season }
 import ./status_report { status_report }
 
 const defect_names: List<Text> = ["mouldy", "slaty", "flat"]
+const added_names: List<Text> = ["smoky", "hammy"]  // only a revision ranks these
 const level_names: List<Text> = ["light", "strict"]
 
-// Percentages are in hundredths. The limits are on mouldy, and on slaty and flat together.
+// Percentages are in hundredths. The limits are on mouldy, on slaty and flat together, and perhaps
+// on smoky.
 data Step { beans: Int, under: Int, over: Int }
-data Limits { mouldy: Int, other: Int }
+data Limits { mouldy: Int, other: Int, smoky: Int? }
 data Trigger { at_least: Int, window: Int, words: Text }
 
 // The parts that a revision can restate.
@@ -77,9 +79,20 @@ fn random_rules(edit rng: Rng, since: Int, earlier: Rules) -> Rules {
   var rules = Rules { ..earlier, since, stated: parts.filter(_ => since == 0 or rng.below(2) == 0) }
   for part in copy rules.stated {
     match part {
-      :ranking => rng.shuffle(edit rules.ranking)
+      :ranking => {
+        for name in added_names {
+          if since > 0 and rng.below(3) > 0 { _ = rules.ranking.push_unique(name) }
+        }
+
+        rng.shuffle(edit rules.ranking)
+      }
       :limits => rules.limits = List.filled_by(2, _ => {
-        Limits { mouldy: random_percent(edit rng, 8), other: random_percent(edit rng, 11) }
+        limits_smoke = rules.ranking.has("smoky") and rng.below(3) > 0
+        Limits {
+          mouldy: random_percent(edit rng, 8),
+          other: random_percent(edit rng, 11),
+          smoky: if limits_smoke { random_percent(edit rng, 8) } else { none },
+        }
       })
       :steps(level) => rules.steps[level] = random_steps(edit rng)
       :closing => if since > 0 or rng.below(4) > 0 { rules.days_open = rng.below(6) }
@@ -90,10 +103,17 @@ fn random_rules(edit rng: Rng, since: Int, earlier: Rules) -> Rules {
   rules
 }
 
-fn random_delivery(edit rng: Rng) -> Delivery {
-  var beans = List<List<Text>>()
-  for _ in 0..=rng.below(7) { beans.push(defect_names.filter(_ => rng.below(7) == 0)) }
+// It may have any defect that every one of the schemes ranks on that day.
+fn random_bean(edit rng: Rng, day: Int, schemes: [Scheme]) -> List<Text> {
+  (defect_names + added_names).filter(name => {
+    rng.below(7) == 0 and schemes.all(scheme => rules_on(day, scheme.editions).ranking.has(name))
+  })
+}
+
+fn random_delivery(edit rng: Rng, schemes: [Scheme]) -> Delivery {
   day = 1 + rng.below(20)
+  var beans = List<List<Text>>()
+  for _ in 0..=rng.below(7) { beans.push(random_bean(edit rng, day, schemes)) }
   Delivery { day, depot: rng.below(2), lot: day / 2 + rng.below(3), beans }
 }
 
@@ -118,6 +138,7 @@ fn part_text(rules: Rules, part: Part) -> Text {
       for rank, limits in rules.limits {
         text.add("grade g{rank} passes if mouldy <= {percent_text(limits.mouldy)}")
         text.add(" and other <= {percent_text(limits.other)}\n")
+        if limits.smoky is some(most) { text.add("and smoky <= {percent_text(most)}\n") }
       }
 
       text + "grade g2 fails otherwise\n"
@@ -170,6 +191,9 @@ data Bench {
   cut: Int = 0,
   mouldy: Int = 0,
   other: Int = 0,
+  smoky: Int = 0,
+  opened: List<List<Text>> = [],  // the beans that were cut
+  columns: List<Text> = [],       // the defects in its table, once it has ended
   so_far: Text = "no full draw",
   is_done: Bool = false,
   rank: Int? = none,
@@ -178,7 +202,8 @@ data Bench {
 fn Bench.grade(self, shift: Int) -> Int {
   for rank, limits in @rules.limits {
     if @mouldy * 10_000 <= (limits.mouldy + shift) * @cut
-        and @other * 10_000 <= (limits.other + shift) * @cut {
+        and @other * 10_000 <= (limits.other + shift) * @cut
+        and (limits.smoky.map(most => @smoky * 10_000 <= (most + shift) * @cut) else true) {
       return rank
     }
   }
@@ -193,15 +218,22 @@ fn Bench.doubts(self, step: Step) -> Text {
   var near = List<Text>()
   if @mouldy * 10_000 > (limits.mouldy - step.under) * @cut { near.push("mouldy") }
   if @other * 10_000 > (limits.other - step.under) * @cut { near.push("other") }
+  if limits.smoky is some(most) and @smoky * 10_000 > (most - step.under) * @cut {
+    near.push("smoky")
+  }
+
   "borderline for g{rank} on {near.join(", ")}"
 }
 
 // Returns the grade, if this bean completes a draw that settles it.
 fn Bench.cut_open(edit self, bean: [Text]) -> Int? {
   @cut += 1
+  @opened.push(copy bean)
   for defect in @rules.ranking {
     if not bean.has(defect) { continue }
-    if defect == "mouldy" { @mouldy += 1 } else { @other += 1 }
+    if defect == "mouldy" { @mouldy += 1 }
+    if defect == "slaty" or defect == "flat" { @other += 1 }
+    if defect == "smoky" { @smoky += 1 }
     break
   }
 
@@ -254,6 +286,7 @@ fn Run.end(edit self, key: (Int, Int), day: Int, rules: Rules) {
   edit history = @histories[key.0]
   grade = bench.rank.map(rank => "g{rank}") else "none"
   bench.is_done = true
+  for defect in bench.rules.ranking + rules.ranking { _ = bench.columns.push_unique(defect) }
   @ended.push(key)
   before = copy history.level
   history.note(grade, bench.level, rules)
@@ -342,9 +375,9 @@ fn random_scheme(edit rng: Rng) -> Scheme {
 
 fn Scheme.source(self) -> Text { @editions.map(rules => rules_text(rules, @start)).join("") }
 
-fn random_deliveries(edit rng: Rng) -> List<Delivery> {
+fn random_deliveries(edit rng: Rng, schemes: [Scheme]) -> List<Delivery> {
   var deliveries = List<Delivery>()
-  for _ in 0..rng.below(80) { deliveries.push(random_delivery(edit rng)) }
+  for _ in 0..rng.below(80) { deliveries.push(random_delivery(edit rng, schemes)) }
   deliveries
 }
 
@@ -355,7 +388,7 @@ fn season_text(deliveries: [Delivery]) -> Text {
 test "random seasons are graded as they would be one bean at a time" {
   var rng = random.new(u64(each(0..400)))
   scheme = random_scheme(edit rng)
-  deliveries = random_deliveries(edit rng)
+  deliveries = random_deliveries(edit rng, [scheme])
   expect real(scheme.source(), season_text(deliveries))
     == model(scheme.editions, scheme.start, deliveries).lines
 }
@@ -386,7 +419,7 @@ fn known_by(day: Int, scheme: Scheme, deliveries: [Delivery]) -> List<Text> {
 test "samples from after a day change nothing that was known by that day" {
   var rng = random.new(u64(each(800..900)))
   scheme = random_scheme(edit rng)
-  deliveries = random_deliveries(edit rng)
+  deliveries = random_deliveries(edit rng, [scheme])
   for day in 1..20 {
     so_far = deliveries.filter(delivery => delivery.day <= day)
     expect known_by(day, scheme, so_far) == known_by(day, scheme, deliveries)
@@ -406,10 +439,12 @@ fn Bench.reasons(self) -> List<Text> {
   var lines = List<Text>()
   for rank, limits in @rules.limits.first_items(awarded + 1) {
     var shown = List<Text>()
-    for (name, found, percent) in [
+    var limited: List<(Text, Int, Int)> = [
       ("mouldy", @mouldy, limits.mouldy),
       ("other", @other, limits.other),
-    ] {
+    ]
+    if limits.smoky is some(most) { limited.push(("smoky", @smoky, most)) }
+    for (name, found, percent) in limited {
       allowed = @cut * percent / 10_000
       if rank == awarded {
         shown.push("{name} {found} <= {allowed} ({percent_text(percent)})")
@@ -472,7 +507,7 @@ fn printed_lines(output: Str) -> List<Text> {
 test "a random season's report has each lot's grade, dates and reasons, and each depot's totals" {
   var rng = random.new(u64(each(400..600)))
   scheme = random_scheme(edit rng)
-  deliveries = random_deliveries(edit rng)
+  deliveries = random_deliveries(edit rng, [scheme])
   run = model(scheme.editions, scheme.start, deliveries)
   var lots = List<Text>(), table = List<Text>()
   for (depot, lot) in run.ended {
@@ -501,6 +536,88 @@ test "a random season's report has each lot's grade, dates and reasons, and each
 
   expect lines.last_items(table.size + 1)
     == ["depot passed failed undecided strict lots beans cut ends on"] + table
+}
+
+// Returns the lot's table of draws, without the words beside each row.
+fn Bench.table(self) -> List<Text> {
+  var sizes = List<Int>(), drawn = 0
+  for step in @rules.steps[@level] {
+    drawn += step.beans
+    _ = sizes.push_unique(min(drawn, @cut))
+  }
+
+  rows = sizes.map(size => {
+    found = @opened[..size].filter(bean => not bean.is_empty()).map(bean => {
+      @columns[@columns.find_where(name => bean.has(name)) else panic("no flawed bean is sound")]
+    })
+
+    counts = @columns.map(name => "{found.count(defect => defect == name)}")
+    "{size} {counts.join(" ")} {found.count(defect => defect == "slaty" or defect == "flat")}"
+  })
+
+  ["beans {@columns.join(" ")} other"] + rows
+}
+
+// Returns the same from the report, by the words that begin each lot's evidence.
+fn printed_tables(scheme: Scheme, deliveries: [Delivery]) -> Map<Text, List<Text>> {
+  season = read_season(season_text(deliveries))
+  procedure = language.parse(scheme.source())
+  report = season_report(season, procedure, grade_season(season, procedure))
+  var tables = Map<Text, List<Text>>()
+  for evidence in report.split_text("\n\n") {
+    (lot, some(rest)) = evidence.cut(':') else continue
+    edit table = tables.get_or_insert(lot, [])
+    for line in printed_lines(rest) {
+      numbers = line.words().filter(word => word.to_int() is not none)
+      if line.starts_with("beans ") { table.push(line) }
+      if numbers.size > 3 and line.starts_with(numbers.join(" ")) { table.push(numbers.join(" ")) }
+    }
+  }
+
+  tables
+}
+
+test "a random season's tables count every flawed bean that's cut, and each just once" {
+  var rng = random.new(u64(each(1200..1400)))
+  scheme = random_scheme(edit rng)
+  deliveries = random_deliveries(edit rng, [scheme])
+  run = model(scheme.editions, scheme.start, deliveries)
+  expect printed_tables(scheme, deliveries)
+    == Map.of(run.ended, key => ("{key.0} lot {key.1}", run.benches[key].table()))
+}
+
+test "lots that begin under a revised ranking are counted as if it had been there from the start" {
+  var rng = random.new(u64(each(1400..1500)))
+  original = random_rules(edit rng, 0, Rules {})
+  var ranking = defect_names + added_names
+  rng.shuffle(edit ranking)
+  since = 1 + rng.below(20)
+  revision = Rules { ..original, since, stated: [:ranking], ranking }
+  revised = Scheme { start: 0, editions: [original, revision] }
+  deliveries = random_deliveries(edit rng, [revised]).filter(delivery => delivery.day >= since)
+  expect printed_tables(revised, deliveries)
+    == printed_tables(Scheme { start: 0, editions: [Rules { ..original, ranking }] }, deliveries)
+}
+
+test "samples that were written for another procedure are refused at the first unranked defect" {
+  var rng = random.new(u64(each(1500..1600)))
+  scheme = random_scheme(edit rng)
+  deliveries = random_deliveries(edit rng, [random_scheme(edit rng)])
+  for at, delivery in deliveries {
+    ranking = rules_on(delivery.day, scheme.editions).ranking
+    unranked = delivery.beans.flat_map(bean => bean.filter(name => not ranking.has(name)))
+    defect = unranked.first() else continue
+    var message = "the procedure has no defect named \"{defect}\""
+    if scheme.editions.first_where(rules => rules.ranking.has(defect)) is some(adding) {
+      message.add(" before {date_text(adding.since)}")
+    }
+
+    expect real(scheme.source(), season_text(deliveries)) fails Mistake { line: at + 2, message }
+    return
+  }
+
+  expect real(scheme.source(), season_text(deliveries))
+    == model(scheme.editions, scheme.start, deliveries).lines
 }
 
 // Returns the fewest and the most beans that would finish every lot.
@@ -535,11 +652,11 @@ fn saving_words(worst: Int, best: Int) -> Text {
 
 test "a random comparison has each procedure's own need, and the lots that differ" {
   var rng = random.new(u64(each(600..800)))
-  deliveries = random_deliveries(edit rng)
+  schemes = List.filled_by(3, _ => random_scheme(edit rng))
+  deliveries = random_deliveries(edit rng, schemes)
   season = read_season(season_text(deliveries))
   var runs = List<Run>(), trials = List<Trial>(), needs = List<Text>(), differing = List<Text>()
-  for at in 0..3 {
-    scheme = random_scheme(edit rng)
+  for at, scheme in schemes {
     runs.push(model(scheme.editions, scheme.start, deliveries))
     (least, most) = runs[at].need()
     (first_least, first_most) = runs[0].need()
@@ -655,7 +772,7 @@ fn real_status(today: Int, scheme: Scheme, deliveries: [Delivery]) -> Text {
 test "a random season's status is as the model has it on every day, with or without later samples" {
   var rng = random.new(u64(each(900..1000)))
   scheme = random_scheme(edit rng)
-  deliveries = random_deliveries(edit rng)
+  deliveries = random_deliveries(edit rng, [scheme])
   for today in 1..=35 {
     report = real_status(today, scheme, deliveries)
     expect printed_lines(report) == model_status(today, scheme, deliveries)
@@ -683,14 +800,14 @@ test "sending the beans that status asks for completes a draw, and fewer settle 
   var rng = random.new(u64(each(1000..1100)))
   scheme = random_scheme(edit rng)
   today = 1 + rng.below(20)
-  so_far = random_deliveries(edit rng).filter(delivery => delivery.day <= today)
+  so_far = random_deliveries(edit rng, [scheme]).filter(delivery => delivery.day <= today)
   for row in rows_under("due by", real_status(today, scheme, so_far)) {
     (depot, lot, send, at_most) = (whole(row[0]), whole(row[1]), whole(row[4]), whole(row[5]))
     due = day_of_season(fixtures.day(row[6]))
     before = outcome_with(Delivery { day: due + 1, depot, lot, beans: [[]] }, scheme, so_far)
     for size in 1..=at_most {
-      beans = List.filled_by(size, _ => defect_names.filter(_ => rng.below(7) == 0))
       day = if rng.below(2) == 0 { today } else { due }
+      beans = List.filled_by(size, _ => random_bean(edit rng, day, [scheme]))
       after = outcome_with(Delivery { day, depot, lot, beans }, scheme, so_far).inspection
       expect (after.findings.size > before.inspection.findings.size) == (size >= send)
       if size < send { expect after.verdict is :undecided }
@@ -702,7 +819,7 @@ test "sending the beans that status asks for completes a draw, and fewer settle 
 test "a lot that begins on the date gets the level and the first draw that status showed" {
   var rng = random.new(u64(each(1100..1200)))
   scheme = random_scheme(edit rng)
-  deliveries = random_deliveries(edit rng)
+  deliveries = random_deliveries(edit rng, [scheme])
   for today in 1..=25 {
     for row in rows_under("first draw", real_status(today, scheme, deliveries)) {
       first_draw = whole(row[7])
