@@ -52,3 +52,26 @@ test "$(tail -n 2 out | head -n 1 | tr -s ' ')" = 'Ho 0 1,000 99,000 0 199,000 s
 "$PROGRAM" status season.csv failures.cut 9333-04-15 > out
 test "$(head -n 1 out)" = '1 lot is open on 9333-04-15.'
 test "$(tail -n 1 out | tr -s ' ')" = 'Ho 0 999 98,999 1 light start 100 1 failed'
+
+# Smoke is added on the second day of 50,000 lots. They began 2% mouldy, and go on with five beans
+# that are mouldy and smoky, and five that are only smoky.
+awk 'BEGIN {
+  print "date,depot,lot,beans,defects"
+  for (bean = 1; bean <= 5; bean++) smoky = smoky "#" bean " smoky + mouldy;#1" bean " smoky;"
+  for (lot = 0; lot < 50000; lot++) {
+    print "2026-10-05,D" lot % 500 "," lot ",100,#1 mouldy;#2 mouldy"
+    print "2026-10-06,D" lot % 500 "," lot ",200," smoky
+  }
+}' > season.csv
+sed '/^revised/,$d' "$examples/staged.cut" > smoke.cut
+echo 'revised 2026-10-06 defects smoky > mouldy > slaty > insect > germinated > flat' >> smoke.cut
+sed 's/revised 2026-10-06/revised 2026-10-05/' smoke.cut > sooner.cut
+
+"$PROGRAM" grade season.csv smoke.cut > out
+test "$(tr -s ' ' < out | grep -c '^ 300 7 0 0 0 0 5 0 settled$')" = 50000
+
+"$PROGRAM" compare season.csv smoke.cut sooner.cut > out
+grep -q '10,000,000  5,000,000 fewer$' out
+
+"$PROGRAM" status season.csv smoke.cut 2026-10-05 > out
+test "$(head -n 1 out)" = '50,000 lots are open on 2026-10-05.'
