@@ -174,7 +174,9 @@ fn first_mentions(rows: [Row]) -> Map<Mention, Int> {
   for row in rows {
     for flaw in row.beans.flaws {
       for defect in flaw.defects {
-        _ = mentions.get_or_insert(Mention { defect, date: row.date }, row.line)
+        // Unlike `get_or_insert`, this only copies the name when the mention is new.
+        if mentions.has(Mention { defect, date: row.date }) { continue }
+        mentions[Mention { defect, date: row.date }] = row.line
       }
     }
   }
