@@ -59,6 +59,13 @@ pub fn Flaw.highest(self, ranking: [Text]) -> Text? {
   ranking[rank]
 }
 
+// Whether each flawed bean among the first `cut` has a defect to count under.
+pub spec fn Beans.are_ranked(self, ranking: [Text], cut: Int) -> Bool {
+  every flaw in @flaws {
+    if flaw.number <= cut { flaw.highest(ranking) is not none }
+  }
+}
+
 pub fn Beans.count(self, ranking: [Text], cut: BeanCount) -> Counts {
   claim result.cut == cut
 

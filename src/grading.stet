@@ -4,7 +4,7 @@ part season_rules
 import ./days { Day }
 import ./depots { Depot, Entry, History, Level, Switch }
 import ./inspection { Inspection, inspect }
-import ./procedures { Procedure }
+import ./procedures { Procedure, defects_stay_ranked }
 import ./samples { Lot, Mention, Mistake, Season }
 import ./timeline {
   Deadline, Event, Timeline, begin_in_order, closing_day, lots_begun, times_brought, times_closed,
@@ -96,9 +96,15 @@ pub fn grade_season(season: Season, procedure: Procedure) -> Grading {
     levels_are_earned(Timeline(season, procedure), season, procedure, result.outcomes)
   }
 
-  // No flawed bean is taken for a sound one. A season is only refused for an unranked defect.
+  // No flawed bean is taken for a sound one. A season is only refused for a defect that isn't
+  // ranked on its sample's date.
   claim if succeeds { ranks_every_flaw(season, procedure) } by {
     known_defects_are_ranked(season, procedure)
+  }
+
+  claim if succeeds { result.ranks_every_cut_flaw(season, procedure) } by {
+    known_defects_are_ranked(season, procedure)
+    cut_flaws_are_ranked(result, Timeline(season, procedure).events, season, procedure)
   }
 
   claim fails == any mention, _ in season.mentions { not is_ranked(mention, procedure) }

@@ -3,7 +3,9 @@
 import ./depots { Counted, Level, Rule }
 import ./grades { Grade, Grades, Limit, Margin, Tally }
 import ./inspection { Draw, Plan, Standard }
-import ./procedures { DaysOpen, Edition, Procedure, Revision, Revisions, most_days_open }
+import ./procedures {
+  DaysOpen, Edition, Procedure, Revision, Revisions, keep_every_defect, most_days_open,
+}
 import ./words { Words, with_plain_spacing }
 
 const default_days_open: DaysOpen = 14
@@ -47,12 +49,13 @@ fn Parser.procedure(edit self) -> Procedure {
 
 // revised 2027-01-01
 fn Parser.revisions(edit self, original: Edition) -> Revisions {
-  claim if succeeds {
-    every revision in result { revision.edition.ranks_defects_of(original) }
-  }
+  claim if succeeds { keep_every_defect(result, original) }
 
   var revisions = List<Revision>(), edition = copy original
   while @words.eat("revised") {
+    invariant keep_every_defect(revisions, original) and edition.ranks_defects_of(original)
+    invariant every revision in revisions { edition.ranks_defects_of(revision.edition) }
+
     mark = @words.mark()
     since = @words.date()
     if revisions.last() is some(previous) and since <= previous.since {

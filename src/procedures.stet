@@ -28,14 +28,23 @@ pub type Procedure {
   pub readonly original: Edition,
   pub readonly revisions: Revisions,
 }
-  claim every revision in @revisions { revision.edition.ranks_defects_of(@original) }
+  claim keep_every_defect(@revisions, @original)
+
+// Whether each revision ranks all the defects of every edition before it.
+pub spec fn keep_every_defect(revisions: [Revision], original: Edition) -> Bool {
+  every at, revision in revisions {
+    revision.edition.ranks_defects_of(original) and every earlier in 0..at {
+      revision.edition.ranks_defects_of(revisions[earlier].edition)
+    }
+  }
+}
 
 pub spec fn Edition.ranks_defects_of(self, other: Edition) -> Bool {
   every defect in other.standard.ranking { @standard.ranking.has(defect) }
 }
 
 pub fn Procedure.new(start: Level, take original: Edition, take revisions: Revisions) -> Procedure {
-  proved require every revision in revisions { revision.edition.ranks_defects_of(original) }
+  proved require keep_every_defect(revisions, original)
 
   Procedure { start, original, revisions }
 }
@@ -65,9 +74,21 @@ pub fn Procedure.edition_on(self, date: Day) -> read Edition {
   @revisions[at].edition
 }
 
+pub proof fn defects_stay_ranked(procedure: Procedure, earlier: Day, later: Day) {
+  require earlier <= later
+  claim procedure.edition_on(later).ranks_defects_of(procedure.edition_on(earlier))
+}
+
 // Returns the ranking that a lot's beans are shown under. A defect that was added while the lot was
 // open comes after the lot's own, so that it takes no bean out of a limit that the lot is held to.
 pub fn Procedure.ranking_over(self, began: Day, ended: Day) -> List<Text> {
+  claim @edition_on(began).standard.ranking.is_prefix_of(result)
+  claim every defect: Text {
+    result.has(defect)
+      == (@edition_on(began).standard.ranking.has(defect)
+        or @edition_on(ended).standard.ranking.has(defect))
+  }
+
   own = @edition_on(began).standard.ranking
   own + @edition_on(ended).standard.ranking.filter(defect => not own.has(defect))
 }

@@ -92,7 +92,7 @@ pub fn read_season(text: Str, until: Day? = none) -> Season {
   if until is some(date) { join_until(rows, date) } else { join(rows) }
 }
 
-spec fn Sample.flaws(self, lot: Lot) -> [Flaw] {
+pub spec fn Sample.flaws(self, lot: Lot) -> [Flaw] {
   lot.beans.flaws.filter(flaw => @first <= flaw.number <= @last)
 }
 
