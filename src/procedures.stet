@@ -1,4 +1,5 @@
 // A procedure, as the marketing office wrote it, and which edition of it is in force on a date.
+import ./beans { BeanCount, Beans }
 import ./days { Day }
 import ./depots { Level, Rule }
 import ./inspection { Plan, Standard }
@@ -91,4 +92,26 @@ pub fn Procedure.ranking_over(self, began: Day, ended: Day) -> List<Text> {
 
   own = @edition_on(began).standard.ranking
   own + @edition_on(ended).standard.ranking.filter(defect => not own.has(defect))
+}
+
+// A defect that's added while a lot is open changes no count of the lot's own defects, and leaves
+// no bean looking sound.
+pub proof fn added_defects_are_counted_apart(
+  procedure: Procedure,
+  began: Day,
+  ended: Day,
+  beans: Beans,
+  cut: BeanCount,
+) {
+  spec own = procedure.edition_on(began).standard.ranking
+  spec shown = procedure.ranking_over(began, ended)
+
+  claim every defect in own {
+    beans.count(shown, cut).found.count(found => found == defect)
+      == beans.count(own, cut).found.count(found => found == defect)
+  }
+
+  claim if beans.are_ranked(procedure.edition_on(ended).standard.ranking, cut) {
+    beans.count(shown, cut).found.size == beans.flaws.count(flaw => flaw.number <= cut)
+  }
 }
