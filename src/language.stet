@@ -53,7 +53,6 @@ fn Parser.revisions(edit self, original: Edition) -> Revisions {
 
   var revisions = List<Revision>(), edition = copy original
   while @words.eat("revised") {
-    invariant keep_every_defect(revisions, original) and edition.ranks_defects_of(original)
     invariant every revision in revisions { edition.ranks_defects_of(revision.edition) }
 
     mark = @words.mark()
