@@ -121,15 +121,37 @@ The parts come in this order. `#` begins a comment, and line breaks count as spa
   to light can only count lots that `passed`. If there are several rules, any one is enough. A
   `failed` rule skips undecided lots, and looks at the last lots that got a grade. Under the other
   rules an undecided lot takes a place, so it breaks a run of passes.
-- **`revised`** applies to lots that begin on or after its date. It can rank the same defects again,
-  add tallies, restate all the grades, replace an inspection, restate `close after`, or replace the
-  rules for switching to a level. `never switch to light` (or `strict`) removes those rules. All the
-  rest stays.
+- **`revised`** applies to lots that begin on or after its date. It can rank the defects again and add
+  new ones, add tallies, restate all the grades, replace an inspection, restate `close after`, or
+  replace the rules for switching to a level. `never switch to light` (or `strict`) removes those
+  rules. All the rest stays.
 
 A lot's first sample fixes both its level and the revision that grades and closes it. A lot ends
 with the sample that settles it. Any other ends undecided on its closing day, after all of that
 day's samples, even if the file stops sooner. Only then does it enter its depot's record. Lots that
 close on one day end in the order in which they began.
+
+### Adding a defect
+
+To start counting smoky beans, leave the procedure above as it is, and add a revision:
+
+    revised 2027-03-01
+    defects mouldy > smoky > slaty > insect > germinated > flat
+    grade I           passes if mouldy <= 3% and smoky <= 2% and slaty <= 3% and other <= 3%
+    grade II          passes if mouldy <= 4% and smoky <= 4% and slaty <= 8% and other <= 6%
+    grade substandard fails otherwise
+
+- New names can go anywhere in the ranking, but can't be those of tallies. The line has to list
+  every defect of the ranking that it replaces, and no name twice.
+- From that line on, tallies and limits may use the new defect. Earlier ones stay as they are, and
+  later revisions keep it.
+- Graders may write it in any sample dated on or after the revision. In an earlier one it's a
+  mistake. In `compare`, the samples have to suit every procedure.
+- It has a column in the table of draws, even if no grade limits it, except in lots that ended
+  before the revision.
+- **A lot that was already open keeps its own ranking and limits.** The new defect ranks below all
+  of that lot's own, and has its column after theirs. So a bean that's smoky and slaty still counts
+  as slaty. One that's only smoky is counted as smoky, but can't lower that lot's grade.
 
 ## Samples
 
@@ -158,6 +180,11 @@ reports are laid out. They cover any season and any procedure, in a run that doe
   are in order of date, and on one date in the rows' order. A lot began with its earliest sample.
 - No bean is listed twice or lies outside its lot. Each flawed bean that's cut counts once, under
   its highest-ranked defect, and none is taken for a sound one.
+- A revision never drops a defect, and a season is only graded if each defect in it is ranked on
+  its sample's date.
+- A lot is graded by its own revision's ranking alone. Ranking later defects below those changes
+  none of its own defects' counts, and gives every flawed bean that's cut a defect to count under.
+  That the table of draws uses this longer ranking is only tested.
 
 **A lot's grade**
 
@@ -217,9 +244,11 @@ by then, and no result or switch of one that had ended; turning both kinds of fi
 procedures, including the usual 14 days, what a revision keeps and which files are refused; that the
 report prints every lot that ended, under the name of its grade; its dates and late beans, the table
 of draws, the depots' totals, the list of lots that differ and all other wording; and the exit
-codes. The tests compare 800 random seasons with a separate grader that cuts one bean at a time,
-half of them through the printed reports, and cut 100 more short at every day. They also run the
-built program on seasons of 50,000 and 100,000 lots.
+codes. The tests compare 1,000 random seasons with a separate grader that cuts one bean at a time,
+600 of them through the printed reports, and cut 100 more short at every day. Their revisions add
+defects. Another 100 check that lots that begin under a revised ranking are counted as if it had
+been there from the start, and 100 check which row is refused for an unranked defect. The tests also
+run the built program on seasons of 50,000 and 100,000 lots.
 
 **Only tested, for `status`:** the depots' counts, `since` and `first draw`; `beans` and `so far`;
 which warnings are printed; and that the printed report agrees with `grade` and is the same without
