@@ -46,7 +46,7 @@
   replaces, listing a name twice or using a tally's name is a mistake, and the message names it.
 - A lot has a column for each defect that's ranked on the day that it ends, even if it has no such
   bean. Those that were added since it began come after its own, in that day's order, and a bean
-  with several of them counts under the first.
+  counts under the first column that it has a defect for.
 - A lot that was still open when its depot switched enters the new record, except that a light pass
   is left out at a depot that has since gone strict.
 - A rule can be met before the record has as many lots as it looks at: two failures out of two meet
