@@ -171,20 +171,21 @@ There are two limits to watch for:
 
 ## What's proved, and what's tested
 
-The proofs begin with the rows of samples and the procedure as they've been read, and end before the
-reports are laid out. They cover any season and any procedure, in a run that doesn't crash.
+The proofs cover the working out, for any season and any procedure, in a run that doesn't crash.
+Reading the files, handing the right rows and date to the proved code, and printing its answers are
+only tested.
 
 **Samples and beans**
 
 - Each row becomes one sample of the lot with its depot and name, with its own flawed beans. Samples
   are in order of date, and on one date in the rows' order. A lot began with its earliest sample.
-- No bean is listed twice or lies outside its lot. Each flawed bean that's cut counts once, under
-  its highest-ranked defect, and none is taken for a sound one.
+- No bean's number is listed twice or lies outside its lot. A repeated row is another sample.
 - A revision never drops a defect, and a season is only graded if each defect in it is ranked on
   its sample's date.
-- A lot is graded by its own revision's ranking alone. Ranking later defects below those changes
-  none of its own defects' counts, and gives every flawed bean that's cut a defect to count under.
-  That the table of draws uses this longer ranking is only tested.
+- Each flawed bean that's cut counts once, under its highest-ranked defect. A lot keeps the ranking
+  that it began with, and any defect that's added while it's open ranks below those.
+- Such an added defect changes none of the counts that grade the lot. So a bean with no other defect
+  harms the grade no more than a sound one. That the table of draws shows it is only tested.
 
 **A lot's grade**
 
@@ -203,35 +204,38 @@ reports are laid out. They cover any season and any procedure, in a run that doe
   undecided one on its closing day, after that day's samples and in the order of beginning.
 - It then enters its own depot's record with its own result, under that day's switching rules,
   unless it's a light pass at a depot that has since gone strict. Nothing else enters a record.
-- The depot switches exactly if a rule is met, and the switch names such a rule and the lots that
-  met it. It's only relaxed by a pass under strict inspection, and failed or undecided lots never
-  make up the number. It's never tightened by a pass.
-- An undecided lot among those since the last switch makes no difference to whether a later lot
-  meets a `failed` rule.
+- A depot switches exactly when a lot of the kind that a rule counts enters its record, and the
+  record then meets that rule. The switch names one such rule and the lots that met it.
+- A depot is only relaxed by a pass under strict inspection, and failed or undecided lots never make
+  up the number. It's never tightened by a pass.
+- Undecided lots in a record make no difference to whether a later lot meets a `failed` rule.
 
 **The evidence and the comparison**
 
-- A limit is written with a count, the most whole beans that it allows, and a `<=` or `>` that
-  agrees with those numbers and with how that count is graded. Each better grade has at least one
-  broken limit to show. That the lines show those limits, with the lot's own counts, is only tested.
+- In evidence such as `slaty 10 > 6`, the second number is the most whole beans that the limit
+  allows, and the sign agrees with both the numbers and the grading. Each better grade has a broken
+  limit to show. That a lot's lines have the right limits and its own counts is only tested.
 - A procedure's need is the sum over all lots, including the beans that it asked for and wasn't
   supplied. It's exact if no lot ran out, and otherwise more than the beans that were cut.
 - The difference between two needs covers just what their ranges allow. It's only "fewer" if
   they don't allow more, and only "more" if they don't allow fewer. Its wording, and which two needs
   are compared, are only tested.
+- These ranges keep each lot at the level that it had. Deciding an undecided lot can change later
+  lots' levels, so the real need or saving may lie outside them.
 
 **The status on a date**
 
 - The lots and samples are those that the rows would give without the later ones.
 - The open lots are just those that have no grade and aren't due before that date. Each is listed
   once, by closing day and then in the order of beginning.
-- However flawed a lot's further beans are, `send` of them complete its next draw, fewer never
-  settle it, and `at most` always do. That the table works these out from the lot's own level and
-  revision is only tested.
+- If further beans come by a lot's closing day, `send` of them complete its next draw, fewer never
+  settle it, and `at most` always do, however flawed they are. That the table works these out from
+  the lot's own level and revision is only tested.
 - Each depot has the level and the record that grading those samples gives it after that day's
   samples and before its closings.
-- A run of lots with one result switches a depot at just the number that's worked out for it, and
-  never if there's no number. That the table uses that day's rules for this is only tested.
+- `switches after` is exactly how many lots in a row, with that result and at the depot's present
+  level, would switch it if the rules stayed the same. If there's no number, no such run would. That
+  the table uses that day's rules is only tested.
 
 **Checked as the program runs:** that draws grow and the last one always decides, that the last
 grade has no limits, that revisions are in order of date, that each level in use has an inspection,
@@ -250,7 +254,8 @@ defects. Another 100 check that lots that begin under a revised ranking are coun
 been there from the start, and 100 check which row is refused for an unranked defect. The tests also
 run the built program on seasons of 50,000 and 100,000 lots.
 
-**Only tested, for `status`:** the depots' counts, `since` and `first draw`; `beans` and `so far`;
-which warnings are printed; and that the printed report agrees with `grade` and is the same without
-the later samples. The tests compare its report with the separate grader's on every day of 100
-random seasons. In 200 more, they grade again with the beans that it asked for, or with a new lot.
+**Only tested, for `status`:** that every open lot and every depot gets its row; the depots' counts,
+`since` and `first draw`; `beans` and `so far`; which warnings are printed; and that the printed
+report agrees with `grade` and is the same without the later samples. The tests compare its report
+with the separate grader's on every day of 100 random seasons. In 200 more, they grade again with
+the beans that it asked for, or with a new lot.
