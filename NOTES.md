@@ -2,11 +2,7 @@
 
 ## Open questions about the spec
 
-- How should a new defect count in a lot that was already open when a revision added it? Graders may
-  write it in that lot's later samples, but the lot's own ranking has no place for it. Its revised
-  place could take a bean out of a limit that the lot is held to (rule 5), and ignoring it would
-  make the bean sound (rule 9). For now it ranks below all of the lot's own defects and has its
-  column there, and no limit counts it. So such a lot can pass however smoky it is.
+None.
 
 ## Rules that must always hold
 
@@ -34,6 +30,8 @@
 16. Samples dated after the date that `status` is given change nothing in its report.
 17. A lot that begins on or after the date of a revision that adds a defect gets the same counts as
     if the revised ranking had been there from the start.
+18. In a lot that was already open when a revision added a defect, that defect ranks below the lot's
+    own, is shown, and counts toward no limit.
 
 ## Other rules
 
