@@ -803,3 +803,31 @@ test "a revision can't leave out a defect, or give a new one a tally's name" wit
       == refusal(1, `p.cut:10:26: "tainted" is already the name of a tally`)
   })
 }
+
+const one_draw = """
+  defects mouldy > slaty
+  grade I passes if mouldy <= 10% and slaty <= 20%
+  grade reject fails otherwise
+  inspection light
+    draw 10 and decide
+  start light
+
+  """
+
+fn expect_every_command_to_refuse(samples: Str, procedure: Str, message: Str) {
+  write_file("s.csv", samples)
+  write_file("p.cut", procedure)
+  expect run_command("grade s.csv p.cut") == refusal(1, message)
+  expect run_command("compare s.csv small.cut p.cut") == refusal(1, message)
+  expect run_command("status s.csv p.cut 2026-10-01") == refusal(1, message)
+}
+
+test "beans that a comma has moved into the notes are refused" with scenarios {
+  samples = """
+    date,depot,lot,beans,defects,notes
+    2026-10-05,Tafo,T-1,10,,dry
+    2026-10-05,Tafo,T-2,10,#1 mouldy, #2 mouldy; #3 mouldy
+    """
+  message = `s.csv:3: "#2 mouldy" looks like a bean; move it into "defects", or reword the note`
+  with_tool(() => expect_every_command_to_refuse(samples, one_draw, message))
+}
