@@ -195,6 +195,27 @@ test "wherever defects are split among unnamed cells, all are read or the file i
     == ["slaty mouldy", "flat", "flat"]
 }
 
+test "whichever semicolons are typed as commas, every bean is read or the row is refused" {
+  // A line break would end the row.
+  space = each(chars_with("White_Space").filter(char => char is not '\n' | '\r'))
+  spare = each(1..=2)
+  var defects = "#1 slaty", splits = 0
+  for bean in ["#2 flat", " ; #30 flat + slaty ", " #400  mouldy"] {
+    is_split = splits < spare and each(false, true)
+    if is_split { splits += 1 }
+    defects.add("{if is_split { "," } else { ";" }}{bean.replace(" ", "{space}")}")
+  }
+
+  headings = "date,depot,beans,defects{",notes".repeat(spare)},lot"
+  row = "2026-10-05,Ho,500,{defects}{",".repeat(spare - splits)},a"
+  season = read_season("{headings}\n{row}") catch e {
+    expect splits > 0 and e.line == 2
+    return
+  }
+
+  expect season.lots[0].beans.flaws.map(flaw => flaw.number) == [1, 2, 30, 400]
+}
+
 test "columns that are ignored may share a name" {
   extra = each("note,note", "Note,note", " , ")
   expect lot_count("date,depot,lot,beans,defects,{extra}\n2026-10-05,Ho,a,5,,,") == 1
