@@ -163,6 +163,15 @@ the file's order, so a draw needn't be the same size as a sample.
     2026-10-05,Tafo,T-1,100,#7 mouldy; #23 slaty + flat
     2026-10-06,Tafo,T-1,100,
 
+Other columns, such as notes, are ignored. These slips would give a lot the wrong grade, so each is
+a mistake in the file:
+
+- **A bean in the notes,** as when a comma is typed for a semicolon. In an ignored column to the
+  right of `defects`, no part of a cell between semicolons may begin, once trimmed, with `#`, digits
+  and a space. `#4471` and `bag #12 torn` are fine, but `#12 torn` has to be reworded. This misses a
+  bean that lacks its `#` or its space, a comma for a plus (`#1 slaty, mouldy`), and beans in a
+  column that's to the left of `defects` or is read as a name.
+
 There are two limits to watch for:
 
 - There's no list of depots, so a misspelled one is a new depot, at the starting level.

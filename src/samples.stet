@@ -254,10 +254,11 @@ fn Record.position(self, column: Str) -> Size {
 
 fn Record.cell(self, column: Str) -> Text { unicode.trim(@cells[@position(column)]) }
 
-// Defects that spill into the next cells get columns with no name. Ignoring those would make their
-// beans count as sound.
+// A stray comma spills defects into the next cells, whose columns have no name or are for notes.
+// Ignoring those would make their beans count as sound.
 fn check_spill(record: Record) {
   for at in record.position("defects") + 1..record.headings.size {
+    if columns.has(record.headings[at]) { continue }
     spilled = unicode.trim(record.cells[at])
     if record.headings[at].is_empty() and not spilled.is_empty() {
       fail Mistake {
@@ -265,7 +266,25 @@ fn check_spill(record: Record) {
         message: "\"{spilled}\" has no heading; move it into \"defects\", or name its column",
       }
     }
+
+    for part in spilled.split(';') {
+      entry = unicode.trim(part)
+      if begins_like_bean(entry) {
+        fail Mistake {
+          line: record.line,
+          message: "\"{entry}\" looks like a bean; move it into \"defects\", or reword the note",
+        }
+      }
+    }
   }
+}
+
+// Whether it begins with #, digits and any kind of space. A spilled bean is all on one line.
+fn begins_like_bean(entry: Str) -> Bool {
+  numbered = entry.strip_prefix("#") else return false
+  (digits, rest) = unicode.split_prefix_where(numbered, char => char.is_digit())
+  (next, _) = rest.decode_char(0) else return false
+  not digits.is_empty() and next.is_space() and next is not '\n' | '\r'
 }
 
 fn read_row(record: Record) -> Row {

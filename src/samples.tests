@@ -216,6 +216,22 @@ test "whichever semicolons are typed as commas, every bean is read or the row is
   expect season.lots[0].beans.flaws.map(flaw => flaw.number) == [1, 2, 30, 400]
 }
 
+test "a note is refused for a bean in any of its parts, whatever the number or the defect" {
+  entry = each("#2 mouldy", "#0 x", "#99999999999999999999 bags torn")
+  note = each("{entry}", "wet;\u{A0}{entry} ; dry", "\"wet, torn;\n{entry}\"")
+  text = "date,depot,lot,beans,defects,grader,notes\n2026-10-05,Ho,a,5,,Ama,{note}"
+  expect read_season(text) fails Mistake {
+    line: 2,
+    message: "\"{entry}\" looks like a bean; move it into \"defects\", or reword the note",
+  }
+}
+
+test "other notes may have a #, and so may any cell that's read or is to the left of defects" {
+  note = each("#4471", "#4471 ; #12 ", "bag #12 torn", "# 2 torn", "#2a torn", "\"#4471\nwet\"")
+  text = "bag,date,depot,beans,defects,lot,notes\n#1 torn,2026-10-05,Ho,5,,#2 east,{note}"
+  expect lot_count(text) == 1
+}
+
 test "columns that are ignored may share a name" {
   extra = each("note,note", "Note,note", " , ")
   expect lot_count("date,depot,lot,beans,defects,{extra}\n2026-10-05,Ho,a,5,,,") == 1
