@@ -831,3 +831,17 @@ test "beans that a comma has moved into the notes are refused" with scenarios {
   message = `s.csv:3: "#2 mouldy" looks like a bean; move it into "defects", or reword the note`
   with_tool(() => expect_every_command_to_refuse(samples, one_draw, message))
 }
+
+test "a row that two ditto marks have quoted is refused" with scenarios {
+  samples = """
+    date,depot,lot,beans,defects,notes
+    2026-10-05,Tafo,T-1,10,,wet bags
+    2026-10-05,Tafo,T-2,10,,"
+    2026-10-05,Tafo,T-3,10,,"
+    """
+  flaws = each("", "#1 mouldy; #2 mouldy; #3 mouldy")
+  message = `s.csv:3: a quoted cell seems to hold another row; look for a stray " or a ditto mark`
+  with_tool(() => {
+    expect_every_command_to_refuse(samples.replace("T-3,10,", "T-3,10,{flaws}"), one_draw, message)
+  })
+}
