@@ -232,6 +232,19 @@ test "other notes may have a #, and so may any cell that's read or is to the lef
   expect lot_count(text) == 1
 }
 
+test "whichever notes are ditto marks, every row is read or the file is refused" {
+  line_break = each("\n", "\r\n")
+  before = each(0..=3)
+  var lines = List<Text>()
+  for cells in [header.trim(), "2026-10-05,Ho,a,5,", "2026-10-05,Ho,b,5,#1 flat"] {
+    var row: List<Text> = List.filled_by(3, _ => each("wet", "\""))
+    row.insert(before, cells)
+    lines.push(row.join(","))
+  }
+
+  expect lot_count(lines.join(line_break)) is none | some(2)
+}
+
 test "columns that are ignored may share a name" {
   extra = each("note,note", "Note,note", " , ")
   expect lot_count("date,depot,lot,beans,defects,{extra}\n2026-10-05,Ho,a,5,,,") == 1
