@@ -2,7 +2,10 @@
 
 ## Open questions about the spec
 
-None.
+- Is it right to refuse a little more than a cell with a line break and a row's commas? That alone
+  doesn't keep rule 19: with three columns of notes, ditto marks can hide a row and share its commas
+  between two cells. So a row is also refused if it runs over two lines that each have a row's
+  commas and a date, and the header if it runs over a line with four commas and a date.
 
 ## Rules that must always hold
 
@@ -32,6 +35,7 @@ None.
     if the revised ranking had been there from the start.
 18. In a lot that was already open when a revision added a defect, that defect ranks below the lot's
     own, is shown, and counts toward no limit.
+19. A row of samples is never lost inside another row's cell.
 
 ## Other rules
 

@@ -171,6 +171,12 @@ a mistake in the file:
   and a space. `#4471` and `bag #12 torn` are fine, but `#12 torn` has to be reworded. This misses a
   bean that lacks its `#` or its space, a comma for a plus (`#1 slaty, mouldy`), and beans in a
   column that's to the left of `defects` or is read as a name.
+- **A row inside a cell,** as when two rows have a ditto mark (`"`). No cell, even in the header, may
+  have both a line break and as many commas as a row needs. Several ditto marks can share those
+  commas among cells, so a row also can't run over two lines that each have that many commas and a
+  date, and the header can't run over a line with four commas and a date. The message gives the line
+  where the row begins. Other notes may run over several lines, so this can miss a quoted row that
+  has too few cells.
 
 There are two limits to watch for:
 

@@ -3,7 +3,7 @@ import csv
 import unicode
 import ./beans { BeanCount, Beans, Flaw, are_distinct_beans }
 import ./days { Day }
-import ./spelling { spelled_out }
+import ./spelling { is_line_break, spelled_out }
 
 pub data Mistake { line: Int, message: Text }
 
@@ -222,12 +222,17 @@ fn read_rows(text: Str) -> List<Row> {
   var reader = csv.reader(text, ',')
   headings: List<Text> = if reader.next() { reader.row.map(spelling.key) } else { [] }
   check_headings(headings, reader.line)
+
+  // Stray quotes in the header can make it seem wider than the rows are.
+  check_quoting(reader.row, reader.line, columns.size)
   var rows = List<Row>()
   while reader.next() {
     line = reader.line
     if reader.row.size != headings.size {
       fail Mistake { line, message: "a row has a different number of cells than the header" }
     }
+
+    check_quoting(reader.row, line, headings.size)
 
     // A spreadsheet saves an empty row as a line of commas.
     if not reader.row.all(cell => cell.is_blank()) {
@@ -246,6 +251,28 @@ fn check_headings(headings: [Text], line: Int) {
       fail Mistake { line, message: "the header has {how_many} column named \"{column}\"" }
     }
   }
+}
+
+// Two stray quotes, such as ditto marks, make one cell of all that's between them. More than two
+// can spread a row over several cells. Each of the file's rows has at least `width` cells.
+fn check_quoting(cells: [Text], line: Int, width: Size) {
+  is_in_one_cell = cells.any(cell => {
+    cell.count(",") >= cells.size - 1 and cell.char_list().any(is_line_break)
+  })
+
+  is_spread = cells.any(cell => cell.has('\n'))
+    and cells.join(",").lines().count(written => looks_like_row(written, width)) > 1
+  if is_in_one_cell or is_spread {
+    message = `a quoted cell seems to hold another row; look for a stray " or a ditto mark`
+    fail Mistake { line, message }
+  }
+}
+
+// Whether a line has a row's commas, and either a date or the heading for one.
+fn looks_like_row(written: Str, width: Size) -> Bool {
+  written.count(",") >= width - 1 and written.split(',').any(cell => {
+    Day.read(unicode.trim(cell)) is not none or spelling.key(cell) == "date"
+  })
 }
 
 fn Record.position(self, column: Str) -> Size {

@@ -245,6 +245,35 @@ test "whichever notes are ditto marks, every row is read or the file is refused"
   expect lot_count(lines.join(line_break)) is none | some(2)
 }
 
+const hidden_row = `a quoted cell seems to hold another row; look for a stray " or a ditto mark`
+
+test "a row is refused when several ditto marks share its commas between two cells" {
+  text = """
+    date,depot,lot,beans,defects,grader,bags,notes
+    2026-10-05,Ho,a,5,,Ama,",wet
+    2026-10-05,Ho,b,5,#1 flat,",","
+    """
+  expect read_season(text) fails Mistake { line: 2, message: hidden_row }
+}
+
+test "a cell with a line break and a row's commas is refused, at the line where its row begins" {
+  cell = "\"a,b,c,d{each("\n", "\r\n", "\r", "\u{2028}")},e,f\""
+  expect read_season("{cell},{header}") fails Mistake { line: 1, message: hidden_row }
+  rows = "\"wet\ndry\",2026-10-05,Ho,a,5,\n{cell},2026-10-05,Ho,b,5,"
+  expect read_season("notes,{header}{rows}") fails Mistake { line: 4, message: hidden_row }
+}
+
+test "other notes may have commas, and run over several lines" {
+  row = "2026-10-05,\"Ho, East\",a,5,"
+  notes = each(
+    "\"a,b,c,d,e,f,g\",\"wet,\n,dry\"",
+    "\"wet\ndry\",\"a,b,c,d,e,f,g\"",
+    ",\"see\n2026-10-06,Ho,b,5,,\"",
+  )
+  expect lot_count("grader,notes,{header}{notes},{row}") == 1
+  expect lot_count("{header.trim()},grader,notes\n{row},{notes}") == 1
+}
+
 test "columns that are ignored may share a name" {
   extra = each("note,note", "Note,note", " , ")
   expect lot_count("date,depot,lot,beans,defects,{extra}\n2026-10-05,Ho,a,5,,,") == 1

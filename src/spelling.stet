@@ -1,6 +1,10 @@
 // Tells when two names in a file would look the same to the person who reads it.
 import unicode
 
+pub fn is_line_break(char: Char) -> Bool {
+  char is '\n'..='\r' | '\u{85}' | '\u{2028}' | '\u{2029}'
+}
+
 // Returns what a reader takes this character for, which is none if it can't be seen.
 fn seen_as(char: Char) -> Char? {
   if unicode.is_default_ignorable(char) { return none }

@@ -3,6 +3,7 @@ import scan { Scanner }
 import unicode
 import ./days { Day }
 import ./grades { Hundredths, Percent }
+import ./spelling { is_line_break }
 
 const number_bytes = ascii_set("0123456789.")
 
@@ -13,8 +14,7 @@ pub type Words { scanner: Scanner }
 pub fn with_plain_spacing(text: Str) -> Text {
   var plain = ""
   for char in text.replace("\r\n", "\n").chars {
-    is_line_break = char is '\n'..='\r' | '\u{85}' | '\u{2028}' | '\u{2029}'
-    plain.push_char(if is_line_break { '\n' } else if char.is_space() { ' ' } else { char })
+    plain.push_char(if is_line_break(char) { '\n' } else if char.is_space() { ' ' } else { char })
   }
 
   plain
