@@ -818,7 +818,7 @@ fn expect_every_command_to_refuse(samples: Str, procedure: Str, message: Str) {
   write_file("s.csv", samples)
   write_file("p.cut", procedure)
   expect run_command("grade s.csv p.cut") == refusal(1, message)
-  expect run_command("compare s.csv small.cut p.cut") == refusal(1, message)
+  expect run_command("compare s.csv p.cut p.cut") == refusal(1, message)
   expect run_command("status s.csv p.cut 2026-10-01") == refusal(1, message)
 }
 
@@ -844,4 +844,12 @@ test "a row that two ditto marks have quoted is refused" with scenarios {
   with_tool(() => {
     expect_every_command_to_refuse(samples.replace("T-3,10,", "T-3,10,{flaws}"), one_draw, message)
   })
+}
+
+test "a revision can't rank a defect with no limit above one that has a limit" with scenarios {
+  flaws = List.filled_by(10, at => "#{at + 1} mouldy + smoky").join("; ")
+  samples = "{header}2026-11-02,Tafo,T-1,10,{flaws}\n"
+  procedure = one_draw + "revised 2026-11-01\ndefects smoky > mouldy > slaty\n"
+  message = "p.cut:8:1: grade I has to limit smoky, which is ranked above a defect that it limits"
+  with_tool(() => expect_every_command_to_refuse(samples, procedure, message))
 }
