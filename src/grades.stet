@@ -12,6 +12,19 @@ pub data Limit { tally: Tally, most: Percent }
 
 pub data Grade { name: Text, passes: Bool, limits: List<Limit> }
 
+pub fn Grade.has_limit_on(self, defect: Str) -> Bool {
+  claim result == any limit in @limits { limit.tally.defects.has(defect) }
+
+  @limits.any(limit => limit.tally.defects.has(defect))
+}
+
+// Whether no bean can get past a passing grade's limit by counting under a higher defect.
+pub spec fn Grade.fits(self, ranking: [Text]) -> Bool {
+  not @passes or every rank, defect in ranking {
+    every higher in 0..rank { @has_limit_on(ranking[higher]) or not @has_limit_on(defect) }
+  }
+}
+
 // Grades from best to worst. The last has no limits, so that every count has a grade.
 pub type Grades = List<Grade> where it.size > 0 and it[it.size - 1].limits.is_empty()
 

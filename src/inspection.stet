@@ -5,6 +5,10 @@ import ./grades { Finding, Grades, Margin, is_best, judge }
 // What a lot is graded against. `ranking` has the defects, beginning with the highest-ranked one.
 pub data Standard { ranking: List<Text>, grades: Grades }
 
+pub spec fn Standard.hides_no_defect(self) -> Bool {
+  every grade in @grades { grade.fits(@ranking) }
+}
+
 // `total` includes the beans of the earlier draws, since the counts carry over.
 pub data Draw { total: BeanCount, margin: Margin }
 

@@ -1,5 +1,5 @@
 // A procedure, as the marketing office wrote it, and which edition of it is in force on a date.
-import ./beans { BeanCount, Beans }
+import ./beans { BeanCount, Beans, Flaw }
 import ./days { Day }
 import ./depots { Level, Rule }
 import ./inspection { Plan, Standard }
@@ -30,6 +30,8 @@ pub type Procedure {
   pub readonly revisions: Revisions,
 }
   claim keep_every_defect(@revisions, @original)
+  claim @original.standard.hides_no_defect()
+  claim every revision in @revisions { revision.edition.standard.hides_no_defect() }
 
 // Whether each revision ranks all the defects of every edition before it.
 pub spec fn keep_every_defect(revisions: [Revision], original: Edition) -> Bool {
@@ -46,6 +48,8 @@ pub spec fn Edition.ranks_defects_of(self, other: Edition) -> Bool {
 
 pub fn Procedure.new(start: Level, take original: Edition, take revisions: Revisions) -> Procedure {
   proved require keep_every_defect(revisions, original)
+  proved require original.standard.hides_no_defect()
+  proved require every revision in revisions { revision.edition.standard.hides_no_defect() }
 
   Procedure { start, original, revisions }
 }
@@ -78,6 +82,19 @@ pub fn Procedure.edition_on(self, date: Day) -> read Edition {
 pub proof fn defects_stay_ranked(procedure: Procedure, earlier: Day, later: Day) {
   require earlier <= later
   claim procedure.edition_on(later).ranks_defects_of(procedure.edition_on(earlier))
+}
+
+// If a passing grade limits one of a bean's defects, the bean counts toward one of its limits.
+pub proof fn no_bean_escapes_the_limits(procedure: Procedure, began: Day, flaw: Flaw) {
+  spec standard = procedure.edition_on(began).standard
+
+  claim every grade in standard.grades {
+    every defect in standard.ranking {
+      if grade.passes and grade.has_limit_on(defect) and flaw.defects.has(defect) {
+        flaw.highest(standard.ranking) is some(counted) and grade.has_limit_on(counted)
+      }
+    }
+  }
 }
 
 // Returns the ranking that a lot's beans are shown under. A defect that was added while the lot was
