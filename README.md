@@ -106,6 +106,11 @@ The parts come in this order. `#` begins a comment, and line breaks count as spa
 - **`tally`** names a group of defects, so that they can share a limit.
 - **`grade`** lines go from best to worst, and a lot gets the first whose limits it meets. A limit is
   a share of all the beans cut so far, with up to two decimals. The last grade says `otherwise`.
+  - A passing grade that limits a defect has to limit every defect that's ranked above it, by name
+    or through a tally, or a bean with both would escape. That goes for the procedure as first
+    written, and at the end of each revision. The message names the grade and the highest defect
+    that it leaves out. A defect may go unlimited below all that the grade limits. Any percentage
+    will do, so a loose limit on a high defect can still hide a tight one below it.
 - **`draw`** cuts the lot's next beans. `if clear by 2%` decides only if the grade would be the same
   with every limit two points lower, and with every limit two points higher. So against a limit of
   3%, 1 bean in 100 is clearly within, 2 to 5 are borderline, and 6 are clearly over. `under` and
@@ -143,6 +148,8 @@ To start counting smoky beans, leave the procedure above as it is, and add a rev
 
 - New names can go anywhere in the ranking, but can't be those of tallies. The line has to list
   every defect of the ranking that it replaces, and no name twice.
+- If the new defect ranks above one that a passing grade limits, the revision has to restate the
+  grades, and that grade has to limit it too.
 - From that line on, tallies and limits may use the new defect. Earlier ones stay as they are, and
   later revisions keep it.
 - Graders may write it in any sample dated on or after the revision. In an earlier one it's a
@@ -204,6 +211,9 @@ only tested.
 
 **A lot's grade**
 
+- If a passing grade limits one of a bean's defects, the bean counts toward one of that grade's
+  limits. That's by the ranking and grades that the lot began with. That a limit only names defects
+  in that ranking is only tested.
 - A graded lot has the best grade whose limits its cut beans meet, with no rounding, and passes only
   if that grade does.
 - Cutting stops at the first draw that settles the grade, and never takes more than was supplied.

@@ -108,7 +108,7 @@ test "the evidence follows the lot's own revision, and each draw's own grade and
     revised 2026-10-01
     defects slaty > mouldy
     tally both = mouldy + slaty
-    grade A passes if mouldy <= 0%
+    grade A passes if mouldy <= 0% and slaty <= 100%
     grade B passes if slaty <= 20% and both <= 30%
     grade C fails otherwise
     inspection light
@@ -171,8 +171,9 @@ test "a lot that was already open counts a new defect last, and keeps its own li
 }
 
 test "several new defects rank as on the day that the lot ends, whatever is revised after that" {
+  no_limits = "grade B fails otherwise"
   revised = smoke_added
-    + "revised 2026-10-16 defects slaty > hammy > mouldy > smoky "
+    + "revised 2026-10-16 defects slaty > hammy > mouldy > smoky {no_limits} "
     + each("", "revised 2026-10-29 defects flat > smoky > hammy > mouldy > slaty")
   rows = "2026-10-14,Ho,a,1,\n2026-10-16,Ho,a,3,#1 smoky + hammy; #2 smoky; #3 slaty + mouldy"
   expect last_lot(rows, revised) == """

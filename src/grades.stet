@@ -25,6 +25,16 @@ pub spec fn Grade.fits(self, ranking: [Text]) -> Bool {
   }
 }
 
+// Returns the highest defect that keeps the grade from fitting the ranking.
+pub fn Grade.missing_limit(self, ranking: [Text]) -> Text? {
+  claim (result is none) == @fits(ranking)
+
+  if not @passes { return none }
+  lowest = try ranking.find_last_where(defect => @has_limit_on(defect))
+  rank = try ranking[..lowest].find_where(defect => not @has_limit_on(defect))
+  ranking[rank]
+}
+
 // Grades from best to worst. The last has no limits, so that every count has a grade.
 pub type Grades = List<Grade> where it.size > 0 and it[it.size - 1].limits.is_empty()
 

@@ -136,6 +136,7 @@ test "an unknown defect is refused beside a known one, and on a bean that isn't 
 const smoke_added = small + """
   revised 2026-10-05 close after 20 days
   revised 2026-10-10 defects smoky > mouldy > slaty
+    grade A passes if smoky <= 50% and mouldy <= 10% and slaty <= 20% grade B fails otherwise
   revised 2026-10-20 defects mouldy > slaty > smoky
   """
 
@@ -168,7 +169,7 @@ test "a lot that's open on the day of a revision keeps its ranking, limits and d
   revised = small + """
     revised 2026-10-02
     defects slaty > mouldy
-    grade A passes if mouldy <= 0% grade B fails otherwise
+    grade A passes if mouldy <= 0% and slaty <= 50% grade B fails otherwise
     inspection light draw 5 and decide
     """
   rows = """

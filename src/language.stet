@@ -28,7 +28,7 @@ fn Parser.procedure(edit self) -> Procedure {
   ranking = @ranking()
   while @words.eat("tally") { @tally() }
   if not @words.eat("grade") { fail @words.expected("\"tally\" or \"grade\"") }
-  standard = Standard { ranking, grades: @grades() }
+  standard = Standard { ranking, grades: @grades(ranking) }
   @inspections()
   days_open = @closing()
   if not @words.eat("start") {
@@ -50,6 +50,9 @@ fn Parser.procedure(edit self) -> Procedure {
 // revised 2027-01-01
 fn Parser.revisions(edit self, original: Edition) -> Revisions {
   claim if succeeds { keep_every_defect(result, original) }
+  claim if succeeds {
+    every revision in result { revision.edition.standard.hides_no_defect() }
+  }
 
   var revisions = List<Revision>(), edition = copy original
   while @words.eat("revised") {
@@ -71,13 +74,20 @@ fn Parser.revisions(edit self, original: Edition) -> Revisions {
 // A revision has the same parts in the same order as the original, but leaves out any that stay.
 fn Parser.revise(edit self, edit edition: Edition) {
   claim if succeeds { edition.ranks_defects_of(old edition) }
+  claim if succeeds { edition.standard.hides_no_defect() }
 
+  mark = @words.mark()
   if @words.eat("defects") {
     edition.standard.ranking = @reranking(edition.standard.ranking)
   }
 
   while @words.eat("tally") { @tally() }
-  if @words.eat("grade") { edition.standard.grades = @grades() }
+  if @words.eat("grade") {
+    edition.standard.grades = @grades(edition.standard.ranking)
+  } else {
+    for grade in edition.standard.grades { @check_fit(grade, edition.standard.ranking, mark) }
+  }
+
   @inspections()
   edition.plans = @plans
   if @closing() is some(days) { edition.days_open = days }
@@ -153,7 +163,11 @@ fn Parser.tally(edit self) {
 
 // grade I passes if mouldy <= 3% and slaty <= 3%
 // grade substandard fails otherwise
-fn Parser.grades(edit self) -> Grades {
+fn Parser.grades(edit self, ranking: [Text]) -> Grades {
+  claim if succeeds {
+    every grade in result { grade.fits(ranking) }
+  }
+
   var grades = List<Grade>()
   loop {
     mark = @words.mark()
@@ -170,10 +184,23 @@ fn Parser.grades(edit self) -> Grades {
 
     if @words.eat("otherwise") { return grades + [Grade { name, passes, limits: [] }] }
     if not @words.eat("if") { fail @words.expected("\"if\" or \"otherwise\"") }
-    grades.push(Grade { name, passes, limits: @limits() })
+    stated = Grade { name, passes, limits: @limits() }
+    @check_fit(stated, ranking, mark)
+    grades.push(stated)
     if not @words.eat("grade") {
       fail @words.expected("\"and\" or another grade (the last one ends in \"otherwise\")")
     }
+  }
+}
+
+// A bean counts under its highest defect, so one with no limit would hide those below it.
+fn Parser.check_fit(self, grade: Grade, ranking: [Text], mark: Size) {
+  claim if succeeds { grade.fits(ranking) }
+
+  if grade.missing_limit(ranking) is some(defect) {
+    message =
+      "grade {grade.name} has to limit {defect}, which is ranked above a defect that it limits"
+    fail @words.error_at(mark, message)
   }
 }
 

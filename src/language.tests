@@ -33,7 +33,7 @@ test "a tally of tallies has each of their defects, and a revision can add one" 
     staged + """
       revised 2027-02-01
         tally all = mouldy + other + flat
-        grade I passes if all <= 9% grade II fails otherwise
+        grade I passes if all <= 9% and slaty <= 9% grade II fails otherwise
       """
   )
   expect procedure.revisions[1].edition.standard.grades[0].limits[0].tally
@@ -186,28 +186,63 @@ test "a revision can't go back in time, swap a defect, or bar a switch and then 
     == "21:23: this contradicts another rule for the switch to light"
 }
 
-test "a revision can add a defect anywhere, and leaves the earlier tallies and grades alone" {
+test "a revision can add a defect anywhere, but can only leave the grades alone if it comes last" {
   original = parse(staged).original.standard
   var ranking = copy original.ranking
   ranking.insert(each(0..=ranking.size), "smoky")
-  procedure = parse("{staged} revised 2027-02-01 defects {ranking.join(" > ")}")
-  expect procedure.revisions.map(revision => revision.edition.standard)
-    == [original, Standard { ranking, grades: original.grades }]
+  source = "{staged} revised 2027-02-01 defects {ranking.join(" > ")}"
+  regraded = parse("{source} grade none fails otherwise").revisions
+  expect regraded[0].edition.standard == original
+  expect regraded[1].edition.standard.ranking == ranking
+  if ranking.last() == "smoky" {
+    expect parse(source).revisions.map(revision => revision.edition.standard)
+      == [original, Standard { ranking, grades: original.grades }]
+  } else {
+    expect parse(source) fails scan.ParseError { message: unlimited("I", "smoky"), .. }
+  }
+}
+
+fn unlimited(grade: Str, defect: Str) -> Text {
+  "grade {grade} has to limit {defect}, which is ranked above a defect that it limits"
+}
+
+test "a passing grade is refused for the highest defect that it leaves out above its limits" {
+  expect mistake("mouldy <= 4% and slaty <= 8% and ", "") == "7:7: {unlimited("II", "mouldy")}"
+  expect mistake("insect + germinated", "insect") == "6:7: {unlimited("I", "germinated")}"
+  expect mistake("2027-01-01", "2027-01-01 grade A passes if flat <= 1% and mouldy <= 1%")
+    == "24:26: {unlimited("A", "slaty")}"
+}
+
+test "a grade may leave out the lowest defects, and one that fails may leave out any" {
+  expect mistake(" and other <= 6%", "") == "no mistake"
+  expect mistake("grade substandard", "grade poor fails if flat <= 9% grade bad") == "no mistake"
+}
+
+test "each revision's grades have to fit its ranking, even if the next would mend that" {
+  reranked = "revised 2027-01-01 defects slaty > mouldy"
+  source = small.replace(" and slaty <= 20%", "") + reranked
+  mended = "grade A passes if slaty <= 5% grade B fails otherwise"
+  expect parse("{source} {mended}").revisions.size == 1
+  expect parse("{source}\nrevised 2027-01-02 {mended}") fails scan.ParseError {
+    line: 12,
+    message: unlimited("A", "slaty"),
+    ..,
+  }
 }
 
 test "later revisions keep a new defect, and can use it and add more" {
   procedure = parse(
     small + """
-      revised 2027-01-01 defects mouldy > smoky > slaty
+      revised 2027-01-01 defects smoky > mouldy > slaty grade B fails otherwise
       revised 2027-02-01 grade A passes if smoky <= 5% grade B fails otherwise
       revised 2027-03-01 defects hammy > slaty > mouldy > smoky > flat
         tally tainted = smoky + hammy
-        grade A passes if tainted <= 9% grade B fails otherwise
+        grade A passes if tainted <= 9% and slaty <= 9% and mouldy <= 9% grade B fails otherwise
       """
   )
   [_, february, march] =
     procedure.revisions.map(revision => revision.edition.standard) else panic("there are three")
-  expect february.ranking == ["mouldy", "smoky", "slaty"]
+  expect february.ranking == ["smoky", "mouldy", "slaty"]
   expect february.grades[0].limits == [limit("smoky", 5)]
   expect march.ranking == ["hammy", "slaty", "mouldy", "smoky", "flat"]
   expect march.grades[0].limits[0].tally == Tally { name: "tainted", defects: ["smoky", "hammy"] }

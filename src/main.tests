@@ -696,7 +696,7 @@ test "a new defect has a column without a limit, and later revisions keep it" wi
     revised 2026-12-01
     defects hammy > mouldy > slaty > smoky
     tally tainted = smoky + hammy
-    grade I passes if mouldy <= 10% and tainted <= 10%
+    grade I passes if mouldy <= 10% and slaty <= 20% and tainted <= 10%
     grade reject fails otherwise
     """
   with_tool(() => {
@@ -722,6 +722,11 @@ test "a new defect has a column without a limit, and later revisions keep it" wi
 
         """,
     }
+
+    message =
+      "p.cut:15:7: grade I has to limit slaty, which is ranked above a defect that it limits"
+    no_slaty = revisions.replace(" and slaty <= 20%", "")
+    expect_every_command_to_refuse(header + rows, dry_season + no_slaty, message)
   })
 }
 

@@ -1,6 +1,7 @@
 // A slow grader that cuts one bean at a time, written from README.md. It shares no code with the
 // real one, which only sees its random procedures and seasons as text.
 import random { Rng }
+import scan
 import ./comparison { Trial, comparison_report }
 import ./days { Day }
 import ./fixtures
@@ -15,9 +16,9 @@ const added_names: List<Text> = ["smoky", "hammy"]  // only a revision ranks the
 const level_names: List<Text> = ["light", "strict"]
 
 // Percentages are in hundredths. The limits are on mouldy, on slaty and flat together, and perhaps
-// on smoky.
+// on added defects.
 data Step { beans: Int, under: Int, over: Int }
-data Limits { mouldy: Int, other: Int, smoky: Int? }
+data Limits { mouldy: Int, other: Int, added: List<(Text, Int)> }
 data Trigger { at_least: Int, window: Int, words: Text }
 
 // The parts that a revision can restate.
@@ -73,9 +74,45 @@ fn random_triggers(edit rng: Rng, level: Int) -> List<Trigger> {
   triggers
 }
 
+fn random_limits(edit rng: Rng, ranking: [Text]) -> List<Limits> {
+  List.filled_by(2, _ => {
+    names = added_names.filter(name => ranking.has(name) and rng.below(3) > 0)
+    Limits {
+      mouldy: random_percent(edit rng, 8),
+      other: random_percent(edit rng, 11),
+      added: names.map(name => (name, random_percent(edit rng, 8))),
+    }
+  })
+}
+
+// Returns what's wrong with the grades, in the words of the mistake.
+fn Rules.mistake(self) -> Text? {
+  for rank, limits in @limits {
+    limited = defect_names + limits.added.map(((name, _)) => name)
+    for at, defect in @ranking {
+      if not limited.has(defect) and @ranking[at..].any(lower => limited.has(lower)) {
+        return "grade g{rank} has to limit {defect}, which is ranked above a defect that it limits"
+      }
+    }
+  }
+
+  none
+}
+
+// Restates the grades if they'd be refused, so that any ranking can still be drawn.
+fn with_sound_limits(edit rng: Rng, take rules: Rules) -> Rules {
+  var sound = rules
+  while sound.mistake() is not none {
+    sound.limits = random_limits(edit rng, sound.ranking)
+    sound.stated = parts.filter(part => part == :limits or sound.stated.has(part))
+  }
+
+  sound
+}
+
 // The original states every part, though it may leave out its closing. A revision states about
 // half.
-fn random_rules(edit rng: Rng, since: Int, earlier: Rules) -> Rules {
+fn random_draft(edit rng: Rng, since: Int, earlier: Rules) -> Rules {
   var rules = Rules { ..earlier, since, stated: parts.filter(_ => since == 0 or rng.below(2) == 0) }
   for part in copy rules.stated {
     match part {
@@ -86,14 +123,7 @@ fn random_rules(edit rng: Rng, since: Int, earlier: Rules) -> Rules {
 
         rng.shuffle(edit rules.ranking)
       }
-      :limits => rules.limits = List.filled_by(2, _ => {
-        limits_smoke = rules.ranking.has("smoky") and rng.below(3) > 0
-        Limits {
-          mouldy: random_percent(edit rng, 8),
-          other: random_percent(edit rng, 11),
-          smoky: if limits_smoke { random_percent(edit rng, 8) } else { none },
-        }
-      })
+      :limits => rules.limits = random_limits(edit rng, rules.ranking)
       :steps(level) => rules.steps[level] = random_steps(edit rng)
       :closing => if since > 0 or rng.below(4) > 0 { rules.days_open = rng.below(6) }
       :triggers(level) => rules.triggers[level] = random_triggers(edit rng, level)
@@ -101,6 +131,11 @@ fn random_rules(edit rng: Rng, since: Int, earlier: Rules) -> Rules {
   }
 
   rules
+}
+
+fn random_rules(edit rng: Rng, since: Int, earlier: Rules) -> Rules {
+  draft = random_draft(edit rng, since, earlier)
+  with_sound_limits(edit rng, draft)
 }
 
 // It may have any defect that every one of the schemes ranks on that day.
@@ -138,7 +173,7 @@ fn part_text(rules: Rules, part: Part) -> Text {
       for rank, limits in rules.limits {
         text.add("grade g{rank} passes if mouldy <= {percent_text(limits.mouldy)}")
         text.add(" and other <= {percent_text(limits.other)}\n")
-        if limits.smoky is some(most) { text.add("and smoky <= {percent_text(most)}\n") }
+        for (name, most) in limits.added { text.add("and {name} <= {percent_text(most)}\n") }
       }
 
       text + "grade g2 fails otherwise\n"
@@ -191,7 +226,7 @@ data Bench {
   cut: Int = 0,
   mouldy: Int = 0,
   other: Int = 0,
-  smoky: Int = 0,
+  added: Map<Text, Int> = Map.of(added_names, name => (name, 0)),
   opened: List<List<Text>> = [],  // the beans that were cut
   columns: List<Text> = [],       // the defects in its table, once it has ended
   so_far: Text = "no full draw",
@@ -203,7 +238,7 @@ fn Bench.grade(self, shift: Int) -> Int {
   for rank, limits in @rules.limits {
     if @mouldy * 10_000 <= (limits.mouldy + shift) * @cut
         and @other * 10_000 <= (limits.other + shift) * @cut
-        and (limits.smoky.map(most => @smoky * 10_000 <= (most + shift) * @cut) else true) {
+        and limits.added.all(((name, most)) => @added[name] * 10_000 <= (most + shift) * @cut) {
       return rank
     }
   }
@@ -218,8 +253,8 @@ fn Bench.doubts(self, step: Step) -> Text {
   var near = List<Text>()
   if @mouldy * 10_000 > (limits.mouldy - step.under) * @cut { near.push("mouldy") }
   if @other * 10_000 > (limits.other - step.under) * @cut { near.push("other") }
-  if limits.smoky is some(most) and @smoky * 10_000 > (most - step.under) * @cut {
-    near.push("smoky")
+  for (name, most) in limits.added {
+    if @added[name] * 10_000 > (most - step.under) * @cut { near.push(name) }
   }
 
   "borderline for g{rank} on {near.join(", ")}"
@@ -233,7 +268,7 @@ fn Bench.cut_open(edit self, bean: [Text]) -> Int? {
     if not bean.has(defect) { continue }
     if defect == "mouldy" { @mouldy += 1 }
     if defect == "slaty" or defect == "flat" { @other += 1 }
-    if defect == "smoky" { @smoky += 1 }
+    if added_names.has(defect) { @added[defect] += 1 }
     break
   }
 
@@ -443,7 +478,7 @@ fn Bench.reasons(self) -> List<Text> {
       ("mouldy", @mouldy, limits.mouldy),
       ("other", @other, limits.other),
     ]
-    if limits.smoky is some(most) { limited.push(("smoky", @smoky, most)) }
+    for (name, most) in limits.added { limited.push((name, @added[name], most)) }
     for (name, found, percent) in limited {
       allowed = @cut * percent / 10_000
       if rank == awarded {
@@ -592,11 +627,24 @@ test "lots that begin under a revised ranking are counted as if it had been ther
   var ranking = defect_names + added_names
   rng.shuffle(edit ranking)
   since = 1 + rng.below(20)
-  revision = Rules { ..original, since, stated: [:ranking], ranking }
+  revision = with_sound_limits(edit rng, Rules { ..original, since, stated: [:ranking], ranking })
   revised = Scheme { start: 0, editions: [original, revision] }
   deliveries = random_deliveries(edit rng, [revised]).filter(delivery => delivery.day >= since)
+  from_the_start = Rules { ..original, ranking, limits: revision.limits }
   expect printed_tables(revised, deliveries)
-    == printed_tables(Scheme { start: 0, editions: [Rules { ..original, ranking }] }, deliveries)
+    == printed_tables(Scheme { start: 0, editions: [from_the_start] }, deliveries)
+}
+
+test "a random revision is refused just if it leaves a mistake in the grades" {
+  var rng = random.new(u64(each(1600..2000)))
+  var scheme = random_scheme(edit rng)
+  draft = random_draft(edit rng, 31, scheme.editions[scheme.editions.size - 1])
+  scheme.editions.push(draft)
+  if draft.mistake() is some(message) {
+    expect language.parse(scheme.source()) fails scan.ParseError { message, .. }
+  } else {
+    _ = language.parse(scheme.source())
+  }
 }
 
 test "samples that were written for another procedure are refused at the first unranked defect" {

@@ -64,7 +64,12 @@ awk 'BEGIN {
   }
 }' > season.csv
 sed '/^revised/,$d' "$examples/staged.cut" > smoke.cut
-echo 'revised 2026-10-06 defects smoky > mouldy > slaty > insect > germinated > flat' >> smoke.cut
+cat >> smoke.cut << 'END'
+revised 2026-10-06 defects smoky > mouldy > slaty > insect > germinated > flat
+grade I passes if smoky <= 10% and mouldy <= 3% and slaty <= 3% and other <= 3%
+grade II passes if smoky <= 10% and mouldy <= 4% and slaty <= 8% and other <= 6%
+grade substandard fails otherwise
+END
 sed 's/revised 2026-10-06/revised 2026-10-05/' smoke.cut > sooner.cut
 
 "$PROGRAM" grade season.csv smoke.cut > out
