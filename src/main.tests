@@ -858,3 +858,32 @@ test "a revision can't rank a defect with no limit above one that has a limit" w
   message = "p.cut:8:1: grade I has to limit smoky, which is ranked above a defect that it limits"
   with_tool(() => expect_every_command_to_refuse(samples, procedure, message))
 }
+
+const two_levels = """
+  defects mouldy > slaty
+  grade I passes if mouldy <= 10% and slaty <= 20%
+  grade reject fails otherwise
+  inspection light
+    draw 10 and decide if clear by 5%
+    draw 10 and decide
+  inspection strict
+    draw 20 and decide
+  start light
+  switch to strict when 2 of the last 5 lots did not pass
+  """
+
+test "a minus sign for a hyphen doesn't make a second lot" with scenarios {
+  rows = "2026-10-05,Tafo,T-1,10,#1 mouldy\n2026-10-06,Tafo,T\u{2212}1,10,\n"
+  message = `s.csv:3: "T<U+2212>1" is spelled "T-1" on line 2`
+  with_tool(() => expect_every_command_to_refuse(header + rows, two_levels, message))
+}
+
+test "another kind of apostrophe doesn't make a second depot" with scenarios {
+  rows = """
+    2026-10-05,N'Douci,A,10,#1 mouldy; #2 mouldy; #3 mouldy
+    2026-10-05,N'Douci,B,10,#1 mouldy; #2 mouldy; #3 mouldy
+    2026-10-06,N\u{2019}Douci,C,10,
+    """
+  message = `s.csv:4: "N<U+2019>Douci" is spelled "N'Douci" on line 2`
+  with_tool(() => expect_every_command_to_refuse(header + rows, two_levels, message))
+}
