@@ -119,6 +119,21 @@ test "names that look the same are one name, or are refused" {
   }
 }
 
+test "any one kind of dash or apostrophe is fine, and any second kind is refused" {
+  kinds: List<Char> = each(chars_with("Dash"), "'`\u{B4}\u{2BC}\u{2018}\u{2019}".char_list())
+  place = each("N?Douci,a", "Ho,?T?1?")
+  for first in kinds {
+    for second in kinds {
+      rows = [first, second].map(kind => "2026-10-05,{place.replace("?", "{kind}")},5,\n").join("")
+      if first == second {
+        expect lot_count(header + rows) == 1
+      } else {
+        expect read_season(header + rows) fails Mistake { line: 3, .. }
+      }
+    }
+  }
+}
+
 test "a heading that looks like \"defects\" is that column, and is never ignored" {
   for name in lookalikes("defects") {
     expect lot_count("date,depot,lot,beans,\"{name}\"\n2026-10-05,Ho,a,5,") == 1
