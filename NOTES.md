@@ -38,6 +38,8 @@
 19. A row of samples is never lost inside another row's cell.
 20. If a passing grade limits one of a bean's defects, the bean counts toward one of that grade's
     limits.
+21. Names that differ only in the kind of dash or apostrophe are never graded as two lots or two
+    depots.
 
 ## Other rules
 
@@ -63,9 +65,7 @@
 - A lot is known by its depot and its name, so two depots may use the same lot number. The office
   doesn't list its depots, and a number names one lot at its depot for the whole season.
 - One mistake in a file stops the run, and nothing is graded. These are mistakes too: a defect that
-  the procedure doesn't rank on its sample's date, a bean that's listed twice, and a depot's or a
-  lot's name that differs from an earlier one only in case, in how an accent is encoded, in the kind
-  or width of a space, in the kind of dash, or in characters that can't be seen.
+  the procedure doesn't rank on its sample's date, and a bean that's listed twice.
 - Of several rows with a defect that's unknown or too early, the first in the file is reported.
 - The samples' columns may come in any order and case, and other columns are ignored. But one with
   no name has to be empty if it's to the right of `defects`, since defects may have spilled into it.

@@ -184,6 +184,12 @@ a mistake in the file:
   date, and the header can't run over a line with four commas and a date. The message gives the line
   where the row begins. Other notes may run over several lines, so this can miss a quoted row that
   has too few cells.
+- **A second spelling of a depot, or of one of its lots.** Two names can't differ only in case, in
+  how an accent is encoded, in the kind or width of a space, in characters that can't be seen, or in
+  the kind of dash or apostrophe. A dash is all that Unicode counts as one, including the minus
+  sign. The apostrophes are U+0027, U+0060, U+00B4, U+02BC, U+2018 and U+2019. Any one spelling,
+  kept to throughout, is fine. This misses a dash or an apostrophe that's left out, and other
+  look-alikes, such as a prime, `O` for `0` or a Cyrillic letter.
 
 There are two limits to watch for:
 

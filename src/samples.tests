@@ -134,6 +134,12 @@ test "any one kind of dash or apostrophe is fine, and any second kind is refused
   }
 }
 
+test "an apostrophe that's encoded in another way is still a second spelling" {
+  (first, second) = each(("\u{B4}", "\u{1FFD}"), ("`", "\u{1FEF}"), ("\u{2BC}n", "\u{149}"))
+  rows = "2026-10-05,N{first},a,5,\n2026-10-05,N{second},a,5,"
+  expect read_season(header + rows) fails Mistake { line: 3, .. }
+}
+
 test "a heading that looks like \"defects\" is that column, and is never ignored" {
   for name in lookalikes("defects") {
     expect lot_count("date,depot,lot,beans,\"{name}\"\n2026-10-05,Ho,a,5,") == 1
@@ -142,7 +148,7 @@ test "a heading that looks like \"defects\" is that column, and is never ignored
 }
 
 test "names that look different are kept apart" {
-  names = ["1 11", "11 1", "111", "1-11", "1.11", "Ho", "Hò", "Hɔ"]
+  names = ["1 11", "11 1", "111", "1-11", "1.11", "1'11", "Ho", "Hò", "Hɔ"]
   expect lot_count(header + names.map(name => "2026-10-05,Ho,{name},5,\n").join("")) == names.size
 }
 

@@ -1,6 +1,13 @@
 // Tells when two names in a file would look the same to the person who reads it.
 import unicode
 
+// The first and last code of each range. The category of dash punctuation lacks the minus signs.
+const dashes: List<Int> = unicode.property_ranges("Dash") else panic("Unicode has this property")
+
+fn is_dash(char: Char) -> Bool {
+  dashes.chunks(2).any(range => range[0] <= Int(char) <= range[1])
+}
+
 pub fn is_line_break(char: Char) -> Bool {
   char is '\n'..='\r' | '\u{85}' | '\u{2028}' | '\u{2029}'
 }
@@ -9,18 +16,26 @@ pub fn is_line_break(char: Char) -> Bool {
 fn seen_as(char: Char) -> Char? {
   if unicode.is_default_ignorable(char) { return none }
   if char.is_space() { return ' ' }
-  if unicode.category(char) is :dash_punctuation { '-' } else { char }
+  if char is '`' | '\u{B4}' | '\u{2BC}' | '\u{2018}' | '\u{2019}' { return '\'' }
+  if Int(char) >= 0x80 and is_dash(char) { '-' } else { char }
 }
 
-// Names have the same key if they differ only in case, in how an accent is encoded, in the kind or
-// width of a space, in the kind of dash, or in characters that can't be seen.
-pub fn key(name: Str) -> Text {
+fn as_seen(name: Str) -> Text {
   var seen = ""
   for char in name.chars {
     if seen_as(char) is some(plain) { seen.push_char(plain) }
   }
 
-  unicode.name_key(seen.words().list().join(" "))
+  seen
+}
+
+// Names have the same key if they differ only in case, in how an accent is encoded, in the kind or
+// width of a space, in the kind of dash or apostrophe, or in characters that can't be seen.
+pub fn key(name: Str) -> Text {
+  folded = unicode.name_key(as_seen(name).words().list().join(" "))
+
+  // Folding can bring in an apostrophe, as when U+1FFD becomes U+00B4.
+  if name.is_ascii() { folded } else { as_seen(folded) }
 }
 
 // Writes out each character that passes for another or for nothing, so that it can be found.
