@@ -887,3 +887,18 @@ test "another kind of apostrophe doesn't make a second depot" with scenarios {
   message = `s.csv:4: "N<U+2019>Douci" is spelled "N'Douci" on line 2`
   with_tool(() => expect_every_command_to_refuse(header + rows, two_levels, message))
 }
+
+test "a grade that no lot can get is refused" with scenarios {
+  procedure = """
+    defects mouldy > slaty
+    grade fair passes if mouldy <= 20% and slaty <= 20%
+    grade prime passes if mouldy <= 10% and slaty <= 20%
+    grade reject fails otherwise
+    inspection light
+      draw 10 and decide
+    start light
+    """
+  samples = header + "2026-10-05,Tafo,T-1,10,\n"
+  message = "p.cut:3:7: no lot can get grade prime, since any that meets it gets fair or better"
+  with_tool(() => expect_every_command_to_refuse(samples, procedure, message))
+}
