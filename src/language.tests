@@ -1,5 +1,7 @@
 import scan
+import ./beans { Counts }
 import ./fixtures { chars_with, limit, small, staged }
+import ./grades { judge }
 
 // Returns the error for the example procedure, after one change to its text.
 fn mistake(right: Str, wrong: Str) -> Text {
@@ -50,6 +52,36 @@ test "mistakes in defects, tallies and grades" {
     == "7:7: grades go from best to worst, but II follows one that fails"
   expect mistake("otherwise", "if flat <= 9%")
     == `10:1: expected "and" or another grade (the last one ends in "otherwise"), but found "inspection"`
+}
+
+// Returns the grade of ten beans, of which these are mouldy and slaty.
+fn rank_of(grades: Grades, mouldy: Size, slaty: Size) -> Size {
+  found = List.filled(mouldy, Text("mouldy")) + List.filled(slaty, Text("slaty"))
+  judge(grades, Counts { cut: 10, found }, Margin {}).rank
+}
+
+test "grades are accepted just if some lot can get each of them" {
+  var grades = List<Grade>(), source = "defects mouldy > slaty"
+  for (name, passes) in [("A", true), ("B", true), ("C", false)] {
+    var limits: List<Limit> = [limit("mouldy", each(0, 10, 20))]
+    if each(false, true) { limits.insert(0, limit("slaty", each(0, 10))) }
+    grades.push(Grade { name, passes, limits })
+    written = limits.map(limit => "{limit.tally.name} <= {limit.most}%").join(" and ")
+    source.add(" grade {name} {if passes { "passes" } else { "fails" }} if {written}")
+  }
+
+  grades.push(Grade { name: "D", passes: false, limits: [] })
+  source.add(" grade D fails otherwise inspection light draw 10 and decide start light")
+  var awarded = Set<Size>()
+  for mouldy in 0..=5 {
+    for slaty in 0..=5 { _ = awarded.add(rank_of(grades, mouldy, slaty)) }
+  }
+
+  if awarded.size == grades.size {
+    expect parse(source).original.standard.grades == grades
+  } else {
+    expect parse(source) fails scan.ParseError { .. }
+  }
 }
 
 test "every inspection has to end in one draw that always decides" {
