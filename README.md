@@ -111,6 +111,10 @@ The parts come in this order. `#` begins a comment, and line breaks count as spa
     written, and at the end of each revision. The message names the grade and the highest defect
     that it leaves out. A defect may go unlimited below all that the grade limits. Any percentage
     will do, so a loose limit on a high defect can still hide a tight one below it.
+  - A grade can't repeat every limit of some earlier grade, each on the same name and at the same
+    percentage or a lower one, since no lot could get it. The message names both grades. This misses
+    a grade that's out of reach in another way, as through a tally or after a limit of 100%. It also
+    misses two swapped grades if each is looser than the other on some limit.
 - **`draw`** cuts the lot's next beans. `if clear by 2%` decides only if the grade would be the same
   with every limit two points lower, and with every limit two points higher. So against a limit of
   3%, 1 bean in 100 is clearly within, 2 to 5 are borderline, and 6 are clearly over. `under` and
@@ -222,6 +226,8 @@ only tested.
   in that ranking is only tested.
 - A graded lot has the best grade whose limits its cut beans meet, with no rounding, and passes only
   if that grade does.
+- A grade that's refused for repeating an earlier one is one that no lot could get. That every such
+  repeat is refused is only tested.
 - Cutting stops at the first draw that settles the grade, and never takes more than was supplied.
 - A lot closes by the days of the revision that grades it, and a bean that comes later is never cut.
 - A lot is undecided exactly when the beans that came by then run out before a draw settles it, and

@@ -35,6 +35,19 @@ pub fn Grade.missing_limit(self, ranking: [Text]) -> Text? {
   ranking[rank]
 }
 
+// Whether it has each of the other grade's limits, at the same percentage or a lower one.
+pub fn Grade.repeats(self, other: Grade) -> Bool {
+  other.limits.all(
+    theirs => @limits.any(own => own.tally == theirs.tally and own.most <= theirs.most)
+  )
+}
+
+// So refusing a grade that repeats an earlier one takes no grade away from any lot.
+pub proof fn a_repeat_is_never_awarded(counts: Counts, grades: [Grade], earlier: Size, rank: Size) {
+  require earlier < rank < grades.size
+  claim if grades[rank].repeats(grades[earlier]) { not is_best(counts, grades, rank, 0) }
+}
+
 // Grades from best to worst. The last has no limits, so that every count has a grade.
 pub type Grades = List<Grade> where it.size > 0 and it[it.size - 1].limits.is_empty()
 

@@ -186,6 +186,11 @@ fn Parser.grades(edit self, ranking: [Text]) -> Grades {
     if not @words.eat("if") { fail @words.expected("\"if\" or \"otherwise\"") }
     stated = Grade { name, passes, limits: @limits() }
     @check_fit(stated, ranking, mark)
+    if grades.first_where(earlier => stated.repeats(earlier)) is some(earlier) {
+      message = "no lot can get grade {name}, since any that meets it gets {earlier.name} or better"
+      fail @words.error_at(mark, message)
+    }
+
     grades.push(stated)
     if not @words.eat("grade") {
       fail @words.expected("\"and\" or another grade (the last one ends in \"otherwise\")")

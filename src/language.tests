@@ -84,6 +84,19 @@ test "grades are accepted just if some lot can get each of them" {
   }
 }
 
+test "a grade is refused for repeating any earlier one, in a revision too" {
+  grades = "grade A passes if mouldy <= 1% and other <= 5% and slaty <= 2.5%"
+    + " grade B passes if mouldy <= 0%"
+    + " grade C {each("passes", "fails")} if slaty <= 2.49% and other <= 5% and mouldy <= 1%"
+  expect mistake("2027-01-01", "2027-01-01 {grades}")
+    == "24:122: no lot can get grade C, since any that meets it gets A or better"
+}
+
+test "a limit on another name isn't a repeat, even if it's on the same defects" {
+  grades = "tally mould = mouldy grade A passes if mouldy <= 2% grade B passes if mould <= 1%"
+  expect mistake("2027-01-01", "2027-01-01 {grades} grade C fails otherwise") == "no mistake"
+}
+
 test "every inspection has to end in one draw that always decides" {
   expect mistake("  draw 100 and decide\n", "")
     == `14:1: expected another draw, for the borderline lots, but found "inspection"`

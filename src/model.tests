@@ -96,7 +96,15 @@ fn Rules.mistake(self) -> Text? {
     }
   }
 
-  none
+  (first, second) = (@limits[0], @limits[1])
+  is_repeat = second.mouldy <= first.mouldy
+    and second.other <= first.other
+    and first.added.all(((name, most)) => second.added.any(own => own.0 == name and own.1 <= most))
+  if is_repeat {
+    "no lot can get grade g1, since any that meets it gets g0 or better"
+  } else {
+    none
+  }
 }
 
 // Restates the grades if they'd be refused, so that any ranking can still be drawn.
