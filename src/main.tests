@@ -902,3 +902,10 @@ test "a grade that no lot can get is refused" with scenarios {
   message = "p.cut:3:7: no lot can get grade prime, since any that meets it gets fair or better"
   with_tool(() => expect_every_command_to_refuse(samples, procedure, message))
 }
+
+test "a defect can't be ranked again with a capital" with scenarios {
+  row = "2026-11-02,Tafo,T-1,10,#1 Mouldy; #2 Mouldy; #3 Mouldy; #4 Mouldy; #5 Mouldy\n"
+  procedure = one_draw + "revised 2026-11-01\ndefects mouldy > slaty > Mouldy\n"
+  message = `p.cut:8:26: "Mouldy" differs only in case from "mouldy"`
+  with_tool(() => expect_every_command_to_refuse(header + row, procedure, message))
+}
