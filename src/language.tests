@@ -308,6 +308,43 @@ test "mistakes in adding a defect" {
     == `24:112: "smoky" is already the name of a tally`
 }
 
+test "two defects or tallies are refused just if their names differ only in case" {
+  (first, second, is_alike) = each(
+    ("smoky", "Smoky", true),
+    ("SMOKY", "smoky", true),
+    ("fumé", "FUMÉ", true),
+    ("ruß", "RUSS", true),
+    ("fumé", "Fume", false),
+    ("a-b", "A_b", false),
+  )
+
+  // Each name is a defect or a tally, in the original or in one of two revisions.
+  places = 6
+  first_at = each(0..places)
+  second_at = each(first_at..places)
+  var source = "", ranking = "mouldy"
+  for edition in 0..3 {
+    var tallies = ""
+    for (name, at) in [(first, first_at), (second, second_at)] {
+      if at == 2 * edition { ranking.add(" > {name}") }
+      if at == 2 * edition + 1 { tallies.add(" tally {name} = mouldy") }
+    }
+
+    if edition > 0 { source.add(" revised 2027-01-0{edition} ") }
+    source.add("defects {ranking}{tallies} grade B fails otherwise")
+    if edition == 0 {
+      source.add(" inspection light draw 1 and decide start light")
+    }
+  }
+
+  if is_alike {
+    message = "\"{second}\" differs only in case from \"{first}\""
+    expect parse(source) fails scan.ParseError { message, .. }
+  } else {
+    _ = parse(source)
+  }
+}
+
 test "a comment in a file whose lines end in CR doesn't hide the rules after it" {
   source = small.replace("start light", "start light  # until a lot fails").replace("\n", "\r")
   expect parse(source).original.rules.size == 2
