@@ -104,6 +104,9 @@ The parts come in this order. `#` begins a comment, and line breaks count as spa
 
 - **`defects`** ranks them, highest first. A bean with several counts once, under the highest.
 - **`tally`** names a group of defects, so that they can share a limit.
+  - A new defect's or tally's name can't differ only in case from an earlier defect's or tally's, in
+    a revision or not. The message names it. This misses any other second spelling, such as `moldy`
+    beside `mouldy`.
 - **`grade`** lines go from best to worst, and a lot gets the first whose limits it meets. A limit is
   a share of all the beans cut so far, with up to two decimals. The last grade says `otherwise`.
   - A passing grade that limits a defect has to limit every defect that's ranked above it, by name

@@ -1,5 +1,6 @@
 // Reads a procedure from its text. README.md describes the language. Every name has to be defined
 // before it's used, so one pass finds all the mistakes.
+import unicode
 import ./depots { Counted, Level, Rule }
 import ./grades { Grade, Grades, Limit, Margin, Tally }
 import ./inspection { Draw, Plan, Standard }
@@ -12,7 +13,8 @@ const default_days_open: DaysOpen = 14
 
 type Parser {
   words: Words,
-  tallies: Map<Text, Tally> = Map(),  // each defect is here too
+  tallies: Map<Text, Tally> = Map(),   // each defect is here too
+  spellings: Map<Text, Text> = Map(),  // the same names, by their form without case
   plans: Map<Level, Plan> = Map(),
 }
 
@@ -98,7 +100,16 @@ fn Parser.new_name(edit self, wanted: Str) -> Text {
   mark = @words.mark()
   name = @words.name(wanted)
   if @tallies.has(name) { fail @words.error_at(mark, "\"{name}\" is already defined") }
+  @keep_spelling(name, mark)
   name
+}
+
+// Beans that were written with a second spelling would escape the limits on the first.
+fn Parser.keep_spelling(edit self, name: Str, mark: Size) {
+  first = copy @spellings.get_or_insert(unicode.fold_full(name), name)
+  if name != first {
+    fail @words.error_at(mark, "\"{name}\" differs only in case from \"{first}\"")
+  }
 }
 
 // defects mouldy > slaty > flat
@@ -128,6 +139,7 @@ fn Parser.reranking(edit self, earlier: [Text]) -> List<Text> {
       fail @words.error_at(mark, "\"{name}\" is already the name of a tally")
     }
 
+    @keep_spelling(name, mark)
     @tallies[name] = Tally { name, defects: [name] }
     ranking.push(name)
     if not @words.eat_sign(">") { break }

@@ -909,3 +909,52 @@ test "a defect can't be ranked again with a capital" with scenarios {
   message = `p.cut:8:26: "Mouldy" differs only in case from "mouldy"`
   with_tool(() => expect_every_command_to_refuse(header + row, procedure, message))
 }
+
+test "a file with none of these slips is graded, however near it comes" with scenarios {
+  samples = """
+    date,depot,lot,beans,defects,notes
+    2026-11-12,N’Douci,T−1,10,#1 smoky; #2 smoky; #3 smoky; #4 smoky + slaty,#4471
+    2026-12-01,N’Douci,T−2,10,#1 smoky; #2 smoky; #7 mouldy + hammy,"wet, dried again
+    bag #12 torn"
+
+    """
+  revisions = """
+    revised 2026-11-01
+    defects mouldy > slaty > smoky
+    revised 2026-11-10
+    close after 7 days
+    revised 2026-12-01
+    defects hammy > mouldy > slaty > smoky
+    tally tainted = smoky + hammy
+    grade I passes if mouldy <= 10% and slaty <= 20% and tainted <= 10%
+    grade II passes if mouldy <= 10% and slaty <= 10% and tainted <= 20%
+    grade reject fails otherwise
+    """
+  with_tool(() => {
+    write_file("s.csv", samples)
+    write_file("p.cut", dry_season + revisions)
+    expect run_command("grade s.csv p.cut") == CommandResult {
+      stdout: """
+        N’Douci lot T−1: grade I, passed
+          Under light inspection as revised 2026-11-10, on 2026-11-12. Cut 10 of 10 beans.
+          beans  mouldy  slaty  smoky
+             10       0      1      3  settled
+          Meets I: mouldy 0 <= 1 (10%), slaty 1 <= 2 (20%)
+          Bean #4 counts as slaty, and not as smoky.
+
+        N’Douci lot T−2: grade reject, failed
+          Under light inspection as revised 2026-12-01, on 2026-12-01. Cut 10 of 10 beans.
+          beans  hammy  mouldy  slaty  smoky  tainted
+             10      1       0      0      2        3  settled
+          Misses I: tainted 3 > 1 (10%)
+          Misses II: tainted 3 > 2 (20%)
+          Bean #7 counts as hammy, and not as mouldy.
+
+        depot    passed  failed  undecided  strict lots  beans cut  ends on
+        N’Douci       1       1          0            0         20  light
+        total         1       1          0            0         20
+
+        """,
+    }
+  })
+}
