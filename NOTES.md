@@ -71,8 +71,8 @@
   no name has to be empty if it's to the right of `defects`, since defects may have spilled into it.
 - In a procedure, a name is made of letters, digits, `_` and `-`, so an accent has to be part of its
   letter and not a separate mark. The samples have to spell a defect in exactly the same way.
-- A limit that's missing is reported at its grade's line, or at the `defects` line of a revision that
-  doesn't restate the grades.
+- A limit that's missing is reported at its grade's line, or at the `defects` line of a revision
+  that doesn't restate the grades.
 - A grade that passes can't come after one that fails.
 - `compare` gives a range for undecided lots with the other lots at the levels that they had, and
   warns that those could change.

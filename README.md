@@ -185,8 +185,8 @@ a mistake in the file:
   and a space. `#4471` and `bag #12 torn` are fine, but `#12 torn` has to be reworded. This misses a
   bean that lacks its `#` or its space, a comma for a plus (`#1 slaty, mouldy`), and beans in a
   column that's to the left of `defects` or is read as a name.
-- **A row inside a cell,** as when two rows have a ditto mark (`"`). No cell, even in the header, may
-  have both a line break and as many commas as a row needs. Several ditto marks can share those
+- **A row inside a cell,** as when two rows have a ditto mark (`"`). No cell, even in the header,
+  may have both a line break and as many commas as a row needs. Several ditto marks can share those
   commas among cells, so a row also can't run over two lines that each have that many commas and a
   date, and the header can't run over a line with four commas and a date. The message gives the line
   where the row begins. Other notes may run over several lines, so this can miss a quoted row that
@@ -229,8 +229,8 @@ only tested.
   in that ranking is only tested.
 - A graded lot has the best grade whose limits its cut beans meet, with no rounding, and passes only
   if that grade does.
-- A grade that's refused for repeating an earlier one is one that no lot could get. That every such
-  repeat is refused is only tested.
+- No lot could get a grade that repeats an earlier one's limits, so refusing it loses nothing. That
+  just those grades are refused is only tested.
 - Cutting stops at the first draw that settles the grade, and never takes more than was supplied.
 - A lot closes by the days of the revision that grades it, and a bean that comes later is never cut.
 - A lot is undecided exactly when the beans that came by then run out before a draw settles it, and
@@ -291,8 +291,10 @@ of draws, the depots' totals, the list of lots that differ and all other wording
 codes. The tests compare 1,000 random seasons with a separate grader that cuts one bean at a time,
 600 of them through the printed reports, and cut 100 more short at every day. Their revisions add
 defects. Another 100 check that lots that begin under a revised ranking are counted as if it had
-been there from the start, and 100 check which row is refused for an unranked defect. The tests also
-run the built program on seasons of 50,000 and 100,000 lots.
+been there from the start, 100 check which row is refused for an unranked defect, and 400 check
+which revisions are refused for their grades. Other tests try every pair of dashes and of
+apostrophes, every way to put ditto marks in three columns of notes, and commas for semicolons. The
+tests also run the built program on seasons of 50,000 and 100,000 lots.
 
 **Only tested, for `status`:** that every open lot and every depot gets its row; the depots' counts,
 `since` and `first draw`; `beans` and `so far`; which warnings are printed; and that the printed
