@@ -1,6 +1,7 @@
 // Runs the real main on a simulated machine, for the tests of whole commands.
 import server/scenarios { CommandResult, run_command, write_file }
-import ./main
+import ../fixtures { header }
+import ../main
 
 // Each is a name and a text.
 pub type Files = List<(Text, Text)>
@@ -61,4 +62,18 @@ pub const smoke_limited = """
   grade I passes if mouldy <= 10% and smoky <= 10% and slaty <= 20%
   grade reject fails otherwise
 
+  """
+
+// For the procedure `small`, this has a lot with each result.
+pub const small_season = header + """
+  2026-10-01,Tafo,a,30,#1 mouldy; #2 mouldy
+  2026-10-02,Ho,b,30,#11 mouldy; #12 mouldy; #13 mouldy; #14 mouldy
+  2026-10-03,Tafo,c,20,
+  """
+
+// Lot B is borderline on smoke on its first day, and over the limit on its second.
+pub const smoky_season = header + """
+  2026-10-20,Ho,A,10,
+  2026-11-02,Ho,B,10,#6 smoky
+  2026-11-05,Ho,B,10,#1 smoky; #2 smoky
   """
