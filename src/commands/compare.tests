@@ -17,6 +17,33 @@ test "compare gives each procedure its own depot records" with scenarios {
   expect output.ends_with("Tafo   c    undecided  grade A, passed\n")
 }
 
+test "compare sets each procedure's range against the first one's" with scenarios {
+  given: Files = [
+    ("s.csv", header + "2026-10-01,Ho,A,5,\n2026-10-02,Ho,B,15,\n"),
+    ("staged.cut", always_light),
+    ("twelve.cut", standard + "inspection light\n  draw 12 and decide\nstart light\n"),
+    ("five.cut", standard + "inspection light\n  draw 5 and decide\nstart light\n"),
+  ]
+  expect run_on(given, "compare s.csv staged.cut twelve.cut five.cut") == CommandResult {
+    stdout: """
+      2 lots, with 20 beans supplied.
+
+      procedure   passed  failed  undecided  strict lots  beans cut  beans needed  against the first
+      staged.cut       1       0          1            0         15      20 to 30
+      twelve.cut       1       0          1            0         17            24  from 6 fewer to 4 more
+      five.cut         2       0          0            0         10            10  10 to 20 fewer
+
+      An undecided lot needs at least the draw that ran out, and at most every draw.
+      Deciding it could also change how its depot's later lots are inspected.
+
+      The results differ on 1 lot:
+      depot  lot  staged.cut  twelve.cut  five.cut
+      Ho     A    undecided   undecided   grade I, passed
+
+      """,
+  }
+}
+
 test "compare closes lots by each procedure's own days" with scenarios {
   rows = """
     2026-10-01,Ho,A,10,#1 mouldy

@@ -36,6 +36,81 @@ test "grade prints every lot, and then each depot's totals" with scenarios {
   }
 }
 
+test "a strict depot leaves out a light pass, and a revision keeps it strict" with scenarios {
+  rows = """
+    2026-10-01,Ho,A,10,#1 mouldy; #2 mouldy
+    2026-10-02,Ho,B,10,#1 mouldy; #2 mouldy; #3 mouldy
+    2026-10-03,Ho,A,10,
+    2026-10-04,Ho,C,20,
+    """
+  procedure = """
+    defects mouldy > slaty
+    grade I passes if mouldy <= 12.5% and slaty <= 20%
+    grade reject fails otherwise
+    inspection light
+      draw 10 and decide if clear by 5% under and 7.5% over
+      draw 10 and decide
+    inspection strict
+      draw 20 and decide
+    start light
+    switch to strict when 1 of the last 2 lots failed
+    switch to light when 1 of the last 1 lot passed
+    revised 2026-10-04
+    never switch to light
+    """
+  expect run_on(files(header + rows, procedure), "grade s.csv p.cut") == CommandResult {
+    stdout: """
+      Ho lot B: grade reject, failed
+        Under light inspection, on 2026-10-02. Cut 10 of 10 beans.
+        beans  mouldy  slaty
+           10       3      0  settled
+        Misses I: mouldy 3 > 1 (12.5%)
+        Ho switches to strict: 1 of the last 2 lots failed (B).
+
+      Ho lot A: grade I, passed
+        Under light inspection, 2026-10-01 to 2026-10-03. Cut 20 of 20 beans.
+        beans  mouldy  slaty
+           10       2      0  borderline for I on mouldy
+           20       2      0  settled
+        Meets I: mouldy 2 <= 2 (12.5%), slaty 0 <= 4 (20%)
+        Ho has since gone strict, so this light pass is left out of its record.
+
+      Ho lot C: grade I, passed
+        Under strict inspection as revised 2026-10-04, on 2026-10-04. Cut 20 of 20 beans.
+        beans  mouldy  slaty
+           20       0      0  settled
+        Meets I: mouldy 0 <= 2 (12.5%), slaty 0 <= 4 (20%)
+
+      depot  passed  failed  undecided  strict lots  beans cut  ends on
+      Ho          2       1          0            1         50  strict
+      total       2       1          0            1         50
+
+      """,
+  }
+}
+
+test "a spreadsheet's row that's pasted twice is two samples" with scenarios {
+  row = "A,Ama,\"Ho, East\",2026-10-05,#7 slaty + mouldy,10\r\n"
+  samples = "\u{FEFF}Lot,Grader,Depot,Date,Defects,Beans\r\n{row},,,,,\r\n{row}"
+  expect run_on(files(samples, always_light), "grade s.csv p.cut") == CommandResult {
+    stdout: """
+      Ho, East lot A: grade I, passed
+        Under light inspection, on 2026-10-05. Cut 20 of 20 beans.
+        beans  mouldy  slaty
+           10       1      0  borderline for I on mouldy
+           20       2      0  settled
+        Meets I: mouldy 2 <= 2 (10%), slaty 0 <= 4 (20%)
+        Bean #7 counts as mouldy, and not as slaty.
+        Bean #17 counts as mouldy, and not as slaty.
+
+      depot     passed  failed  undecided  strict lots  beans cut  ends on
+      Ho, East       1       0          0            0         20  light
+      total          1       0          0            0         20
+
+      """,
+  }
+}
+
 // Closing days and undecided lots
 
 // The start of a procedure, as far as its inspections. One defect keeps the tables narrow.
@@ -52,7 +127,8 @@ test "a late bean is shown, and changes no grade" with scenarios {
     start light
     switch to strict when 1 of the last 3 lots did not pass
     """
-  expect run_on(files(header + rows, mould_only + rules), "grade s.csv p.cut") == CommandResult {
+  given = files(header + rows, mould_only + rules)
+  expect run_on(given, "grade s.csv p.cut") == CommandResult {
     stdout: """
       Ho lot A: undecided
         Under light inspection, on 2026-10-01. Cut 10 of 11 beans.
@@ -91,7 +167,8 @@ test "a lot takes beans on its closing day, and ends after that day's samples" w
     start light
     switch to strict when 1 of the last 3 lots did not pass
     """
-  expect run_on(files(header + rows, mould_only + rules), "grade s.csv p.cut") == CommandResult {
+  given = files(header + rows, mould_only + rules)
+  expect run_on(given, "grade s.csv p.cut") == CommandResult {
     stdout: """
       Ho lot A: grade I, passed
         Under light inspection, 2026-10-01 to 2026-10-04. Cut 20 of 20 beans.
@@ -143,7 +220,8 @@ test "with 0 days, a lot closes on the day that it began, and can still break a 
     start strict
     switch to light when 2 of the last 2 lots passed
     """
-  expect run_on(files(header + rows, mould_only + rules), "grade s.csv p.cut") == CommandResult {
+  given = files(header + rows, mould_only + rules)
+  expect run_on(given, "grade s.csv p.cut") == CommandResult {
     stdout: """
       Ho lot A: grade I, passed
         Under strict inspection, on 2026-10-01. Cut 20 of 40 beans.
@@ -194,7 +272,8 @@ test "each lot closes by its own revision, even after the file's last date" with
     revised 2026-10-22
     switch to strict when 3 of the last 3 lots were undecided
     """
-  expect run_on(files(header + rows, mould_only + rules), "grade s.csv p.cut") == CommandResult {
+  given = files(header + rows, mould_only + rules)
+  expect run_on(given, "grade s.csv p.cut") == CommandResult {
     stdout: """
       Ho lot B: undecided
         Under light inspection as revised 2026-10-10, on 2026-10-10. Cut 10 of 20 beans.
@@ -237,7 +316,8 @@ test "undecided lots don't hide a failure from its rule" with scenarios {
     start light
     switch to strict when 2 of the last 5 lots failed
     """
-  expect run_on(files(header + rows, mould_only + rules), "grade s.csv p.cut") == CommandResult {
+  given = files(header + rows, mould_only + rules)
+  expect run_on(given, "grade s.csv p.cut") == CommandResult {
     stdout: """
       Ho lot A: grade reject, failed
         Under light inspection, on 2026-10-01. Cut 10 of 10 beans.
@@ -359,6 +439,44 @@ test "a new defect has a column without a limit, and later revisions keep it" wi
       depot  passed  failed  undecided  strict lots  beans cut  ends on
       Tafo        1       1          0            0         20  light
       total       1       1          0            0         20
+
+      """,
+  }
+}
+
+test "a new defect ranks last in an open lot, and in its place in a new one" with scenarios {
+  rows = """
+    2026-10-31,Ho,A,10,#1 mouldy
+    2026-11-01,Ho,A,10,#1 smoky; #2 smoky; #3 smoky; #4 smoky + slaty
+    2026-11-01,Ho,B,10,#1 smoky; #2 smoky; #3 smoky; #4 smoky + slaty
+    """
+  revision = """
+    revised 2026-11-01
+    defects smoky > mouldy > slaty
+    grade I passes if smoky <= 10% and mouldy <= 10% and slaty <= 20%
+    grade reject fails otherwise
+    """
+  given = files(header + rows, always_light + revision)
+  expect run_on(given, "grade s.csv p.cut") == CommandResult {
+    stdout: """
+      Ho lot A: grade I, passed
+        Under light inspection, 2026-10-31 to 2026-11-01. Cut 20 of 20 beans.
+        beans  mouldy  slaty  smoky
+           10       1      0      0  borderline for I on mouldy
+           20       1      1      3  settled
+        Meets I: mouldy 1 <= 2 (10%), slaty 1 <= 4 (20%)
+        Bean #14 counts as slaty, and not as smoky.
+
+      Ho lot B: grade reject, failed
+        Under light inspection as revised 2026-11-01, on 2026-11-01. Cut 10 of 10 beans.
+        beans  smoky  mouldy  slaty
+           10      4       0      0  settled
+        Misses I: smoky 4 > 1 (10%)
+        Bean #4 counts as smoky, and not as slaty.
+
+      depot  passed  failed  undecided  strict lots  beans cut  ends on
+      Ho          1       1          0            0         30  light
+      total       1       1          0            0         30
 
       """,
   }

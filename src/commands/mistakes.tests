@@ -28,6 +28,12 @@ test "beans that a comma has moved into the notes are refused" with scenarios {
   expect_every_command_to_refuse(samples, always_light, message)
 }
 
+test "a defect that a comma has moved into a column with no name is refused" with scenarios {
+  samples = "date,depot,lot,beans,defects,\n2026-10-05,Ho,A,10,#1 slaty, mouldy\n"
+  message = `s.csv:2: "mouldy" has no heading; move it into "defects", or name its column`
+  expect_every_command_to_refuse(samples, always_light, message)
+}
+
 test "a row that two ditto marks have quoted is refused" with scenarios {
   samples = """
     date,depot,lot,beans,defects,notes
@@ -42,6 +48,16 @@ test "a row that two ditto marks have quoted is refused" with scenarios {
     always_light,
     message,
   )
+}
+
+test "a row that ditto marks have spread over several cells is refused" with scenarios {
+  samples = """
+    date,depot,lot,beans,defects,grader,bags,notes
+    2026-10-05,Ho,A,10,,Ama,",wet
+    2026-10-05,Ho,B,10,#1 mouldy; #2 mouldy,",","
+    """
+  message = `s.csv:2: a quoted cell seems to hold another row; look for a stray " or a ditto mark`
+  expect_every_command_to_refuse(samples, always_light, message)
 }
 
 test "a minus sign for a hyphen doesn't make a second lot" with scenarios {
@@ -81,6 +97,15 @@ test "every command refuses a new defect in a sample from before its revision" w
 }
 
 // In the procedure
+
+test "a defect can't be ranked twice, in the original or in a revision" with scenarios {
+  samples = header + "2026-10-05,Ho,A,10,\n"
+  original = always_light.replace("mouldy > slaty", "mouldy > slaty > mouldy")
+  expect_every_command_to_refuse(samples, original, `p.cut:1:26: "mouldy" is already defined`)
+
+  revised = always_light + "revised 2026-11-01\ndefects mouldy > slaty > mouldy\n"
+  expect_every_command_to_refuse(samples, revised, `p.cut:9:26: "mouldy" is listed twice`)
+}
 
 test "a defect can't be ranked again with a capital" with scenarios {
   row = "2026-11-02,Tafo,T-1,10,#1 Mouldy; #2 Mouldy; #3 Mouldy; #4 Mouldy; #5 Mouldy\n"
