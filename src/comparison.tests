@@ -1,22 +1,14 @@
-import ./fixtures { header, small }
-import ./grading { grade_season }
-import ./language
-import ./samples { read_season }
+import ./fixtures { compare_files, header, small }
 
 // Compares the small procedure with one that always cuts the same number of beans.
 fn against_single_draw(beans: Int, rows: Str, first: Str = small) -> Text {
-  season = read_season(header + rows)
   single = """
     defects mouldy > slaty
     grade A passes if mouldy <= 10% grade B fails otherwise
     inspection strict draw {beans} and decide
     start strict
     """
-  sources: List<(Text, Text)> = [("small", first), ("single", single)]
-  comparison_report(season, sources.map(((name, source)) => {
-    procedure = language.parse(source)
-    Trial { name, procedure, grading: grade_season(season, procedure) }
-  }))
+  compare_files(header + rows, [("small", first), ("single", single)])
 }
 
 test "procedures that decide every lot get exact counts" {
@@ -51,13 +43,9 @@ test "running out doesn't make a procedure look cheap" {
 }
 
 test "each result is named by the edition that graded it" {
-  season = read_season(header + "2026-10-01,Ho,a,10,\n2026-10-02,Ho,b,10,")
-  trials = ["", "revised 2026-10-02 grade top passes otherwise"].map(revision => {
-    procedure = language.parse(small + revision)
-    Trial { name: "p", procedure, grading: grade_season(season, procedure) }
-  })
-
-  expect comparison_report(season, trials).ends_with("""
+  samples = header + "2026-10-01,Ho,a,10,\n2026-10-02,Ho,b,10,"
+  revised = small + "revised 2026-10-02 grade top passes otherwise"
+  expect compare_files(samples, [("p", small), ("p", revised)]).ends_with("""
     The results differ on 1 lot:
     depot  lot  p                p
     Ho     b    grade A, passed  grade top, passed

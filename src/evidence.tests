@@ -1,15 +1,10 @@
-import ./fixtures { header, small }
-import ./grading { grade_season }
-import ./language
-import ./samples { read_season }
+import ./fixtures { Graded, grade_files, header, small }
 
 // Describes the lot whose inspection ended last.
 fn last_lot(rows: Str, source: Str = small) -> Text {
-  season = read_season(header + rows)
-  procedure = language.parse(source)
-  graded = grade_season(season, procedure)
-  ending = graded.endings[graded.endings.size - 1]
-  describe_lot(season.lots[ending.lot], graded.outcomes[ending.lot], ending, procedure)
+  Graded { season, procedure, grading } = grade_files(header + rows, source)
+  ending = grading.endings[grading.endings.size - 1]
+  describe_lot(season.lots[ending.lot], grading.outcomes[ending.lot], ending, procedure)
 }
 
 test "a pass shows each draw, the limits that it met, and the cut beans with several defects" {
@@ -134,7 +129,7 @@ test "the evidence follows the lot's own revision, and each draw's own grade and
     """
 }
 
-const smoke_added = small + """
+const smoke_from_october_15 = small + """
   revised 2026-10-15
   defects smoky > mouldy > slaty
   grade A passes if mouldy <= 10% and smoky <= 10%
@@ -150,7 +145,7 @@ test "a lot has a column for a new defect unless it ended before the revision" {
     ("2026-10-01,Ho,a,9,", "beans  mouldy  slaty  smoky"),
     ("2026-10-15,Ho,a,10,", "beans  smoky  mouldy  slaty"),
   )
-  expect last_lot(rows, smoke_added).contains("\n  {headings}\n")
+  expect last_lot(rows, smoke_from_october_15).contains("\n  {headings}\n")
 }
 
 test "a lot that was already open counts a new defect last, and keeps its own limits" {
@@ -158,7 +153,7 @@ test "a lot that was already open counts a new defect last, and keeps its own li
     2026-10-14,Ho,a,10,#1 mouldy
     2026-10-15,Ho,a,10,#1 smoky; #2 smoky; #3 smoky; #4 smoky + slaty
     """
-  expect last_lot(rows, smoke_added) == """
+  expect last_lot(rows, smoke_from_october_15) == """
     Ho lot a: grade A, passed
       Under light inspection, 2026-10-14 to 2026-10-15. Cut 20 of 20 beans.
       beans  mouldy  slaty  smoky
@@ -172,7 +167,7 @@ test "a lot that was already open counts a new defect last, and keeps its own li
 
 test "several new defects rank as on the day that the lot ends, whatever is revised after that" {
   no_limits = "grade B fails otherwise"
-  revised = smoke_added
+  revised = smoke_from_october_15
     + "revised 2026-10-16 defects slaty > hammy > mouldy > smoky {no_limits} "
     + each("", "revised 2026-10-29 defects flat > smoky > hammy > mouldy > slaty")
   rows = "2026-10-14,Ho,a,1,\n2026-10-16,Ho,a,3,#1 smoky + hammy; #2 smoky; #3 slaty + mouldy"
@@ -191,5 +186,5 @@ test "several new defects rank as on the day that the lot ends, whatever is revi
 
 test "a new defect that comes after a lot has ended changes none of its evidence" {
   rows = "{each("2026-10-14,Ho,a,10,", "2026-09-30,Ho,a,9,")}\n2026-10-15,Ho,a,10,"
-  expect last_lot("{rows}#1 smoky; #2 smoky + slaty", smoke_added) == last_lot(rows)
+  expect last_lot("{rows}#1 smoky; #2 smoky + slaty", smoke_from_october_15) == last_lot(rows)
 }

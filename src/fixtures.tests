@@ -1,7 +1,12 @@
-// Values that several modules' tests share.
+// Values and helpers that several modules' tests share.
 import unicode
+import ./comparison { Trial, comparison_report }
 import ./days { Day }
 import ./grades { Grade, Grades, Limit, Percent, Tally }
+import ./grading { Grading, grade_season }
+import ./language
+import ./procedures { Procedure }
+import ./samples { Season, read_season }
 
 pub const ranking: List<Text> = ["mouldy", "slaty"]
 
@@ -38,6 +43,25 @@ pub const small = """
   switch to light when 2 of the last 2 lots passed
 
   """
+
+pub data Graded { season: Season, procedure: Procedure, grading: Grading }
+
+// Reads both files and grades the season, as each command does before it writes its report.
+pub fn grade_files(samples: Str, source: Str, until: Day? = none) -> Graded {
+  season = read_season(samples, until)
+  procedure = language.parse(source)
+  Graded { season, procedure, grading: grade_season(season, procedure) }
+}
+
+// Returns the report of `compare`. Each procedure is given by its name and its text.
+pub fn compare_files(samples: Str, sources: [(Text, Text)]) -> Text {
+  trials = sources.map(((name, source)) => {
+    Graded { procedure, grading, .. } = grade_files(samples, source)
+    Trial { name, procedure, grading }
+  })
+
+  comparison_report(read_season(samples), trials)
+}
 
 // Returns every character that has this Unicode property.
 pub fn chars_with(property: Str) -> List<Char> {

@@ -1,11 +1,8 @@
-import ./fixtures { header, small }
-import ./language
-import ./samples { read_season }
+import ./fixtures { Graded, grade_files, header, small }
 
 // Returns a line for each lot, in the order in which their inspections ended.
 fn story(rows: Str, procedure: Str = small) -> List<Text> {
-  season = read_season(header + rows)
-  grading = grade_season(season, language.parse(procedure))
+  Graded { season, grading, .. } = grade_files(header + rows, procedure)
   grading.endings.map(ending => {
     Outcome { level, inspection, .. } = grading.outcomes[ending.lot]
     var line = "{season.lots[ending.lot].name} {level} {inspection.verdict} {inspection.cut}"
@@ -133,7 +130,8 @@ test "an unknown defect is refused beside a known one, and on a bean that isn't 
   expect story("2026-10-01,Ho,a,30,{entry}") fails Mistake { line: 2, .. }
 }
 
-const smoke_added = small + """
+// The second adds smoky, above mouldy, and the third ranks it last.
+const three_revisions = small + """
   revised 2026-10-05 close after 20 days
   revised 2026-10-10 defects smoky > mouldy > slaty
     grade A passes if smoky <= 50% and mouldy <= 10% and slaty <= 20% grade B fails otherwise
@@ -142,8 +140,9 @@ const smoke_added = small + """
 
 test "a new defect may be written from its revision's date on, whenever its lot began" {
   date = each("2026-10-10", "2026-10-20", "9999-12-31")
-  expect story("{date},Ho,a,10,#1 smoky", smoke_added) == ["a light passed 10"]
-  expect story("2026-10-09,Ho,a,10,\n{date},Ho,a,10,#1 smoky", smoke_added) == ["a light passed 10"]
+  expect story("{date},Ho,a,10,#1 smoky", three_revisions) == ["a light passed 10"]
+  expect story("2026-10-09,Ho,a,10,\n{date},Ho,a,10,#1 smoky", three_revisions)
+    == ["a light passed 10"]
 }
 
 test "the first row in the file that has a defect too early is refused, even if it isn't cut" {
@@ -153,7 +152,7 @@ test "the first row in the file that has a defect too early is refused, even if 
     2026-10-01,Ho,c,10,#1 smoky; #2 moldy
     2026-10-09,Ho,d,10,#1 smoky
     """
-  expect story(rows, smoke_added) fails Mistake {
+  expect story(rows, three_revisions) fails Mistake {
     line: 3,
     message: `the procedure has no defect named "smoky" before 2026-10-10`,
   }
@@ -162,7 +161,7 @@ test "the first row in the file that has a defect too early is refused, even if 
 test "a new defect that outranks mould doesn't rescue a mouldy lot that was already open" {
   beans = "10,#1 mouldy + smoky; #2 smoky + mouldy"
   rows = "2026-10-09,Ho,a,1,\n2026-10-10,Tafo,b,{beans}\n2026-10-10,Ho,a,{beans}"
-  expect story(rows, smoke_added) == ["b light passed 10", "a light failed 10, to strict"]
+  expect story(rows, three_revisions) == ["b light passed 10", "a light failed 10, to strict"]
 }
 
 test "a lot that's open on the day of a revision keeps its ranking, limits and draws" {

@@ -2,13 +2,12 @@
 // real one, which only sees its random procedures and seasons as text.
 import random { Rng }
 import scan
-import ./comparison { Trial, comparison_report }
 import ./days { Day }
-import ./fixtures
-import ./grading { Outcome, grade_season }
+import ./fixtures { Graded, compare_files, grade_files }
+import ./grading { Outcome }
 import ./language
 import ./report { season_report }
-import ./samples { Mistake, read_season }
+import ./samples { Mistake }
 import ./status_report { status_report }
 
 const defect_names: List<Text> = ["mouldy", "slaty", "flat"]
@@ -386,13 +385,11 @@ fn day_of_season(date: Day) -> Int {
 }
 
 fn real(source: Str, samples: Str) -> List<Text> {
-  season = read_season(samples)
-  procedure = language.parse(source)
-  graded = grade_season(season, procedure)
+  Graded { season, procedure, grading } = grade_files(samples, source)
   var levels = Map<Text, Text>(), lines = List<Text>()
-  for ending in graded.endings {
+  for ending in grading.endings {
     lot = season.lots[ending.lot]
-    outcome = graded.outcomes[ending.lot]
+    outcome = grading.outcomes[ending.lot]
     edit level = levels.get_or_insert(lot.depot, "{procedure.start}")
     if ending.switch is some(switch) { level = "{switch.rule.counted.switches_to}" }
     grade = outcome.inspection.rank.map(rank => "g{rank}") else "none"
@@ -439,18 +436,17 @@ test "random seasons are graded as they would be one bean at a time" {
 // Returns the level of each lot that had begun by this day, and then the result and the switch of
 // each that had ended.
 fn known_by(day: Int, scheme: Scheme, deliveries: [Delivery]) -> List<Text> {
-  season = read_season(season_text(deliveries))
-  graded = grade_season(season, language.parse(scheme.source()))
+  Graded { season, grading, .. } = grade_files(season_text(deliveries), scheme.source())
   var lines = List<Text>()
   for at, lot in season.lots {
     if day_of_season(lot.began) <= day {
-      lines.push("{lot.depot} {lot.name} began {graded.outcomes[at].level}")
+      lines.push("{lot.depot} {lot.name} began {grading.outcomes[at].level}")
     }
   }
 
-  for ending in graded.endings.filter(ending => day_of_season(ending.date) <= day) {
+  for ending in grading.endings.filter(ending => day_of_season(ending.date) <= day) {
     lot = season.lots[ending.lot]
-    inspection = graded.outcomes[ending.lot].inspection
+    inspection = grading.outcomes[ending.lot].inspection
     result = "{outcome_words(inspection.rank)} on {inspection.cut} beans"
     switch = ending.switch.map(switch => "{switch.rule} {switch.lots}") else "no switch"
     lines.push("{lot.depot} {lot.name} ended {ending.date}, {result}, {switch}")
@@ -568,9 +564,8 @@ test "a random season's report has each lot's grade, dates and reasons, and each
 
   table.push("total {totals(run.benches.values())}")
 
-  season = read_season(season_text(deliveries))
-  procedure = language.parse(scheme.source())
-  lines = printed_lines(season_report(season, procedure, grade_season(season, procedure)))
+  Graded { season, procedure, grading } = grade_files(season_text(deliveries), scheme.source())
+  lines = printed_lines(season_report(season, procedure, grading))
   expect lines.filter(line => {
     line.words().get(1) == "lot"
       or line.words().first() is some("Under" | "The" | "Meets" | "Misses")
@@ -603,9 +598,8 @@ fn Bench.table(self) -> List<Text> {
 
 // Returns the same from the report, by the words that begin each lot's evidence.
 fn printed_tables(scheme: Scheme, deliveries: [Delivery]) -> Map<Text, List<Text>> {
-  season = read_season(season_text(deliveries))
-  procedure = language.parse(scheme.source())
-  report = season_report(season, procedure, grade_season(season, procedure))
+  Graded { season, procedure, grading } = grade_files(season_text(deliveries), scheme.source())
+  report = season_report(season, procedure, grading)
   var tables = Map<Text, List<Text>>()
   for evidence in report.split_text("\n\n") {
     (lot, some(rest)) = evidence.cut(':') else continue
@@ -710,8 +704,7 @@ test "a random comparison has each procedure's own need, and the lots that diffe
   var rng = random.new(u64(each(600..800)))
   schemes = List.filled_by(3, _ => random_scheme(edit rng))
   deliveries = random_deliveries(edit rng, schemes)
-  season = read_season(season_text(deliveries))
-  var runs = List<Run>(), trials = List<Trial>(), needs = List<Text>(), differing = List<Text>()
+  var runs = List<Run>(), needs = List<Text>(), differing = List<Text>()
   for at, scheme in schemes {
     runs.push(model(scheme.editions, scheme.start, deliveries))
     (least, most) = runs[at].need()
@@ -722,9 +715,6 @@ test "a random comparison has each procedure's own need, and the lots that diffe
     }
 
     needs.push(row)
-
-    procedure = language.parse(scheme.source())
-    trials.push(Trial { name: "p{at}", procedure, grading: grade_season(season, procedure) })
   }
 
   for key, bench in runs[0].benches {
@@ -734,7 +724,8 @@ test "a random comparison has each procedure's own need, and the lots that diffe
     }
   }
 
-  lines = printed_lines(comparison_report(season, trials))
+  sources = List.filled_by(3, at => ("p{at}", schemes[at].source()))
+  lines = printed_lines(compare_files(season_text(deliveries), sources))
   expect lines[2..5] == needs
   expect lines.last_items(differing.size + 1)
     == if differing.is_empty() {
@@ -820,9 +811,9 @@ fn model_status(today: Int, scheme: Scheme, deliveries: [Delivery]) -> List<Text
 
 fn real_status(today: Int, scheme: Scheme, deliveries: [Delivery]) -> Text {
   date = fixtures.day(date_text(today))
-  season = read_season(season_text(deliveries), date)
-  procedure = language.parse(scheme.source())
-  status_report(season, procedure, grade_season(season, procedure), date)
+  Graded { season, procedure, grading } =
+    grade_files(season_text(deliveries), scheme.source(), date)
+  status_report(season, procedure, grading, date)
 }
 
 test "a random season's status is as the model has it on every day, with or without later samples" {
@@ -846,10 +837,10 @@ fn whole(word: Str) -> Int { word.to_int() else panic("it's a number") }
 
 // Returns what `grade` makes of the lot that gets this sample, after all the others.
 fn outcome_with(sample: Delivery, scheme: Scheme, deliveries: [Delivery]) -> Outcome {
-  season = read_season(season_text(deliveries) + delivery_text(sample))
+  Graded { season, grading, .. } = grade_files(season_text(deliveries + [sample]), scheme.source())
   at = season.lots.find_where(lot => lot.depot == "{sample.depot}" and lot.name == "{sample.lot}")
     else panic("the sample joined a lot")
-  grade_season(season, language.parse(scheme.source())).outcomes[at]
+  grading.outcomes[at]
 }
 
 test "sending the beans that status asks for completes a draw, and fewer settle nothing" {

@@ -1,13 +1,9 @@
-import ./fixtures { day, header, small }
-import ./grading { grade_season }
-import ./language
-import ./samples { read_season }
+import ./fixtures { Graded, day, grade_files, header, small }
 
 // Returns the parts of the report, without their last line breaks.
 fn parts_on(date: Str, rows: Str, source: Str = small) -> List<Text> {
-  season = read_season(header + rows, day(date))
-  procedure = language.parse(source)
-  report = status_report(season, procedure, grade_season(season, procedure), day(date))
+  Graded { season, procedure, grading } = grade_files(header + rows, source, day(date))
+  report = status_report(season, procedure, grading, day(date))
   report.trim_end().split_text("\n\n").map(part => "{part}")
 }
 
