@@ -5,7 +5,7 @@ import ./grading { Grading }
 import ./inspection { Inspection, Plan }
 import ./procedures { Procedure }
 import ./report { totals_cells, totals_headings }
-import ./samples { Season }
+import ./seasons { Season }
 
 // One procedure's own run over the season, with its own depot records.
 pub data Trial { name: Text, procedure: Procedure, grading: Grading }

@@ -6,7 +6,7 @@ import ./grades { Finding, Grade, Limit, Margin, Tally, is_at_most, is_best, mee
 import ./grading { Ending, Outcome }
 import ./inspection { Inspection, Plan, Standard }
 import ./procedures { Procedure }
-import ./samples { Lot }
+import ./seasons { Lot }
 
 pub fn describe_lot(lot: Lot, outcome: Outcome, ending: Ending, procedure: Procedure) -> Text {
   proved require outcome.is_of(lot, procedure)

@@ -6,7 +6,8 @@ import ./grades { Grade, Grades, Limit, Percent, Tally }
 import ./grading { Grading, grade_season }
 import ./language
 import ./procedures { Procedure }
-import ./samples { Season, read_season }
+import ./samples { read_season }
+import ./seasons { Season }
 
 pub const ranking: List<Text> = ["mouldy", "slaty"]
 

@@ -5,7 +5,7 @@ import ./days { Day }
 import ./depots { Depot, Entry, History, Level, Switch }
 import ./inspection { Inspection, inspect }
 import ./procedures { Procedure, defects_stay_ranked }
-import ./samples { Lot, Mention, Mistake, Season }
+import ./seasons { Lot, Mention, Mistake, Season }
 import ./timeline {
   Deadline, Event, Timeline, begin_in_order, closing_day, lots_begun, times_brought, times_closed,
 }

@@ -9,7 +9,8 @@ import ./grading { Grading, grade_season }
 import ./language
 import ./procedures { Procedure }
 import ./report { season_report }
-import ./samples { Mistake, Season, read_season }
+import ./samples { read_season }
+import ./seasons { Mistake, Season }
 import ./status_report { status_report }
 
 // Grades cocoa lots from cut-test samples, by procedures that draw beans in stages.

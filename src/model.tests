@@ -7,7 +7,7 @@ import ./fixtures { Graded, compare_files, grade_files }
 import ./grading { Outcome }
 import ./language
 import ./report { season_report }
-import ./samples { Mistake }
+import ./seasons { Mistake }
 import ./status_report { status_report }
 
 const defect_names: List<Text> = ["mouldy", "slaty", "flat"]

@@ -4,7 +4,7 @@ import ./evidence { describe_lot }
 import ./grading { Grading, Outcome }
 import ./inspection { Verdict }
 import ./procedures { Procedure }
-import ./samples { Season }
+import ./seasons { Season }
 
 pub fn season_report(season: Season, procedure: Procedure, grading: Grading) -> Text {
   proved require grading.is_of(season, procedure)

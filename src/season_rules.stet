@@ -245,7 +245,7 @@ proof fn earlier_flaws_are_ranked(
   prove every flaw in beans.flaws {
     if flaw.number <= cut { ranking.has(flaw.defects[0]) }
   } by {
-    prove samples.times_brought(season.samples, lot, flaw.number) == 1
+    prove seasons.times_brought(season.samples, lot, flaw.number) == 1
     if season.samples.find_where(sample => sample.brings(lot, flaw.number)) is some(at) {
       prove season.samples[at].flaws(season.lots[lot]).has(flaw)
       if flaw.number <= cut {

@@ -8,7 +8,7 @@ import ./depots { Depot, Entry, History }
 import ./grading { Ending, Grading, entry_for, history, is_final }
 import ./inspection { Inspection, Plan, Standard, Verdict, inspect }
 import ./procedures { Procedure }
-import ./samples { Season }
+import ./seasons { Season }
 import ./timeline { Event, Timeline, are_in_order, closing_day }
 
 fn is_to_come(ending: Ending, grading: Grading, date: Day) -> Bool {

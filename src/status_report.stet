@@ -6,7 +6,7 @@ import ./evidence { describe_last_draw }
 import ./grading { Ending, Grading, Outcome }
 import ./inspection { Verdict }
 import ./procedures { Edition, Procedure }
-import ./samples { Lot, Season }
+import ./seasons { Lot, Season }
 import ./status { Progress, closings_to_come, is_graded_until, progress_by_depot, request }
 
 pub fn status_report(season: Season, procedure: Procedure, grading: Grading, date: Day) -> Text {

@@ -4,7 +4,7 @@ part timeline_rules
 import ./beans { BeanCount }
 import ./days { Day }
 import ./procedures { Procedure }
-import ./samples { Lot, Sample, Season }
+import ./seasons { Lot, Sample, Season }
 
 // A lot's closing day, how many of its beans had come by then, and when the last of those came.
 pub data Deadline { day: Day, in_time: BeanCount, latest: Day }
@@ -91,7 +91,7 @@ fn find_deadlines(season: Season, procedure: Procedure) -> List<Deadline> {
   }
 
   prove every lot, deadline in deadlines { deadline.in_time >= 1 } by {
-    prove samples.times_brought(season.samples, lot, 1) == 1
+    prove seasons.times_brought(season.samples, lot, 1) == 1
   }
 
   deadlines

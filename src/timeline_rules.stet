@@ -108,13 +108,13 @@ proof fn samples_stay_in_order(events: [Event], unsorted: [Event], season: Seaso
 }
 
 proof fn samples_begin_the_lots(events: [Event]) {
-  claim lots_begun(events) == samples.lots_begun(samples_among(events))
+  claim lots_begun(events) == seasons.lots_begun(samples_among(events))
 }
 
 proof fn samples_bring_the_beans(events: [Event]) {
   claim every lot: Int {
     every bean: Int {
-      times_brought(events, lot, bean) == samples.times_brought(samples_among(events), lot, bean)
+      times_brought(events, lot, bean) == seasons.times_brought(samples_among(events), lot, bean)
     }
   }
 }
@@ -146,7 +146,7 @@ proof fn lots_begin_in_order(events: [Event], season: Season) {
   prove every at, event in events {
     if event is :closing(lot, _) { lot < lots_begun(events[..at]) }
   } by {
-    prove samples.times_brought(season.samples, event.lot(), 1) == 1
+    prove seasons.times_brought(season.samples, event.lot(), 1) == 1
     if events.find_where(other => other.brings(event.lot(), 1)) is some(first) {
       sample_keeps_its_lot(events, first, season)
     }
