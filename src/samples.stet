@@ -3,8 +3,9 @@ import csv
 import unicode
 import ./beans { BeanCount, Beans, Flaw, are_distinct_beans }
 import ./days { Day }
+import ./line_breaks { is_line_break }
 import ./seasons { Mistake, Row, Season, join, join_until }
-import ./spelling { is_line_break, spelled_out }
+import ./spelling { spelled_out }
 
 const columns: List<Text> = ["date", "depot", "lot", "beans", "defects"]
 

@@ -1,15 +1,15 @@
 // Tells when two names in a file would look the same to the person who reads it.
 import unicode
 
+const last_ascii_code = 0x7F
+
 // The first and last code of each range. The category of dash punctuation lacks the minus signs.
 const dashes: List<Int> = unicode.property_ranges("Dash") else panic("Unicode has this property")
 
 fn is_dash(char: Char) -> Bool {
+  // Most names are all ASCII, which has only one dash, so this saves searching the ranges.
+  if Int(char) <= last_ascii_code { return char == '-' }
   dashes.chunks(2).any(range => range[0] <= Int(char) <= range[1])
-}
-
-pub fn is_line_break(char: Char) -> Bool {
-  char is '\n'..='\r' | '\u{85}' | '\u{2028}' | '\u{2029}'
 }
 
 // Returns what a reader takes this character for, which is none if it can't be seen.
@@ -17,7 +17,7 @@ fn seen_as(char: Char) -> Char? {
   if unicode.is_default_ignorable(char) { return none }
   if char.is_space() { return ' ' }
   if char is '`' | '\u{B4}' | '\u{2BC}' | '\u{2018}' | '\u{2019}' { return '\'' }
-  if Int(char) >= 0x80 and is_dash(char) { '-' } else { char }
+  if is_dash(char) { '-' } else { char }
 }
 
 fn as_seen(name: Str) -> Text {

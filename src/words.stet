@@ -3,7 +3,7 @@ import scan { Scanner }
 import unicode
 import ./days { Day }
 import ./grades { Hundredths, Percent }
-import ./spelling { is_line_break }
+import ./line_breaks { is_line_break }
 
 const number_bytes = ascii_set("0123456789.")
 
