@@ -3,9 +3,9 @@ import csv
 import unicode
 import ./beans { BeanCount, Beans, Flaw, are_distinct_beans }
 import ./days { Day }
-import ./line_breaks { is_line_break }
 import ./seasons { Mistake, Row, Season, join, join_until }
-import ./spelling { spelled_out }
+import ./slips
+import ./spelling
 
 const columns: List<Text> = ["date", "depot", "lot", "beans", "defects"]
 
@@ -19,7 +19,7 @@ pub fn read_season(text: Str, until: Day? = none) -> Season {
     fail Mistake { line: e.line, message: "{e.kind.message()}" }
   }
 
-  check_spellings(rows)
+  slips.check_spellings(rows)
   check_total(rows)
   if until is some(date) { join_until(rows, date) } else { join(rows) }
 }
@@ -32,9 +32,8 @@ fn read_rows(text: Str) -> List<Row> {
   var reader = csv.reader(text, ',')
   headings: List<Text> = if reader.next() { reader.row.map(spelling.key) } else { [] }
   check_headings(headings, reader.line)
-
-  // Stray quotes in the header can make it seem wider than the rows are.
-  check_quoting(reader.row, reader.line, columns.size)
+  slips.check_header(reader.row, reader.line, columns.size)
+  spare = slips.spare_columns(headings, columns)
   var rows = List<Row>()
   while reader.next() {
     line = reader.line
@@ -42,12 +41,10 @@ fn read_rows(text: Str) -> List<Row> {
       fail Mistake { line, message: "a row has a different number of cells than the header" }
     }
 
-    check_quoting(reader.row, line, headings.size)
-
     // A spreadsheet saves an empty row as a line of commas.
-    if not reader.row.all(cell => cell.is_blank()) {
-      rows.push(read_row(Record { line, headings, cells: reader.row }))
-    }
+    if reader.row.all(cell => cell.is_blank()) { continue }
+    slips.check_row(reader.row, line, spare)
+    rows.push(read_row(Record { line, headings, cells: reader.row }))
   }
 
   rows
@@ -63,69 +60,12 @@ fn check_headings(headings: [Text], line: Int) {
   }
 }
 
-// Two stray quotes, such as ditto marks, make one cell of all that's between them. More than two
-// can spread a row over several cells. Each of the file's rows has at least `width` cells.
-fn check_quoting(cells: [Text], line: Int, width: Size) {
-  is_in_one_cell = cells.any(cell => {
-    cell.count(",") >= cells.size - 1 and cell.char_list().any(is_line_break)
-  })
-
-  is_spread = cells.any(cell => cell.has('\n'))
-    and cells.join(",").lines().count(written => looks_like_row(written, width)) > 1
-  if is_in_one_cell or is_spread {
-    message = `a quoted cell seems to hold another row; look for a stray " or a ditto mark`
-    fail Mistake { line, message }
-  }
-}
-
-// Whether a line has a row's commas, and either a date or the heading for one.
-fn looks_like_row(written: Str, width: Size) -> Bool {
-  written.count(",") >= width - 1 and written.split(',').any(cell => {
-    Day.read(unicode.trim(cell)) is not none or spelling.key(cell) == "date"
-  })
-}
-
-fn Record.position(self, column: Str) -> Size {
-  @headings.find(column) else panic("the header was checked for every column")
-}
-
-fn Record.cell(self, column: Str) -> Text { unicode.trim(@cells[@position(column)]) }
-
-// A stray comma spills defects into the next cells, whose columns have no name or are for notes.
-// Ignoring those would make their beans count as sound.
-fn check_spill(record: Record) {
-  for at in record.position("defects") + 1..record.headings.size {
-    if columns.has(record.headings[at]) { continue }
-    spilled = unicode.trim(record.cells[at])
-    if record.headings[at].is_empty() and not spilled.is_empty() {
-      fail Mistake {
-        line: record.line,
-        message: "\"{spilled}\" has no heading; move it into \"defects\", or name its column",
-      }
-    }
-
-    for part in spilled.split(';') {
-      entry = unicode.trim(part)
-      if begins_like_bean(entry) {
-        fail Mistake {
-          line: record.line,
-          message: "\"{entry}\" looks like a bean; move it into \"defects\", or reword the note",
-        }
-      }
-    }
-  }
-}
-
-// Whether it begins with #, digits and any kind of space. A spilled bean is all on one line.
-fn begins_like_bean(entry: Str) -> Bool {
-  numbered = entry.strip_prefix("#") else return false
-  (digits, rest) = unicode.split_prefix_where(numbered, char => char.is_digit())
-  (next, _) = rest.decode_char(0) else return false
-  not digits.is_empty() and next.is_space() and next is not '\n' | '\r'
+fn Record.cell(self, column: Str) -> Text {
+  position = @headings.find(column) else panic("the header was checked for every column")
+  unicode.trim(@cells[position])
 }
 
 fn read_row(record: Record) -> Row {
-  check_spill(record)
   line = record.line
   date = Day.read(record.cell("date"))
     else fail Mistake { line, message: "the date has to be a real one, written like 2026-10-05" }
@@ -192,24 +132,6 @@ fn read_flaw(entry: Str) -> Flaw? {
   }
 
   Flaw { number: try positive(digits), defects }
-}
-
-// A second spelling would split a depot's record, or a lot's beans, without anyone noticing.
-fn check_spellings(rows: [Row]) {
-  var depots = Map<Text, Size>(), lots = Map<(Text, Text), Size>()
-  for at, row in rows {
-    first_of_depot = rows[depots.get_or_insert(spelling.key(row.depot), at)]
-    check_spelling(row.depot, row.line, first_of_depot.depot, first_of_depot.line)
-    first_of_lot = rows[lots.get_or_insert((row.depot, spelling.key(row.lot)), at)]
-    check_spelling(row.lot, row.line, first_of_lot.lot, first_of_lot.line)
-  }
-}
-
-fn check_spelling(name: Str, line: Int, first: Str, first_line: Int) {
-  if name != first {
-    message = "\"{spelled_out(name)}\" is spelled \"{spelled_out(first)}\" on line {first_line}"
-    fail Mistake { line, message }
-  }
 }
 
 // Every later sum of supplied or cut beans is a part of this one, so none of them can overflow.
