@@ -13,8 +13,7 @@ const default_days_open: DaysOpen = 14
 
 type Parser {
   words: Words,
-  tallies: Map<Text, Tally> = Map(),   // each defect is here too
-  spellings: Map<Text, Text> = Map(),  // the same names, by their form without case
+  tallies: Map<Text, Tally> = Map(),  // by name without case, and each defect is here too
   plans: Map<Level, Plan> = Map(),
 }
 
@@ -27,7 +26,7 @@ pub fn parse(text: Str) -> Procedure {
 
 fn Parser.procedure(edit self) -> Procedure {
   @words.need("defects")
-  ranking = @ranking()
+  ranking = @ranking([])
   while @words.eat("tally") { @tally() }
   if not @words.eat("grade") { fail @words.expected("\"tally\" or \"grade\"") }
   standard = Standard { ranking, grades: @grades(ranking) }
@@ -80,7 +79,7 @@ fn Parser.revise(edit self, edit edition: Edition) {
 
   mark = @words.mark()
   if @words.eat("defects") {
-    edition.standard.ranking = @reranking(edition.standard.ranking)
+    edition.standard.ranking = @ranking(edition.standard.ranking)
   }
 
   while @words.eat("tally") { @tally() }
@@ -96,73 +95,66 @@ fn Parser.revise(edit self, edit edition: Edition) {
   edition.rules = @rules(edition.rules)
 }
 
-fn Parser.new_name(edit self, wanted: Str) -> Text {
-  mark = @words.mark()
-  name = @words.name(wanted)
-  if @tallies.has(name) { fail @words.error_at(mark, "\"{name}\" is already defined") }
-  @keep_spelling(name, mark)
-  name
+// Refuses a name that's in use, with the words `if_taken`. It also refuses a second spelling, since
+// beans that were written with it would escape the limits on the first.
+fn Parser.check_new_name(self, name: Str, mark: Size, if_taken: Str) {
+  first = @tallies.get(unicode.fold_full(name)) else return
+  if first.name == name { fail @words.error_at(mark, "\"{name}\" {if_taken}") }
+  fail @words.error_at(mark, "\"{name}\" differs only in case from \"{first.name}\"")
 }
 
-// Beans that were written with a second spelling would escape the limits on the first.
-fn Parser.keep_spelling(edit self, name: Str, mark: Size) {
-  first = copy @spellings.get_or_insert(unicode.fold_full(name), name)
-  if name != first {
-    fail @words.error_at(mark, "\"{name}\" differs only in case from \"{first}\"")
-  }
+fn Parser.define(edit self, take tally: Tally) { @tallies[unicode.fold_full(tally.name)] = tally }
+
+fn Parser.defined_tally(edit self) -> Tally {
+  mark = @words.mark()
+  name = @words.name("a defect or a tally")
+  if @tallies.get(unicode.fold_full(name)) is some(tally) and tally.name == name { return tally }
+  fail @words.error_at(mark, "no defect or tally is named \"{name}\"")
 }
 
 // defects mouldy > slaty > flat
-fn Parser.ranking(edit self) -> List<Text> {
-  var ranking = List<Text>()
-  loop {
-    name = @new_name("the name of a defect")
-    @tallies[name] = Tally { name, defects: [name] }
-    ranking.push(name)
-    if not @words.eat_sign(">") { return ranking }
-  }
-}
-
-// A revision may add defects but never drops one, so earlier tallies and grades keep their meaning.
-fn Parser.reranking(edit self, earlier: [Text]) -> List<Text> {
+//
+// `earlier` is the ranking that a revision replaces, and is empty for the original. Every defect in
+// it has to stay, so that earlier tallies and grades keep their meaning.
+fn Parser.ranking(edit self, earlier: [Text]) -> List<Text> {
   claim if succeeds {
     every defect in earlier { result.has(defect) }
   }
 
+  (wanted, if_repeated) = if earlier.is_empty() {
+    ("the name of a defect", "is already defined")
+  } else {
+    ("a defect", "is listed twice")
+  }
+
   start = @words.mark()
-  var ranking = List<Text>()
+  var listed = Set<Text>()
   loop {
     mark = @words.mark()
-    name = @words.name("a defect")
-    if ranking.has(name) { fail @words.error_at(mark, "\"{name}\" is listed twice") }
-    if @tallies.has(name) and not earlier.has(name) {
-      fail @words.error_at(mark, "\"{name}\" is already the name of a tally")
+    name = @words.name(wanted)
+    if not listed.add(name) { fail @words.error_at(mark, "\"{name}\" {if_repeated}") }
+    if not earlier.has(name) {
+      @check_new_name(name, mark, "is already the name of a tally")
+      @define(Tally { name, defects: [name] })
     }
 
-    @keep_spelling(name, mark)
-    @tallies[name] = Tally { name, defects: [name] }
-    ranking.push(name)
     if not @words.eat_sign(">") { break }
   }
 
-  left_out = earlier.filter(defect => not ranking.has(defect))
+  left_out = earlier.filter(defect => not listed.has(defect))
   if not left_out.is_empty() {
     message = "a revision has to keep every defect, but this leaves out {left_out.join(", ")}"
     fail @words.error_at(start, message)
   }
 
-  ranking
-}
-
-fn Parser.defined_tally(edit self) -> Tally {
-  mark = @words.mark()
-  name = @words.name("a defect or a tally")
-  @tallies.get(name) else fail @words.error_at(mark, "no defect or tally is named \"{name}\"")
+  listed.keys()
 }
 
 // tally other = insect + flat
 fn Parser.tally(edit self) {
-  name = @new_name("the name of a tally")
+  mark = @words.mark()
+  name = @words.name("the name of a tally")
+  @check_new_name(name, mark, "is already defined")
   @words.need_sign("=")
   var defects = List<Text>()
   loop {
@@ -170,7 +162,7 @@ fn Parser.tally(edit self) {
     if not @words.eat_sign("+") { break }
   }
 
-  @tallies[name] = Tally { name, defects }
+  @define(Tally { name, defects })
 }
 
 // grade I passes if mouldy <= 3% and slaty <= 3%

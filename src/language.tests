@@ -45,6 +45,7 @@ test "a tally of tallies has each of their defects, and a revision can add one" 
 test "mistakes in defects, tallies and grades" {
   expect mistake("> flat", "> slaty") == `3:48: "slaty" is already defined`
   expect mistake("+ flat", "+ other") == `4:37: no defect or tally is named "other"`
+  expect mistake("+ flat", "+ Flat") == `4:37: no defect or tally is named "Flat"`
   expect mistake("slaty <= 8%", "mouldy <= 8%") == "7:46: this grade already has a limit on mouldy"
   expect mistake("slaty <= 8%", "slaty < 8%") == `7:52: expected "<=", but found "<"`
   expect mistake("grade II ", "grade I ") == "7:7: grade I is already defined"
@@ -306,6 +307,12 @@ test "mistakes in adding a defect" {
     == `24:36: no defect or tally is named "smoky"`
   expect mistake("2027-01-01", "2026-12-01 tally smoky = flat revised {adding}")
     == `24:112: "smoky" is already the name of a tally`
+}
+
+test "a ranking needs a name after each sign" {
+  expect mistake("> flat", "> >") == `3:48: expected the name of a defect, but found ">"`
+  expect mistake("2027-01-01", "2027-01-01 defects flat > >")
+    == `24:35: expected a defect, but found ">"`
 }
 
 test "two defects or tallies are refused just if their names differ only in case" {
