@@ -174,43 +174,41 @@ fn Parser.grades(edit self, ranking: [Text]) -> Grades {
 
   var grades = List<Grade>()
   loop {
-    mark = @words.mark()
-    name = @words.name("the name of a grade")
-    if grades.any(grade => grade.name == name) {
-      fail @words.error_at(mark, "grade {name} is already defined")
-    }
-
-    passes = @words.eat("passes")
-    if not passes and not @words.eat("fails") { fail @words.expected("\"passes\" or \"fails\"") }
-    if passes and grades.any(grade => not grade.passes) {
-      fail @words.error_at(mark, "grades go from best to worst, but {name} follows one that fails")
-    }
-
-    if @words.eat("otherwise") { return grades + [Grade { name, passes, limits: [] }] }
-    if not @words.eat("if") { fail @words.expected("\"if\" or \"otherwise\"") }
-    stated = Grade { name, passes, limits: @limits() }
-    @check_fit(stated, ranking, mark)
-    if grades.first_where(earlier => stated.repeats(earlier)) is some(earlier) {
-      message = "no lot can get grade {name}, since any that meets it gets {earlier.name} or better"
-      fail @words.error_at(mark, message)
-    }
-
-    grades.push(stated)
+    grade = @grade(grades, ranking)
+    if grade.limits.is_empty() { return grades + [grade] }
+    grades.push(grade)
     if not @words.eat("grade") {
       fail @words.expected("\"and\" or another grade (the last one ends in \"otherwise\")")
     }
   }
 }
 
-// A bean counts under its highest defect, so one with no limit would hide those below it.
-fn Parser.check_fit(self, grade: Grade, ranking: [Text], mark: Size) {
-  claim if succeeds { grade.fits(ranking) }
+// Each part is checked as soon as it's read, so that the first mistake is the one that's reported.
+fn Parser.grade(edit self, better: [Grade], ranking: [Text]) -> Grade {
+  claim if succeeds { result.fits(ranking) }
 
-  if grade.missing_limit(ranking) is some(defect) {
-    message =
-      "grade {grade.name} has to limit {defect}, which is ranked above a defect that it limits"
-    fail @words.error_at(mark, message)
-  }
+  mark = @words.mark()
+  name = @words.name("the name of a grade")
+  @check_new_grade(name, better, mark)
+  passes = @passes()
+  @check_order(name, passes, better, mark)
+  grade = Grade { name, passes, limits: @condition() }
+  @check_fit(grade, ranking, mark)
+  @check_reachable(grade, better, mark)
+  grade
+}
+
+fn Parser.passes(edit self) -> Bool {
+  if @words.eat("passes") { return true }
+  if @words.eat("fails") { return false }
+  fail @words.expected("\"passes\" or \"fails\"")
+}
+
+// Returns no limits for "otherwise", and at least one for "if".
+fn Parser.condition(edit self) -> List<Limit> {
+  if @words.eat("otherwise") { return [] }
+  if @words.eat("if") { return @limits() }
+  fail @words.expected("\"if\" or \"otherwise\"")
 }
 
 fn Parser.limits(edit self) -> List<Limit> {
@@ -225,6 +223,36 @@ fn Parser.limits(edit self) -> List<Limit> {
     @words.need_sign("<=")
     limits.push(Limit { tally, most: @words.percent() })
     if not @words.eat("and") { return limits }
+  }
+}
+
+fn Parser.check_new_grade(self, name: Str, better: [Grade], mark: Size) {
+  if better.any(grade => grade.name == name) {
+    fail @words.error_at(mark, "grade {name} is already defined")
+  }
+}
+
+fn Parser.check_order(self, name: Str, passes: Bool, better: [Grade], mark: Size) {
+  if passes and better.any(grade => not grade.passes) {
+    fail @words.error_at(mark, "grades go from best to worst, but {name} follows one that fails")
+  }
+}
+
+// A bean counts under its highest defect, so one with no limit would hide those below it.
+fn Parser.check_fit(self, grade: Grade, ranking: [Text], mark: Size) {
+  claim if succeeds { grade.fits(ranking) }
+
+  if grade.missing_limit(ranking) is some(defect) {
+    message =
+      "grade {grade.name} has to limit {defect}, which is ranked above a defect that it limits"
+    fail @words.error_at(mark, message)
+  }
+}
+
+fn Parser.check_reachable(self, grade: Grade, better: [Grade], mark: Size) {
+  if better.first_where(other => grade.repeats(other)) is some(other) {
+    reason = "any that meets it gets {other.name} or better"
+    fail @words.error_at(mark, "no lot can get grade {grade.name}, since {reason}")
   }
 }
 
