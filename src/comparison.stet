@@ -15,14 +15,14 @@ data Need { least: i128, most: i128 }
 
 // An undecided lot needs at least the draw that ran out, and at most every draw.
 fn lot_need(inspection: Inspection, plan: Plan) -> Need {
-  claim result.least == inspection.cut + inspection.missing
+  claim result.least == inspection.cut + inspection.missing()
   claim result.most
-    == if inspection.rank is none { plan[plan.size - 1].total } else { result.least }
+    == if inspection.is_undecided() { plan[plan.size - 1].total } else { result.least }
 
-  least = i128(inspection.cut) + i128(inspection.missing)
+  least = i128(inspection.cut) + i128(inspection.missing())
   Need {
     least,
-    most: if inspection.rank is none { i128(plan[plan.size - 1].total) } else { least },
+    most: if inspection.is_undecided() { i128(plan[plan.size - 1].total) } else { least },
   }
 }
 
@@ -31,22 +31,19 @@ spec fn most_needed(season: Season, trial: Trial, at: Int) -> Int {
   lot = season.lots.get(at) else return 0
   outcome = trial.grading.outcomes.get(at) else return 0
   plan = trial.procedure.edition_on(lot.began).plans.get(outcome.level) else return 0
-  if outcome.inspection.verdict is :undecided {
-    plan[plan.size - 1].total
-  } else {
-    outcome.inspection.cut
-  }
+  if outcome.inspection.is_undecided() { plan[plan.size - 1].total } else { outcome.inspection.cut }
 }
 
 fn season_need(season: Season, trial: Trial) -> Need {
   proved require trial.grading.is_of(season, trial.procedure)
   spec outcomes = trial.grading.outcomes
-  claim result.least == outcomes.sum(outcome => outcome.inspection.cut + outcome.inspection.missing)
+  claim result.least
+    == outcomes.sum(outcome => outcome.inspection.cut + outcome.inspection.missing())
   claim result.most == range_list(0, season.lots.size).sum(at => most_needed(season, trial, at))
 
   // Running out never makes a procedure look cheap, and the need is exact if no lot ran out.
   spec cut = outcomes.sum(outcome => outcome.inspection.cut)
-  spec undecided = outcomes.count(outcome => outcome.inspection.verdict is :undecided)
+  spec undecided = outcomes.count(outcome => outcome.inspection.is_undecided())
   claim cut + undecided <= result.least <= result.most
   claim if undecided == 0 { result.most == cut }
 
@@ -54,13 +51,13 @@ fn season_need(season: Season, trial: Trial) -> Need {
   for at, outcome in trial.grading.outcomes {
     // The totals so far meet each of the claims.
     invariant total.least
-      == outcomes[..at].sum(each => each.inspection.cut + each.inspection.missing)
+      == outcomes[..at].sum(each => each.inspection.cut + each.inspection.missing())
     invariant total.most == range_list(0, at).sum(lot => most_needed(season, trial, lot))
     invariant outcomes[..at].sum(each => each.inspection.cut)
-        + outcomes[..at].count(each => each.inspection.verdict is :undecided)
+        + outcomes[..at].count(each => each.inspection.is_undecided())
       <= total.least
       <= total.most
-    invariant outcomes[..at].count(each => each.inspection.verdict is :undecided) > 0
+    invariant outcomes[..at].count(each => each.inspection.is_undecided()) > 0
       or total.most == outcomes[..at].sum(each => each.inspection.cut)
 
     plan = trial.procedure.edition_on(season.lots[at].began).plan(outcome.level)
@@ -136,7 +133,7 @@ pub fn comparison_report(season: Season, trials: [Trial]) -> Text {
   supplied = season.lots.sum(lot => lot.beans.supplied)
   var text = "{season.lots.size.with_noun("lot")}, with {supplied.with_noun("bean")} supplied.\n\n"
   text.add(needs_table(season, trials))
-  if trials.any(trial => trial.grading.outcomes.any(outcome => outcome.inspection.rank is none)) {
+  if trials.any(trial => trial.grading.outcomes.any(outcome => outcome.inspection.is_undecided())) {
     text.add("\nAn undecided lot needs at least the draw that ran out, and at most every draw.\n")
     text.add("Deciding it could also change how its depot's later lots are inspected.\n")
   }

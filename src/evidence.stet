@@ -15,7 +15,7 @@ pub fn describe_lot(lot: Lot, outcome: Outcome, ending: Ending, procedure: Proce
   standard = edition.standard
   ranking = procedure.ranking_over(lot.began, ending.date)
   Outcome { level, deadline, inspection } = outcome
-  last_cut = if inspection.rank is none { deadline.latest } else { ending.date }
+  last_cut = if inspection.is_undecided() { deadline.latest } else { ending.date }
   dates = if last_cut == lot.began { "on {lot.began}" } else { "{lot.began} to {last_cut}" }
   var regime = "{level} inspection"
   if procedure.revision_on(lot.began) is some(at) {
@@ -35,11 +35,11 @@ pub fn describe_lot(lot: Lot, outcome: Outcome, ending: Ending, procedure: Proce
     lines.push(line)
   }
 
-  if inspection.rank is some(rank) {
+  if inspection.decision is :graded(rank, _) {
     counts = lot.beans.count(standard.ranking, inspection.cut)
     lines += reasons(standard.grades, rank, counts)
   } else {
-    short = "{inspection.missing.with_noun("bean")} short of draw {inspection.findings.size + 1}"
+    short = "{inspection.missing().with_noun("bean")} short of draw {inspection.findings.size + 1}"
     lines.push("The samples ran out {short}, due by {deadline.day}.")
   }
 
@@ -58,8 +58,8 @@ pub fn describe_lot(lot: Lot, outcome: Outcome, ending: Ending, procedure: Proce
 }
 
 pub fn headline(inspection: Inspection, standard: Standard) -> Text {
-  rank = inspection.rank else return "undecided"
-  "grade {standard.grades[rank].name}, {inspection.verdict}"
+  :graded(rank, _) = inspection.decision else return "undecided"
+  "grade {standard.grades[rank].name}, {inspection.verdict()}"
 }
 
 // Returns each defect by rank, and then the other tallies that a grade limits.

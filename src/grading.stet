@@ -69,7 +69,7 @@ pub fn grade_season(season: Season, procedure: Procedure) -> Grading {
       if sample.date.number > closing_day(season.lots[sample.lot], procedure) {
         inspection.cut < sample.first
       } else {
-        inspection.verdict is not :undecided or sample.last <= inspection.cut
+        not inspection.is_undecided() or sample.last <= inspection.cut
       }
     }
   }
@@ -134,7 +134,7 @@ pub fn grade_season(season: Season, procedure: Procedure) -> Grading {
     invariant every ending in grading.endings { ending.lot < grading.outcomes.size }
     invariant every lot, outcome in grading.outcomes {
       grading.endings.count(ending => ending.lot == lot)
-        == if outcome.inspection.verdict is :undecided {
+        == if outcome.inspection.is_undecided() {
           times_closed(events[..at], lot)
         } else {
           times_brought(events[..at], lot, outcome.inspection.cut)
@@ -245,7 +245,7 @@ fn Grading.handle(
 
   outcome = @outcomes[event.lot()]
   if ends(event, outcome.inspection) {
-    entry = Entry { lot: lot.name, level: outcome.level, verdict: outcome.inspection.verdict }
+    entry = Entry { lot: lot.name, level: outcome.level, verdict: outcome.inspection.verdict() }
     is_disregarded = depot.disregards(entry)
     switch = depot.add(entry, procedure.edition_on(event.date()).rules)
     @endings.push(Ending {
@@ -260,9 +260,9 @@ fn Grading.handle(
 
 // A graded lot ends when its last cut bean arrives. Any other stays open until it closes.
 fn ends(event: Event, inspection: Inspection) -> Bool {
-  is_undecided = inspection.verdict is :undecided
   match event {
-    :sample(sample) => not is_undecided and sample.first <= inspection.cut <= sample.last
-    :closing(_, _) => is_undecided
+    :sample(sample) =>
+      not inspection.is_undecided() and sample.first <= inspection.cut <= sample.last
+    :closing(_, _) => inspection.is_undecided()
   }
 }

@@ -5,7 +5,7 @@ fn story(rows: Str, procedure: Str = small) -> List<Text> {
   Graded { season, grading, .. } = grade_files(header + rows, procedure)
   grading.endings.map(ending => {
     Outcome { level, inspection, .. } = grading.outcomes[ending.lot]
-    var line = "{season.lots[ending.lot].name} {level} {inspection.verdict} {inspection.cut}"
+    var line = "{season.lots[ending.lot].name} {level} {inspection.verdict()} {inspection.cut}"
     if ending.switch is some(switch) { line.add(", to {switch.rule.counted.switches_to}") }
     line
   })

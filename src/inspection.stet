@@ -19,14 +19,32 @@ pub type Plan = List<Draw>
     and it[it.size - 1].margin == Margin {}
     and every at in 1..it.size { it[at - 1].total < it[at].total }
 
-pub type Verdict = passed | failed | undecided
+// `rank` is the position of the lot's grade. `missing` is how many more beans the draw that ran out
+// needed.
+pub type Decision = graded(rank: Size, passes: Bool) | undecided(missing: BeanCount)
 
 pub data Inspection {
   findings: List<Finding>,  // one for each draw that could be completed
   cut: BeanCount,
-  missing: BeanCount,  // how many more beans the draw that ran out needed
-  rank: Size?,         // the position of the lot's grade, if it has one
-  verdict: Verdict,
+  decision: Decision,
+}
+
+pub fn Inspection.is_undecided(self) -> Bool { @decision is :undecided(_) }
+
+pub fn Inspection.missing(self) -> BeanCount {
+  if @decision is :undecided(missing) { missing } else { 0 }
+}
+
+// As much of a decision as a depot's record and the totals go by.
+pub type Verdict = passed | failed | undecided
+
+pub fn Inspection.verdict(self) -> Verdict {
+  claim (result is :undecided) == @is_undecided()
+
+  match @decision {
+    :graded(_, passes) => if passes { :passed } else { :failed }
+    :undecided(_) => :undecided
+  }
 }
 
 // Only the first `in_time` beans may be cut.
@@ -43,44 +61,43 @@ pub fn inspect(beans: Beans, in_time: BeanCount, standard: Standard, plan: Plan)
 
   // Cutting goes on while the grade is borderline, and stops at the first draw that settles it.
   claim every at, finding in result.findings {
-    finding.is_settled == (result.rank is not none and at == result.findings.size - 1)
+    finding.is_settled == (not result.is_undecided() and at == result.findings.size - 1)
   }
 
-  claim if result.rank is some(rank) {
+  claim if result.decision is :graded(rank, _) {
     result.findings.size > 0
       and result.findings[result.findings.size - 1].rank == rank
       and result.cut == plan[result.findings.size - 1].total
-      and result.missing == 0
+      and result.missing() == 0
   }
 
   // A graded lot has the best grade that its cut beans meet, and passes only if that grade does.
-  claim if result.rank is some(rank) {
+  claim if result.decision is :graded(rank, _) {
     is_best(beans.count(standard.ranking, result.cut), standard.grades, rank, 0)
-      and result.verdict is not :undecided
-      and (result.verdict is :passed) == standard.grades[rank].passes
+      and not result.is_undecided()
+      and (result.verdict() is :passed) == standard.grades[rank].passes
   }
 
   // A lot has no grade only if its next draw needs more beans than there are, and it never passes.
-  claim if result.rank is none {
-    result.verdict is :undecided
+  claim if result.decision is :undecided(_) {
+    result.is_undecided()
       and result.cut == in_time
-      and result.missing > 0
+      and result.missing() > 0
       and result.findings.size < plan.size
-      and result.cut + result.missing == plan[result.findings.size].total
+      and result.cut + result.missing() == plan[result.findings.size].total
   }
 
   var findings = List<Finding>()
   for draw in plan {
     if draw.total > in_time {
-      missing = draw.total - in_time
-      return Inspection { findings, cut: in_time, missing, rank: none, verdict: :undecided }
+      return Inspection { findings, cut: in_time, decision: :undecided(draw.total - in_time) }
     }
 
     finding = judge(standard.grades, beans.count(standard.ranking, draw.total), draw.margin)
     findings.push(finding)
     if finding.is_settled {
-      verdict: Verdict = if standard.grades[finding.rank].passes { :passed } else { :failed }
-      return Inspection { findings, cut: draw.total, missing: 0, rank: finding.rank, verdict }
+      passes = standard.grades[finding.rank].passes
+      return Inspection { findings, cut: draw.total, decision: :graded(finding.rank, passes) }
     }
   }
 

@@ -15,26 +15,25 @@ fn inspect_lot(supplied: BeanCount, mouldy: [Int]) -> Inspection {
 
 test "a clear lot stops at the first draw, whatever the later beans hold" {
   expect inspect_lot(300, [100, 101, 102, 103, 104, 105, 106, 107, 108, 109, 110, 111, 112])
-    is Inspection { cut: 100, rank: some(0), verdict: :passed, .. }
+    is Inspection { cut: 100, decision: :graded(0, true), .. }
   expect inspect_lot(300, [1, 2, 3, 4, 5, 6, 7])
-    is Inspection { cut: 100, rank: some(2), verdict: :failed, .. }
+    is Inspection { cut: 100, decision: :graded(2, false), .. }
 }
 
 test "a borderline lot is sampled again, and the counts carry over" {
-  expect inspect_lot(300, [1, 2, 3, 104]) is Inspection { cut: 200, rank: some(0), .. }
+  expect inspect_lot(300, [1, 2, 3, 104]) is Inspection { cut: 200, decision: :graded(0, true), .. }
 
   inspection = inspect_lot(300, [1, 2, 3, 104, 105, 106, 207, 208, 209, 300])
-  expect inspection is Inspection { cut: 300, rank: some(1), verdict: :passed, .. }
+  expect inspection is Inspection { cut: 300, decision: :graded(1, true), .. }
   expect inspection.findings.map(finding => finding.is_settled) == [false, false, true]
 }
 
 test "a lot that is one bean short is undecided, even if every bean is sound" {
-  expect inspect_lot(99, [])
-    == Inspection { findings: [], cut: 99, missing: 1, rank: none, verdict: :undecided }
-  expect inspect_lot(100, []).verdict == :passed
+  expect inspect_lot(99, []) == Inspection { findings: [], cut: 99, decision: :undecided(1) }
+  expect inspect_lot(100, []).verdict() == :passed
 }
 
 test "a borderline lot that runs out is undecided, even if it's within the limits so far" {
-  expect inspect_lot(100, [1, 2]) is Inspection { cut: 100, missing: 100, verdict: :undecided, .. }
-  expect inspect_lot(150, [1, 2]) is Inspection { cut: 150, missing: 50, verdict: :undecided, .. }
+  expect inspect_lot(100, [1, 2]) is Inspection { cut: 100, decision: :undecided(100), .. }
+  expect inspect_lot(150, [1, 2]) is Inspection { cut: 150, decision: :undecided(50), .. }
 }

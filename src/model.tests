@@ -5,6 +5,7 @@ import scan
 import ./days { Day }
 import ./fixtures { Graded, compare_files, grade_files }
 import ./grading { Outcome }
+import ./inspection { Inspection }
 import ./language
 import ./report { season_report }
 import ./seasons { Mistake }
@@ -384,6 +385,10 @@ fn day_of_season(date: Day) -> Int {
   date.number - first.number + 1
 }
 
+fn rank_of(inspection: Inspection) -> Int? {
+  if inspection.decision is :graded(rank, _) { rank } else { none }
+}
+
 fn real(source: Str, samples: Str) -> List<Text> {
   Graded { season, procedure, grading } = grade_files(samples, source)
   var levels = Map<Text, Text>(), lines = List<Text>()
@@ -392,7 +397,7 @@ fn real(source: Str, samples: Str) -> List<Text> {
     outcome = grading.outcomes[ending.lot]
     edit level = levels.get_or_insert(lot.depot, "{procedure.start}")
     if ending.switch is some(switch) { level = "{switch.rule.counted.switches_to}" }
-    grade = outcome.inspection.rank.map(rank => "g{rank}") else "none"
+    grade = rank_of(outcome.inspection).map(rank => "g{rank}") else "none"
     result = "{grade} {outcome.inspection.cut} {outcome.level} {level}"
     lines.push("{day_of_season(ending.date)} {lot.depot} {lot.name} {result}")
   }
@@ -447,7 +452,7 @@ fn known_by(day: Int, scheme: Scheme, deliveries: [Delivery]) -> List<Text> {
   for ending in grading.endings.filter(ending => day_of_season(ending.date) <= day) {
     lot = season.lots[ending.lot]
     inspection = grading.outcomes[ending.lot].inspection
-    result = "{outcome_words(inspection.rank)} on {inspection.cut} beans"
+    result = "{outcome_words(rank_of(inspection))} on {inspection.cut} beans"
     switch = ending.switch.map(switch => "{switch.rule} {switch.lots}") else "no switch"
     lines.push("{lot.depot} {lot.name} ended {ending.date}, {result}, {switch}")
   }
@@ -857,8 +862,8 @@ test "sending the beans that status asks for completes a draw, and fewer settle 
       beans = List.filled_by(size, _ => random_bean(edit rng, day, [scheme]))
       after = outcome_with(Delivery { day, depot, lot, beans }, scheme, so_far).inspection
       expect (after.findings.size > before.inspection.findings.size) == (size >= send)
-      if size < send { expect after.verdict is :undecided }
-      if size == at_most { expect after.verdict is not :undecided }
+      if size < send { expect after.is_undecided() }
+      if size == at_most { expect not after.is_undecided() }
     }
   }
 }

@@ -50,5 +50,5 @@ pub fn totals_cells(outcomes: [Outcome]) -> List<Text> {
 }
 
 fn count_of(outcomes: [Outcome], verdict: Verdict) -> Int {
-  outcomes.count(outcome => outcome.inspection.verdict == verdict)
+  outcomes.count(outcome => outcome.inspection.verdict() == verdict)
 }

@@ -4,7 +4,7 @@ part of grading
 // Whether this is the closing of an undecided lot, or brings the last cut bean of any other.
 pub spec fn is_final(event: Event, outcomes: [Outcome]) -> Bool {
   outcome = outcomes.get(event.lot()) else return false
-  if outcome.inspection.verdict is :undecided {
+  if outcome.inspection.is_undecided() {
     event is :closing(_, _)
   } else {
     event.brings(event.lot(), outcome.inspection.cut)
@@ -30,7 +30,7 @@ pub spec fn Grading.misses_no_ending(self, events: [Event]) -> Bool {
 }
 
 pub spec fn entry_for(lot: Lot, outcome: Outcome) -> Entry {
-  Entry { lot: lot.name, level: outcome.level, verdict: outcome.inspection.verdict }
+  Entry { lot: lot.name, level: outcome.level, verdict: outcome.inspection.verdict() }
 }
 
 // What a depot's level and record should be after the season's first `count` events. Each of its
@@ -117,8 +117,8 @@ proof fn later_lots_change_no_history(
 // Only a pass under strict inspection earns light inspection, and a pass never earns strict.
 spec fn can_earn(outcome: Outcome, level: Level) -> Bool {
   match level {
-    :light => outcome.inspection.verdict is :passed and outcome.level is :strict
-    :strict => outcome.inspection.verdict is not :passed
+    :light => outcome.inspection.verdict() is :passed and outcome.level is :strict
+    :strict => outcome.inspection.verdict() is not :passed
   }
 }
 

@@ -12,7 +12,7 @@ import ./seasons { Season }
 import ./timeline { Event, Timeline, are_in_order, closing_day }
 
 fn is_to_come(ending: Ending, grading: Grading, date: Day) -> Bool {
-  grading.outcomes[ending.lot].inspection.verdict is :undecided and ending.date >= date
+  grading.outcomes[ending.lot].inspection.is_undecided() and ending.date >= date
 }
 
 // Returns how each open lot will end if no more samples come, in the order in which they'd close.
@@ -24,7 +24,7 @@ pub fn closings_to_come(grading: Grading, date: Day) -> List<Ending> {
 pub data Request { send: BeanCount, at_most: BeanCount }
 
 pub fn request(inspection: Inspection, plan: Plan) -> Request {
-  Request { send: inspection.missing, at_most: plan[plan.size - 1].total - inspection.cut }
+  Request { send: inspection.missing(), at_most: plan[plan.size - 1].total - inspection.cut }
 }
 
 // Whatever is wrong with the beans that follow the first `had`, sending `send` of them completes
@@ -41,11 +41,12 @@ pub proof fn requests_are_right(
   spec before = inspect(beans, had, standard, plan)
   spec after = inspect(beans, has, standard, plan)
   spec wanted = request(before, plan)
-  claim if before.verdict is :undecided {
-    1 <= wanted.send <= wanted.at_most
+  claim if before.is_undecided() {
+    request(before, plan) returns _
+      and 1 <= wanted.send <= wanted.at_most
       and (after.findings.size > before.findings.size) == (has - had >= wanted.send)
-      and (has - had >= wanted.send or after.verdict is :undecided)
-      and (has - had < wanted.at_most or after.verdict is not :undecided)
+      and (has - had >= wanted.send or after.is_undecided())
+      and (has - had < wanted.at_most or not after.is_undecided())
   }
 
   // Draws grow, so the beans that complete one also complete all those before it.
@@ -92,7 +93,7 @@ pub fn progress_by_depot(
     if is_to_come(ending, grading, date) {
       progress.open += 1
     } else {
-      entry = Entry { lot: lot.name, level: outcome.level, verdict: outcome.inspection.verdict }
+      entry = Entry { lot: lot.name, level: outcome.level, verdict: outcome.inspection.verdict() }
       switch = progress.depot.add(entry, procedure.edition_on(ending.date).rules)
       if switch is not none { progress.since = ending.date }
       progress.results.push(entry.verdict)

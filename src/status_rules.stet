@@ -31,7 +31,7 @@ spec fn is_open(
 ) -> Bool {
   lot = season.lots.get(at) else return false
   outcome = grading.outcomes.get(at) else return false
-  outcome.inspection.verdict is :undecided and closing_day(lot, procedure) >= date.number
+  outcome.inspection.is_undecided() and closing_day(lot, procedure) >= date.number
 }
 
 spec fn history_in(by_depot: Map<Text, Progress>, depot: Str, procedure: Procedure) -> History {
@@ -143,7 +143,7 @@ pub proof fn the_open_lots_are_listed(
   }
 
   prove every ending in grading.endings {
-    if grading.outcomes[ending.lot].inspection.verdict is :undecided {
+    if grading.outcomes[ending.lot].inspection.is_undecided() {
       events[ending.event] is :closing(_, _)
         and ending.date.number == closing_day(season.lots[ending.lot], procedure)
     }
