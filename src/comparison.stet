@@ -60,8 +60,7 @@ fn season_need(season: Season, trial: Trial) -> Need {
     invariant outcomes[..at].count(each => each.inspection.is_undecided()) > 0
       or total.most == outcomes[..at].sum(each => each.inspection.cut)
 
-    plan = trial.procedure.edition_on(season.lots[at].began).plan(outcome.level)
-    need = lot_need(outcome.inspection, plan)
+    need = lot_need(outcome.inspection, outcome.plan())
     total.least += need.least
     total.most += need.most
   }
@@ -161,13 +160,7 @@ fn needs_table(season: Season, trials: [Trial]) -> Text {
 fn disagreements(season: Season, trials: [Trial]) -> Text {
   var rows = List<List<Text>>()
   for at, lot in season.lots {
-    results = trials.map(trial => {
-      headline(
-        trial.grading.outcomes[at].inspection,
-        trial.procedure.edition_on(lot.began).standard,
-      )
-    })
-
+    results = trials.map(trial => headline(trial.grading.outcomes[at]))
     if results.any(each => each != results[0]) { rows.push([lot.depot, lot.name] + results) }
   }
 

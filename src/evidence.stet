@@ -4,17 +4,15 @@ import ./beans { BeanCount, Counts, Flaw }
 import ./depots { Switch }
 import ./grades { Finding, Grade, Limit, Margin, Tally, is_at_most, is_best, meets }
 import ./grading { Ending, Outcome }
-import ./inspection { Inspection, Plan, Standard }
 import ./procedures { Procedure }
 import ./seasons { Lot }
 
 pub fn describe_lot(lot: Lot, outcome: Outcome, ending: Ending, procedure: Procedure) -> Text {
   proved require outcome.is_of(lot, procedure)
 
-  edition = procedure.edition_on(lot.began)
-  standard = edition.standard
+  standard = outcome.edition.standard
   ranking = procedure.ranking_over(lot.began, ending.date)
-  Outcome { level, deadline, inspection } = outcome
+  Outcome { level, deadline, inspection, .. } = outcome
   last_cut = if inspection.is_undecided() { deadline.latest } else { ending.date }
   dates = if last_cut == lot.began { "on {lot.began}" } else { "{lot.began} to {last_cut}" }
   var regime = "{level} inspection"
@@ -31,9 +29,7 @@ pub fn describe_lot(lot: Lot, outcome: Outcome, ending: Ending, procedure: Proce
     lines.push("{late.with_noun("bean")} came after {deadline.day}, too late to count.")
   }
 
-  for line in draws_table(lot, inspection, ranking, standard.grades, edition.plan(level)).lines() {
-    lines.push(line)
-  }
+  for line in draws_table(lot, outcome, ranking).lines() { lines.push(line) }
 
   if inspection.decision is :graded(rank, _) {
     counts = lot.beans.count(standard.ranking, inspection.cut)
@@ -54,12 +50,12 @@ pub fn describe_lot(lot: Lot, outcome: Outcome, ending: Ending, procedure: Proce
   }
 
   if ending.switch is some(switch) { lines.push(describe_switch(lot.depot, switch)) }
-  "{lot.depot} lot {lot.name}: {headline(inspection, standard)}\n  {lines.join("\n  ")}\n"
+  "{lot.depot} lot {lot.name}: {headline(outcome)}\n  {lines.join("\n  ")}\n"
 }
 
-pub fn headline(inspection: Inspection, standard: Standard) -> Text {
-  :graded(rank, _) = inspection.decision else return "undecided"
-  "grade {standard.grades[rank].name}, {inspection.verdict()}"
+pub fn headline(outcome: Outcome) -> Text {
+  :graded(rank, _) = outcome.inspection.decision else return "undecided"
+  "grade {outcome.edition.standard.grades[rank].name}, {outcome.inspection.verdict()}"
 }
 
 // Returns each defect by rank, and then the other tallies that a grade limits.
@@ -73,13 +69,10 @@ fn shown_tallies(ranking: [Text], grades: [Grade]) -> List<Tally> {
 }
 
 // Has a row of running totals for each draw, including any that was only partly supplied.
-fn draws_table(
-  lot: Lot,
-  inspection: Inspection,
-  ranking: [Text],
-  grades: [Grade],
-  plan: Plan,
-) -> Text {
+fn draws_table(lot: Lot, outcome: Outcome, ranking: [Text]) -> Text {
+  inspection = outcome.inspection
+  grades = outcome.edition.standard.grades
+  plan = outcome.plan()
   tallies = shown_tallies(ranking, grades)
   var rows: List<List<Text>> = [["beans"]]
   rows[0] += tallies.map(tally => tally.name)
@@ -104,14 +97,10 @@ fn counts_row(counts: Counts, tallies: [Tally], words: Str) -> List<Text> {
 }
 
 // Returns the words that the table has beside the lot's last full draw, if it has had one.
-pub fn describe_last_draw(
-  lot: Lot,
-  inspection: Inspection,
-  standard: Standard,
-  plan: Plan,
-) -> Text? {
-  finding = try inspection.findings.last()
-  draw = plan[inspection.findings.size - 1]
+pub fn describe_last_draw(lot: Lot, outcome: Outcome) -> Text? {
+  standard = outcome.edition.standard
+  finding = try outcome.inspection.findings.last()
+  draw = outcome.plan()[outcome.inspection.findings.size - 1]
   counts = lot.beans.count(standard.ranking, draw.total)
   describe_finding(finding, standard.grades[finding.rank], counts, draw.margin)
 }

@@ -3,15 +3,22 @@ part season_rules
 
 import ./days { Day }
 import ./depots { Depot, Entry, History, Level, Switch }
-import ./inspection { Inspection, inspect }
-import ./procedures { Procedure, defects_stay_ranked }
+import ./inspection { Inspection, Plan, inspect }
+import ./procedures { Edition, Procedure, defects_stay_ranked }
 import ./seasons { Lot, Mention, Mistake, Season }
 import ./timeline {
   Deadline, Event, Timeline, begin_in_order, closing_day, lots_begun, times_brought, times_closed,
 }
 
-// A lot's inspection, and the level that its depot was at when it began.
-pub data Outcome { level: Level, deadline: Deadline, inspection: Inspection }
+// A lot's inspection, with the edition that was in force and its depot's level when it began.
+pub data Outcome {
+  edition: Frozen<Edition>,
+  level: Level,
+  deadline: Deadline,
+  inspection: Inspection,
+}
+
+pub fn Outcome.plan(self) -> read Plan { @edition.plan(@level) }
 
 // The end of the inspection of the lot at position `lot`, and what it did to the depot's record.
 // `event` is the position in the timeline of the sample or the closing that ended it.
@@ -31,7 +38,7 @@ pub data Grading {
 
 pub spec fn Outcome.is_of(self, lot: Lot, procedure: Procedure) -> Bool {
   inspect_lot(lot, @deadline, procedure, @level) returns _
-    and @inspection == inspect_lot(lot, @deadline, procedure, @level)
+    and identical(self, inspect_lot(lot, @deadline, procedure, @level))
 }
 
 // Whether each of the season's lots has an outcome, which is its own under this procedure.
@@ -183,17 +190,15 @@ fn describe_unranked(defect: Str, procedure: Procedure) -> Text {
   "{message} before {adding.since}"
 }
 
-fn inspect_lot(lot: Lot, deadline: Deadline, procedure: Procedure, level: Level) -> Inspection {
+fn inspect_lot(lot: Lot, deadline: Deadline, procedure: Procedure, level: Level) -> Outcome {
   // The edition in force when the lot began grades it, whenever its other samples came.
-  claim result == inspect(
-    lot.beans,
-    deadline.in_time,
-    procedure.edition_on(lot.began).standard,
-    procedure.edition_on(lot.began).plans[level],
-  )
+  spec own = procedure.edition_on(lot.began)
+  claim identical(result.edition, own) and result.level == level and result.deadline == deadline
+  claim result.inspection == inspect(lot.beans, deadline.in_time, own.standard, own.plans[level])
 
   edition = procedure.edition_on(lot.began)
-  inspect(lot.beans, deadline.in_time, edition.standard, edition.plan(level))
+  inspection = inspect(lot.beans, deadline.in_time, edition.standard, edition.plan(level))
+  Outcome { edition, level, deadline, inspection }
 }
 
 // Nothing that happens after a lot's first sample can change how it's inspected, so its whole
@@ -209,13 +214,14 @@ fn Grading.handle(
   // A lot is inspected at the level that its depot had when its first sample came.
   claim if event.lot() == old @outcomes.size {
     level = (old @depots).get(lot.depot)?.level else procedure.start
-    inspection = inspect_lot(lot, deadline, procedure, level)
-    @outcomes == old @outcomes + [Outcome { level, deadline, inspection }]
+    outcome = @outcomes[event.lot()]
+    identical(@outcomes, old @outcomes + [outcome])
+      and outcome.level == level
+      and outcome.deadline == deadline
+      and outcome.is_of(lot, procedure)
   } else {
-    @outcomes == old @outcomes
+    identical(@outcomes, old @outcomes)
   }
-
-  claim if event.lot() == old @outcomes.size { @outcomes[event.lot()].is_of(lot, procedure) }
 
   // Only a lot's final event ends it, and adds it to its depot's record.
   spec before = (old self).history_of(lot.depot, procedure)
@@ -238,9 +244,7 @@ fn Grading.handle(
 
   edit depot = @depots.get_or_insert(lot.depot, Depot(procedure.start))
   if event.lot() == @outcomes.size {
-    level = depot.level
-    inspection = inspect_lot(lot, deadline, procedure, level)
-    @outcomes.push(Outcome { level, deadline, inspection })
+    @outcomes.push(inspect_lot(lot, deadline, procedure, depot.level))
   }
 
   outcome = @outcomes[event.lot()]

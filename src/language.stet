@@ -66,7 +66,7 @@ fn Parser.revisions(edit self, original: Edition) -> Revisions {
     }
 
     @revise(edit edition)
-    revisions.push(Revision { since, edition })
+    revisions.push(Revision { since, edition: Frozen.of(edition) })
   }
 
   revisions

@@ -160,8 +160,8 @@ test "a revision keeps whatever it doesn't restate" {
         never switch to strict
       """
   )
-  [.., before, february, march] =
-    procedure.revisions.map(revision => revision.edition) else panic("there are three revisions")
+  [.., before, february, march] = procedure.revisions.map(revision => revision.edition.value)
+    else panic("there are three revisions")
   expect february.standard == before.standard and february.plan(:light) == before.plan(:light)
   expect february.plan(:strict) == [Draw { total: 500, margin: Margin {} }]
   relax = Rule { at_least: 9, window: 10, counted: :passed }

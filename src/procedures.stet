@@ -16,8 +16,9 @@ pub data Edition {
   rules: List<Rule>,
 }
 
-// The edition is complete: it includes whatever the revision left as it was.
-pub data Revision { since: Day, edition: Edition }
+// The edition is complete: it includes whatever the revision left as it was. It's frozen so that
+// each lot that it grades can keep it.
+pub data Revision { since: Day, edition: Frozen<Edition> }
 
 pub type Revisions = List<Revision>
   where every later in 0..it.size {
@@ -26,7 +27,7 @@ pub type Revisions = List<Revision>
 
 pub type Procedure {
   pub readonly start: Level,
-  pub readonly original: Edition,
+  pub readonly original: Frozen<Edition>,
   pub readonly revisions: Revisions,
 }
   claim keep_every_defect(@revisions, @original)
@@ -51,10 +52,10 @@ pub fn Procedure.new(start: Level, take original: Edition, take revisions: Revis
   proved require original.standard.hides_no_defect()
   proved require every revision in revisions { revision.edition.standard.hides_no_defect() }
 
-  Procedure { start, original, revisions }
+  Procedure { start, original: Frozen.of(original), revisions }
 }
 
-pub fn Edition.plan(self, level: Level) -> Plan {
+pub fn Edition.plan(self, level: Level) -> read Plan {
   @plans.get(level) else panic("a procedure is refused unless it defines each level that it names")
 }
 
@@ -72,7 +73,7 @@ pub fn Procedure.revision_on(self, date: Day) -> Size? {
   @revisions.find_last_where(revision => revision.since <= date)
 }
 
-pub fn Procedure.edition_on(self, date: Day) -> read Edition {
+pub fn Procedure.edition_on(self, date: Day) -> read Frozen<Edition> {
   claim result == if @revision_on(date) is some(at) { @revisions[at].edition } else { @original }
 
   at = @revision_on(date) else return @original

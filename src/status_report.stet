@@ -16,7 +16,7 @@ pub fn status_report(season: Season, procedure: Procedure, grading: Grading, dat
   by_depot = progress_by_depot(season, procedure, grading, date)
   var parts = List<Text>()
   parts.push("{count_words(closings.size)} open on {date}.\n")
-  if not closings.is_empty() { parts.push(lots_table(closings, season, procedure, grading)) }
+  if not closings.is_empty() { parts.push(lots_table(closings, season, grading)) }
   if not by_depot.is_empty() {
     parts.push(depots_table(by_depot, procedure.edition_on(date)))
   }
@@ -34,31 +34,28 @@ fn count_words(lots: Size) -> Text {
   }
 }
 
-fn lots_table(closings: [Ending], season: Season, procedure: Procedure, grading: Grading) -> Text {
+fn lots_table(closings: [Ending], season: Season, grading: Grading) -> Text {
   var rows: List<List<Text>> = [
     ["depot", "lot", "level", "beans", "send", "at most", "due by", "so far"],
   ]
   for closing in closings {
-    rows.push(lot_row(season.lots[closing.lot], grading.outcomes[closing.lot], procedure))
+    rows.push(lot_row(season.lots[closing.lot], grading.outcomes[closing.lot]))
   }
 
   unicode.format_table(rows, [:left, :left, :left, :right, :right, :right])
 }
 
-fn lot_row(lot: Lot, outcome: Outcome, procedure: Procedure) -> List<Text> {
-  Outcome { level, deadline, inspection } = outcome
-  edition = procedure.edition_on(lot.began)
-  plan = edition.plan(level)
-  wanted = request(inspection, plan)
+fn lot_row(lot: Lot, outcome: Outcome) -> List<Text> {
+  wanted = request(outcome.inspection, outcome.plan())
   [
     lot.depot,
     lot.name,
-    level.name,
+    outcome.level.name,
     lot.beans.supplied.with_commas(),
     wanted.send.with_commas(),
     wanted.at_most.with_commas(),
-    "{deadline.day}",
-    describe_last_draw(lot, inspection, edition.standard, plan) else "no full draw",
+    "{outcome.deadline.day}",
+    describe_last_draw(lot, outcome) else "no full draw",
   ]
 }
 
