@@ -1,61 +1,58 @@
 // Writes one lot's grade, with the counts and limits that led to it.
 import unicode
-import ./beans { BeanCount, Counts, Flaw }
+import ./beans { BeanCount, Beans, Counts, Flaw }
 import ./depots { Switch }
 import ./grades { Finding, Grade, Limit, Margin, Tally, is_at_most, is_best, meets }
 import ./grading { Ending, Outcome }
 import ./procedures { Procedure }
 import ./seasons { Lot }
+import ./timeline { Deadline }
 
 pub fn describe_lot(lot: Lot, outcome: Outcome, ending: Ending, procedure: Procedure) -> Text {
   proved require outcome.is_of(lot, procedure)
 
-  standard = outcome.edition.standard
   ranking = procedure.ranking_over(lot.began, ending.date)
-  Outcome { level, deadline, inspection, .. } = outcome
-  last_cut = if inspection.is_undecided() { deadline.latest } else { ending.date }
-  dates = if last_cut == lot.began { "on {lot.began}" } else { "{lot.began} to {last_cut}" }
-  var regime = "{level} inspection"
-  if procedure.revision_on(lot.began) is some(at) {
-    regime.add(" as revised {procedure.revisions[at].since}")
-  }
-
-  var lines: List<Text> = [
-    "Under {regime}, {dates}. Cut {inspection.cut} of {lot.beans.supplied} beans.",
-  ]
-
-  late = lot.beans.supplied - deadline.in_time
-  if late > 0 {
-    lines.push("{late.with_noun("bean")} came after {deadline.day}, too late to count.")
-  }
-
+  var lines: List<Text> = [describe_inspection(lot, outcome, ending, procedure)]
+  if late_beans(lot, outcome.deadline) is some(line) { lines.push(line) }
   for line in draws_table(lot, outcome, ranking).lines() { lines.push(line) }
-
-  if inspection.decision is :graded(rank, _) {
-    counts = lot.beans.count(standard.ranking, inspection.cut)
+  if outcome.inspection.decision is :graded(rank, _) {
+    standard = outcome.edition.standard
+    counts = lot.beans.count(standard.ranking, outcome.inspection.cut)
     lines += reasons(standard.grades, rank, counts)
   } else {
-    short = "{inspection.missing().with_noun("bean")} short of draw {inspection.findings.size + 1}"
-    lines.push("The samples ran out {short}, due by {deadline.day}.")
+    lines.push(shortfall(outcome))
   }
 
-  for flaw in lot.beans.flaws {
-    if flaw.number <= inspection.cut and flaw.defects.size > 1 {
-      lines.push(counted_once(flaw, ranking))
-    }
-  }
-
-  if ending.is_disregarded {
-    lines.push("{lot.depot} has since gone strict, so this light pass is left out of its record.")
-  }
-
-  if ending.switch is some(switch) { lines.push(describe_switch(lot.depot, switch)) }
+  lines += beans_counted_once(lot.beans, outcome.inspection.cut, ranking)
+  lines += effects_on_depot(lot.depot, ending)
   "{lot.depot} lot {lot.name}: {headline(outcome)}\n  {lines.join("\n  ")}\n"
 }
 
 pub fn headline(outcome: Outcome) -> Text {
   :graded(rank, _) = outcome.inspection.decision else return "undecided"
   "grade {outcome.edition.standard.grades[rank].name}, {outcome.inspection.verdict()}"
+}
+
+fn describe_inspection(lot: Lot, outcome: Outcome, ending: Ending, procedure: Procedure) -> Text {
+  var regime = "{outcome.level} inspection"
+  if procedure.revision_on(lot.began) is some(at) {
+    regime.add(" as revised {procedure.revisions[at].since}")
+  }
+
+  dates = cutting_dates(lot, outcome, ending)
+  "Under {regime}, {dates}. Cut {outcome.inspection.cut} of {lot.beans.supplied} beans."
+}
+
+// An undecided lot ends on its closing day, which may be long after its last sample was cut.
+fn cutting_dates(lot: Lot, outcome: Outcome, ending: Ending) -> Text {
+  last_cut = if outcome.inspection.is_undecided() { outcome.deadline.latest } else { ending.date }
+  if last_cut == lot.began { "on {lot.began}" } else { "{lot.began} to {last_cut}" }
+}
+
+fn late_beans(lot: Lot, deadline: Deadline) -> Text? {
+  late = lot.beans.supplied - deadline.in_time
+  if late <= 0 { return none }
+  "{late.with_noun("bean")} came after {deadline.day}, too late to count."
 }
 
 // Returns each defect by rank, and then the other tallies that a grade limits.
@@ -164,10 +161,33 @@ fn against_limit(limit: Limit, counts: Counts) -> Text {
   "{limit.tally.name} {total} {sign} {allowed} ({limit.most.text().without_trailing_zeros()}%)"
 }
 
+fn shortfall(outcome: Outcome) -> Text {
+  inspection = outcome.inspection
+  short = "{inspection.missing().with_noun("bean")} short of draw {inspection.findings.size + 1}"
+  "The samples ran out {short}, due by {outcome.deadline.day}."
+}
+
+// Has a line for each bean that was cut and has several defects.
+fn beans_counted_once(beans: Beans, cut: BeanCount, ranking: [Text]) -> List<Text> {
+  beans.flaws.filter_map(flaw => {
+    if flaw.number <= cut and flaw.defects.size > 1 { counted_once(flaw, ranking) } else { none }
+  })
+}
+
 fn counted_once(flaw: Flaw, ranking: [Text]) -> Text {
   highest = flaw.highest(ranking) else panic("a season with an unranked defect is refused")
   others = flaw.defects.filter(defect => defect != highest)
   "Bean #{flaw.number} counts as {highest}, and not as {others.join(" or ")}."
+}
+
+fn effects_on_depot(depot: Str, ending: Ending) -> List<Text> {
+  var lines = List<Text>()
+  if ending.is_disregarded {
+    lines.push("{depot} has since gone strict, so this light pass is left out of its record.")
+  }
+
+  if ending.switch is some(switch) { lines.push(describe_switch(depot, switch)) }
+  lines
 }
 
 fn describe_switch(depot: Str, switch: Switch) -> Text {
