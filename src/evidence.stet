@@ -24,7 +24,7 @@ pub fn describe_lot(lot: Lot, outcome: Outcome, ending: Ending, procedure: Proce
   }
 
   lines += beans_counted_once(lot.beans, outcome.inspection.cut, ranking)
-  lines += effects_on_depot(lot.depot, ending)
+  if effect_on_depot(lot.depot, ending) is some(line) { lines.push(line) }
   "{lot.depot} lot {lot.name}: {headline(outcome)}\n  {lines.join("\n  ")}\n"
 }
 
@@ -59,7 +59,10 @@ fn late_beans(lot: Lot, deadline: Deadline) -> Text? {
 fn shown_tallies(ranking: [Text], grades: [Grade]) -> List<Tally> {
   var tallies = ranking.map(name => Tally { name, defects: [name] })
   for grade in grades {
-    for limit in grade.limits { _ = tallies.push_unique(limit.tally) }
+    for limit in grade.limits {
+      // Unlike `push_unique`, this only copies a tally that's new.
+      if not tallies.has(limit.tally) { tallies.push(limit.tally) }
+    }
   }
 
   tallies
@@ -180,14 +183,13 @@ fn counted_once(flaw: Flaw, ranking: [Text]) -> Text {
   "Bean #{flaw.number} counts as {highest}, and not as {others.join(" or ")}."
 }
 
-fn effects_on_depot(depot: Str, ending: Ending) -> List<Text> {
-  var lines = List<Text>()
+// A lot that's left out of its depot's record can't switch it.
+fn effect_on_depot(depot: Str, ending: Ending) -> Text? {
   if ending.is_disregarded {
-    lines.push("{depot} has since gone strict, so this light pass is left out of its record.")
+    return "{depot} has since gone strict, so this light pass is left out of its record."
   }
 
-  if ending.switch is some(switch) { lines.push(describe_switch(depot, switch)) }
-  lines
+  describe_switch(depot, try ending.switch)
 }
 
 fn describe_switch(depot: Str, switch: Switch) -> Text {
