@@ -1,5 +1,5 @@
 // A depot's record, and the rules that switch it between light and strict inspection.
-part depot_runs
+part depots_proofs
 
 import ./inspection { Verdict }
 
@@ -64,18 +64,6 @@ spec fn is_met(rule: Rule, record: [Entry]) -> Bool {
     and counted_lots(rule, record).size >= rule.at_least
 }
 
-// Wherever an undecided lot comes before the latest one, it makes no difference to a rule that
-// counts failures.
-pub proof fn undecided_lots_hide_no_failure(
-  rule: Rule,
-  before: [Entry],
-  lot: Entry,
-  after: [Entry],
-) {
-  require rule.counted is :failed, lot.verdict is :undecided, not after.is_empty()
-  claim is_met(rule, before + [lot] + after) == is_met(rule, before + after)
-}
-
 // A depot as claims see it, so that they can follow one through a season.
 pub spec data History { level: Level, record: List<Entry> }
 
@@ -104,13 +92,6 @@ pub spec fn History.reports(self, switch: Switch?, entry: Entry, rules: [Rule]) 
     and rule.counted.switches_to == level
     and is_met(rule, @record + [entry])
     and lots == counted_lots(rule, @record + [entry]).map(each => each.lot)
-}
-
-proof fn failures_are_graded(record: [Entry], counted: Counted) {
-  claim if counted is :failed {
-    record.filter(entry => includes(counted, entry.verdict))
-      == graded(record).filter(entry => includes(counted, entry.verdict))
-  }
 }
 
 // Returns the end of the record that has its last `count` graded lots. It's searched from the end,

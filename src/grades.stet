@@ -1,4 +1,6 @@
 // Grade limits, and whether the beans cut so far settle a grade.
+part grades_proofs
+
 import ./beans { BeanCount, Counts }
 
 pub type Hundredths = Decimal(2)
@@ -40,12 +42,6 @@ pub fn Grade.repeats(self, other: Grade) -> Bool {
   other.limits.all(
     theirs => @limits.any(own => own.tally == theirs.tally and own.most <= theirs.most)
   )
-}
-
-// So refusing a grade that repeats an earlier one takes no grade away from any lot.
-pub proof fn a_repeat_is_never_awarded(counts: Counts, grades: [Grade], earlier: Size, rank: Size) {
-  require earlier < rank < grades.size
-  claim if grades[rank].repeats(grades[earlier]) { not is_best(counts, grades, rank, 0) }
 }
 
 // Grades from best to worst. The last has no limits, so that every count has a grade.

@@ -1,5 +1,5 @@
 // Runs a procedure over a season's samples in order, carrying each depot's record forward.
-part season_rules
+part grading_defect_proofs, grading_depot_proofs
 
 import ./days { Day }
 import ./depots { Depot, Entry, History, Level, Switch }

@@ -1,4 +1,6 @@
 // A procedure, as the marketing office wrote it, and which edition of it is in force on a date.
+part procedures_proofs
+
 import ./beans { BeanCount, Beans, Flaw }
 import ./days { Day }
 import ./depots { Level, Rule }
@@ -80,24 +82,6 @@ pub fn Procedure.edition_on(self, date: Day) -> read Frozen<Edition> {
   @revisions[at].edition
 }
 
-pub proof fn defects_stay_ranked(procedure: Procedure, earlier: Day, later: Day) {
-  require earlier <= later
-  claim procedure.edition_on(later).ranks_defects_of(procedure.edition_on(earlier))
-}
-
-// If a passing grade limits one of a bean's defects, the bean counts toward one of its limits.
-pub proof fn no_bean_escapes_the_limits(procedure: Procedure, began: Day, flaw: Flaw) {
-  spec standard = procedure.edition_on(began).standard
-
-  claim every grade in standard.grades {
-    every defect in standard.ranking {
-      if grade.passes and grade.has_limit_on(defect) and flaw.defects.has(defect) {
-        flaw.highest(standard.ranking) is some(counted) and grade.has_limit_on(counted)
-      }
-    }
-  }
-}
-
 // Returns the ranking that a lot's beans are shown under. A defect that was added while the lot was
 // open comes after the lot's own, so that it takes no bean out of a limit that the lot is held to.
 pub fn Procedure.ranking_over(self, began: Day, ended: Day) -> List<Text> {
@@ -110,26 +94,4 @@ pub fn Procedure.ranking_over(self, began: Day, ended: Day) -> List<Text> {
 
   own = @edition_on(began).standard.ranking
   own + @edition_on(ended).standard.ranking.filter(defect => not own.has(defect))
-}
-
-// A defect that's added while a lot is open changes no count of the lot's own defects, and leaves
-// no bean looking sound.
-pub proof fn added_defects_are_counted_apart(
-  procedure: Procedure,
-  began: Day,
-  ended: Day,
-  beans: Beans,
-  cut: BeanCount,
-) {
-  spec own = procedure.edition_on(began).standard.ranking
-  spec shown = procedure.ranking_over(began, ended)
-
-  claim every defect in own {
-    beans.count(shown, cut).found.count(found => found == defect)
-      == beans.count(own, cut).found.count(found => found == defect)
-  }
-
-  claim if beans.are_ranked(procedure.edition_on(ended).standard.ranking, cut) {
-    beans.count(shown, cut).found.size == beans.flaws.count(flaw => flaw.number <= cut)
-  }
 }

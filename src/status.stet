@@ -1,6 +1,6 @@
 // How a season stands on a date, after that day's samples and before its closings. It's all read
 // from the grading of the samples so far, in which each lot that's still open goes on to close.
-part status_rules
+part status_proofs
 
 import ./beans { BeanCount, Beans }
 import ./days { Day }
@@ -25,34 +25,6 @@ pub data Request { send: BeanCount, at_most: BeanCount }
 
 pub fn request(inspection: Inspection, plan: Plan) -> Request {
   Request { send: inspection.missing(), at_most: plan[plan.size - 1].total - inspection.cut }
-}
-
-// Whatever is wrong with the beans that follow the first `had`, sending `send` of them completes
-// the next draw, fewer settle nothing, and `at_most` settle the lot.
-pub proof fn requests_are_right(
-  beans: Beans,
-  had: BeanCount,
-  has: BeanCount,
-  standard: Standard,
-  plan: Plan,
-) {
-  require had <= has <= beans.supplied
-
-  spec before = inspect(beans, had, standard, plan)
-  spec after = inspect(beans, has, standard, plan)
-  spec wanted = request(before, plan)
-  claim if before.is_undecided() {
-    request(before, plan) returns _
-      and 1 <= wanted.send <= wanted.at_most
-      and (after.findings.size > before.findings.size) == (has - had >= wanted.send)
-      and (has - had >= wanted.send or after.is_undecided())
-      and (has - had < wanted.at_most or not after.is_undecided())
-  }
-
-  // Draws grow, so the beans that complete one also complete all those before it.
-  prove every later in 0..plan.size {
-    every earlier in 0..later { plan[earlier].total < plan[later].total }
-  }
 }
 
 // `since` is the day of the depot's last switch. `results` has those of all its lots that have

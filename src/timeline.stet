@@ -1,5 +1,5 @@
 // When each lot closes, and the order in which a season's samples and closings happen.
-part timeline_rules
+part timeline_proofs
 
 import ./beans { BeanCount }
 import ./days { Day }

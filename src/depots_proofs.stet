@@ -1,5 +1,24 @@
-// Proofs of what a run of lots with one result does to a depot. None of this is built.
+// Proofs of when a depot's record meets a rule. None of this is built.
 part of depots
+
+// Wherever an undecided lot comes before the latest one, it makes no difference to a rule that
+// counts failures.
+pub proof fn undecided_lots_hide_no_failure(
+  rule: Rule,
+  before: [Entry],
+  lot: Entry,
+  after: [Entry],
+) {
+  require rule.counted is :failed, lot.verdict is :undecided, not after.is_empty()
+  claim is_met(rule, before + [lot] + after) == is_met(rule, before + after)
+}
+
+proof fn failures_are_graded(record: [Entry], counted: Counted) {
+  claim if counted is :failed {
+    record.filter(entry => includes(counted, entry.verdict))
+      == graded(record).filter(entry => includes(counted, entry.verdict))
+  }
+}
 
 // Whether `count` more lots of the kind that the rule counts would leave enough in its window.
 // `lots` are the earlier ones that take a place there.

@@ -180,3 +180,31 @@ pub proof fn the_open_lots_are_listed(
     every earlier in 0..at { listed[earlier].event < closing.event }
   }
 }
+
+// Whatever is wrong with the beans that follow the first `had`, sending `send` of them completes
+// the next draw, fewer settle nothing, and `at_most` settle the lot.
+pub proof fn requests_are_right(
+  beans: Beans,
+  had: BeanCount,
+  has: BeanCount,
+  standard: Standard,
+  plan: Plan,
+) {
+  require had <= has <= beans.supplied
+
+  spec before = inspect(beans, had, standard, plan)
+  spec after = inspect(beans, has, standard, plan)
+  spec wanted = request(before, plan)
+  claim if before.is_undecided() {
+    request(before, plan) returns _
+      and 1 <= wanted.send <= wanted.at_most
+      and (after.findings.size > before.findings.size) == (has - had >= wanted.send)
+      and (has - had >= wanted.send or after.is_undecided())
+      and (has - had < wanted.at_most or not after.is_undecided())
+  }
+
+  // Draws grow, so the beans that complete one also complete all those before it.
+  prove every later in 0..plan.size {
+    every earlier in 0..later { plan[earlier].total < plan[later].total }
+  }
+}
