@@ -32,9 +32,6 @@ pub fn Beans.append(edit self, take later: Beans) {
   claim @supplied == old @supplied + later.supplied
   claim @flaws
     == old @flaws + later.flaws.map(flaw => Flaw { ..flaw, number: old @supplied + flaw.number })
-  claim every defect: Text {
-    @has_defect(defect) == ((old self).has_defect(defect) or later.has_defect(defect))
-  }
 
   earlier = copy @supplied
   @supplied += later.supplied

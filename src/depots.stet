@@ -112,11 +112,12 @@ fn back_to_graded(record: [Entry], count: Int) -> [Entry] {
 }
 
 fn Rule.apply(self, record: [Entry]) -> Switch? {
-  claim (result is not none) == is_met(self, record)
-  claim if result is some(switch) { switch.rule == self and switch.lots.size >= @at_least }
-  claim if result is some(switch) {
-    switch.lots == counted_lots(self, record).map(entry => entry.lot)
-  }
+  claim result
+    == if is_met(self, record) {
+      Switch { rule: self, lots: counted_lots(self, record).map(entry => entry.lot) }
+    } else {
+      none
+    }
 
   claim if result is not none and @counted is :passed {
     record.count(entry => entry.verdict is :passed) >= @at_least
