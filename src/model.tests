@@ -13,7 +13,20 @@ import ./status_report { status_report }
 
 const defect_names: List<Text> = ["mouldy", "slaty", "flat"]
 const added_names: List<Text> = ["smoky", "hammy"]  // only a revision ranks these
-const level_names: List<Text> = ["light", "strict"]
+
+type Level = light | strict
+
+fn Level.other(self) -> Level {
+  if self is :light { :strict } else { :light }
+}
+
+// How a lot ends. The grades come first, from best to worst.
+table Result | verdict: Str | words: Str {
+  g0         | "passed"     | "grade g0, passed"
+  g1         | "passed"     | "grade g1, passed"
+  g2         | "failed"     | "grade g2, failed"
+  undecided  | "undecided"  | "undecided"
+}
 
 // Percentages are in hundredths. The limits are on mouldy, on slaty and flat together, and perhaps
 // on added defects.
@@ -22,26 +35,26 @@ data Limits { mouldy: Int, other: Int, added: List<(Text, Int)> }
 data Trigger { at_least: Int, window: Int, words: Text }
 
 // The parts that a revision can restate.
-type Part = ranking | limits | steps(level: Int) | closing | triggers(level: Int)
+type Part = ranking | limits | steps(level: Level) | closing | triggers(level: Level)
 
 const parts: List<Part> = [
   :ranking,
   :limits,
-  :steps(0),
-  :steps(1),
+  :steps(:light),
+  :steps(:strict),
   :closing,
-  :triggers(0),
-  :triggers(1),
+  :triggers(:light),
+  :triggers(:strict),
 ]
 
-data Rules {
+data Edition {
   since: Int = 0,
   stated: List<Part> = [],
   ranking: List<Text> = defect_names,
-  limits: List<Limits> = [],                 // for the grades g0 and g1, which pass. g2 fails.
-  steps: List<List<Step>> = [[], []],        // for light, and then strict
-  days_open: Int? = none,                    // if any edition has given them
-  triggers: List<List<Trigger>> = [[], []],  // for a switch to light, and then to strict
+  limits: List<Limits> = [],  // for the grades g0 and g1, which pass. g2 fails.
+  steps: Map<Level, List<Step>> = Map(),
+  days_open: Int? = none,                       // if any edition has given them
+  triggers: Map<Level, List<Trigger>> = Map(),  // by the level that they switch to
 }
 
 data Delivery { day: Int, depot: Int, lot: Int, beans: List<List<Text>> }
@@ -62,12 +75,12 @@ fn random_steps(edit rng: Rng) -> List<Step> {
   steps + [Step { beans: 1 + rng.below(5), under: 0, over: 0 }]
 }
 
-fn random_triggers(edit rng: Rng, level: Int) -> List<Trigger> {
+fn random_triggers(edit rng: Rng, level: Level) -> List<Trigger> {
   tightening: List<Text> = ["failed", "were undecided", "did not pass"]
   var triggers = List<Trigger>()
   for _ in 0..rng.below(4) {
     at_least = 1 + rng.below(3)
-    words: Text = if level == 0 { "passed" } else { tightening[rng.below(3)] }
+    words: Text = if level is :light { "passed" } else { tightening[rng.below(3)] }
     triggers.push(Trigger { at_least, window: at_least + rng.below(3), words })
   }
 
@@ -86,7 +99,7 @@ fn random_limits(edit rng: Rng, ranking: [Text]) -> List<Limits> {
 }
 
 // Returns what's wrong with the grades, in the words of the mistake.
-fn Rules.mistake(self) -> Text? {
+fn Edition.mistake(self) -> Text? {
   for rank, limits in @limits {
     limited = defect_names + limits.added.map(((name, _)) => name)
     for at, defect in @ranking {
@@ -108,8 +121,8 @@ fn Rules.mistake(self) -> Text? {
 }
 
 // Restates the grades if they'd be refused, so that any ranking can still be drawn.
-fn with_sound_limits(edit rng: Rng, take rules: Rules) -> Rules {
-  var sound = rules
+fn with_sound_limits(edit rng: Rng, take edition: Edition) -> Edition {
+  var sound = edition
   while sound.mistake() is not none {
     sound.limits = random_limits(edit rng, sound.ranking)
     sound.stated = parts.filter(part => part == :limits or sound.stated.has(part))
@@ -120,28 +133,33 @@ fn with_sound_limits(edit rng: Rng, take rules: Rules) -> Rules {
 
 // The original states every part, though it may leave out its closing. A revision states about
 // half.
-fn random_draft(edit rng: Rng, since: Int, earlier: Rules) -> Rules {
-  var rules = Rules { ..earlier, since, stated: parts.filter(_ => since == 0 or rng.below(2) == 0) }
-  for part in copy rules.stated {
+fn random_draft(edit rng: Rng, since: Int, earlier: Edition) -> Edition {
+  var edition = Edition {
+    ..earlier,
+    since,
+    stated: parts.filter(_ => since == 0 or rng.below(2) == 0),
+  }
+
+  for part in copy edition.stated {
     match part {
       :ranking => {
         for name in added_names {
-          if since > 0 and rng.below(3) > 0 { _ = rules.ranking.push_unique(name) }
+          if since > 0 and rng.below(3) > 0 { _ = edition.ranking.push_unique(name) }
         }
 
-        rng.shuffle(edit rules.ranking)
+        rng.shuffle(edit edition.ranking)
       }
-      :limits => rules.limits = random_limits(edit rng, rules.ranking)
-      :steps(level) => rules.steps[level] = random_steps(edit rng)
-      :closing => if since > 0 or rng.below(4) > 0 { rules.days_open = rng.below(6) }
-      :triggers(level) => rules.triggers[level] = random_triggers(edit rng, level)
+      :limits => edition.limits = random_limits(edit rng, edition.ranking)
+      :steps(level) => edition.steps[level] = random_steps(edit rng)
+      :closing => if since > 0 or rng.below(4) > 0 { edition.days_open = rng.below(6) }
+      :triggers(level) => edition.triggers[level] = random_triggers(edit rng, level)
     }
   }
 
-  rules
+  edition
 }
 
-fn random_rules(edit rng: Rng, since: Int, earlier: Rules) -> Rules {
+fn random_edition(edit rng: Rng, since: Int, earlier: Edition) -> Edition {
   draft = random_draft(edit rng, since, earlier)
   with_sound_limits(edit rng, draft)
 }
@@ -149,7 +167,7 @@ fn random_rules(edit rng: Rng, since: Int, earlier: Rules) -> Rules {
 // It may have any defect that every one of the schemes ranks on that day.
 fn random_bean(edit rng: Rng, day: Int, schemes: [Scheme]) -> List<Text> {
   (defect_names + added_names).filter(name => {
-    rng.below(7) == 0 and schemes.all(scheme => rules_on(day, scheme.editions).ranking.has(name))
+    rng.below(7) == 0 and schemes.all(scheme => edition_on(day, scheme.editions).ranking.has(name))
   })
 }
 
@@ -173,12 +191,12 @@ fn step_text(step: Step) -> Text {
   "{draw} if clear by {percent_text(step.under)} under and {percent_text(step.over)} over\n"
 }
 
-fn part_text(rules: Rules, part: Part) -> Text {
+fn part_text(edition: Edition, part: Part) -> Text {
   match part {
-    :ranking => "defects {rules.ranking.join(" > ")}\n"
+    :ranking => "defects {edition.ranking.join(" > ")}\n"
     :limits => {
       var text = ""
-      for rank, limits in rules.limits {
+      for rank, limits in edition.limits {
         text.add("grade g{rank} passes if mouldy <= {percent_text(limits.mouldy)}")
         text.add(" and other <= {percent_text(limits.other)}\n")
         for (name, most) in limits.added { text.add("and {name} <= {percent_text(most)}\n") }
@@ -186,13 +204,12 @@ fn part_text(rules: Rules, part: Part) -> Text {
 
       text + "grade g2 fails otherwise\n"
     }
-    :steps(level) =>
-      "inspection {level_names[level]}\n" + rules.steps[level].map(step_text).join("")
-    :closing => rules.days_open.map(days => "close after {days} days\n") else ""
+    :steps(level) => "inspection {level}\n" + edition.steps[level].map(step_text).join("")
+    :closing => edition.days_open.map(days => "close after {days} days\n") else ""
     :triggers(level) => {
-      switch = "switch to {level_names[level]}"
-      if rules.triggers[level].is_empty() { return "never {switch}\n" }
-      rules.triggers[level]
+      switch = "switch to {level}"
+      if edition.triggers[level].is_empty() { return "never {switch}\n" }
+      edition.triggers[level]
         .map(each => {
           "{switch} when {each.at_least} of the last {each.window} lots {each.words}\n"
         })
@@ -201,13 +218,13 @@ fn part_text(rules: Rules, part: Part) -> Text {
   }
 }
 
-fn rules_text(rules: Rules, start: Int) -> Text {
-  is_original = rules.since == 0
-  var text: Text = if is_original { "" } else { "revised 2026-10-{rules.since.zero_pad(2)}\n" }
-  for part in rules.stated {
-    text.add(part_text(rules, part))
+fn edition_text(edition: Edition, start: Level) -> Text {
+  is_original = edition.since == 0
+  var text: Text = if is_original { "" } else { "revised 2026-10-{edition.since.zero_pad(2)}\n" }
+  for part in edition.stated {
+    text.add(part_text(edition, part))
     if is_original and part == :ranking { text.add("tally other = slaty + flat\n") }
-    if is_original and part == :closing { text.add("start {level_names[start]}\n") }
+    if is_original and part == :closing { text.add("start {start}\n") }
   }
 
   text
@@ -224,8 +241,8 @@ fn delivery_text(delivery: Delivery) -> Text {
 }
 
 data Bench {
-  rules: Rules,
-  level: Int,
+  edition: Edition,
+  level: Level,
   began: Int,
   closes: Int,
   last_cut: Int = 0,  // the day of the last sample that was cut
@@ -238,26 +255,27 @@ data Bench {
   opened: List<List<Text>> = [],  // the beans that were cut
   columns: List<Text> = [],       // the defects in its table, once it has ended
   so_far: Text = "no full draw",
-  is_done: Bool = false,
-  rank: Int? = none,
+  result: Result? = none,  // once it has ended
 }
 
-fn Bench.grade(self, shift: Int) -> Int {
-  for rank, limits in @rules.limits {
+fn Bench.final_result(self) -> Result { @result else panic("the lot has ended") }
+
+fn Bench.grade(self, shift: Int) -> Result {
+  for rank, limits in @edition.limits {
     if @mouldy * 10_000 <= (limits.mouldy + shift) * @cut
         and @other * 10_000 <= (limits.other + shift) * @cut
         and limits.added.all(((name, most)) => @added[name] * 10_000 <= (most + shift) * @cut) {
-      return rank
+      return Result.all[rank]
     }
   }
 
-  2
+  :g2
 }
 
 // Says what a draw that didn't settle the grade left in doubt.
 fn Bench.doubts(self, step: Step) -> Text {
-  rank = @grade(step.over)
-  limits = @rules.limits[rank]
+  grade = @grade(step.over)
+  limits = @edition.limits[Int(grade)]
   var near = List<Text>()
   if @mouldy * 10_000 > (limits.mouldy - step.under) * @cut { near.push("mouldy") }
   if @other * 10_000 > (limits.other - step.under) * @cut { near.push("other") }
@@ -265,14 +283,14 @@ fn Bench.doubts(self, step: Step) -> Text {
     if @added[name] * 10_000 > (most - step.under) * @cut { near.push(name) }
   }
 
-  "borderline for g{rank} on {near.join(", ")}"
+  "borderline for {grade} on {near.join(", ")}"
 }
 
 // Returns the grade, if this bean completes a draw that settles it.
-fn Bench.cut_open(edit self, bean: [Text]) -> Int? {
+fn Bench.cut_open(edit self, bean: [Text]) -> Result? {
   @cut += 1
   @opened.push(copy bean)
-  for defect in @rules.ranking {
+  for defect in @edition.ranking {
     if not bean.has(defect) { continue }
     if defect == "mouldy" { @mouldy += 1 }
     if defect == "slaty" or defect == "flat" { @other += 1 }
@@ -281,7 +299,7 @@ fn Bench.cut_open(edit self, bean: [Text]) -> Int? {
   }
 
   var drawn = 0
-  for step in @rules.steps[@level] {
+  for step in @edition.steps[@level] {
     drawn += step.beans
     if drawn == @cut and @grade(-step.under) == @grade(step.over) { return @grade(0) }
     if drawn == @cut { @so_far = @doubts(step) }
@@ -290,29 +308,37 @@ fn Bench.cut_open(edit self, bean: [Text]) -> Int? {
   none
 }
 
-data History { level: Int, grades: List<Text> = [] }
+fn Bench.cut_until_settled(edit self, beans: [List<Text>]) -> Result? {
+  for bean in beans {
+    if @cut_open(bean) is some(grade) { return grade }
+  }
 
-fn is_counted(grade: Str, words: Str) -> Bool {
-  match grade {
-    "g0" | "g1" => words == "passed"
-    "g2" => words == "failed" or words == "did not pass"
-    else => words == "were undecided" or words == "did not pass"
+  none
+}
+
+data History { level: Level, results: List<Result> = [] }
+
+fn is_counted(result: Result, words: Str) -> Bool {
+  match result {
+    :g0 | :g1 => words == "passed"
+    :g2 => words == "failed" or words == "did not pass"
+    :undecided => words == "were undecided" or words == "did not pass"
   }
 }
 
-fn History.note(edit self, grade: Str, lot_level: Int, rules: Rules) {
-  if @level == 1 and lot_level == 0 and is_counted(grade, "passed") { return }
-  @grades.push(grade)
-  is_triggered = rules.triggers[1 - @level].any(trigger => {
-    seen = @grades.filter(each => each != "none" or trigger.words != "failed")
+fn History.note(edit self, result: Result, lot_level: Level, edition: Edition) {
+  if @level is :strict and lot_level is :light and is_counted(result, "passed") { return }
+  @results.push(result)
+  is_triggered = edition.triggers[@level.other()].any(trigger => {
+    seen = @results.filter(each => each is not :undecided or trigger.words != "failed")
     hits = seen.last_items(trigger.window).count(each => is_counted(each, trigger.words))
-    is_counted(grade, trigger.words) and hits >= trigger.at_least
+    is_counted(result, trigger.words) and hits >= trigger.at_least
   })
 
-  if is_triggered { self = History { level: 1 - @level } }
+  if is_triggered { self = History { level: @level.other() } }
 }
 
-data Change { day: Int, depot: Int, lot: Int, level: Int }
+data Change { day: Int, depot: Int, lot: Int, level: Level }
 
 // `lines` has one for each lot's ending. `benches` is by depot and lot, in the order of beginning.
 data Run {
@@ -323,55 +349,52 @@ data Run {
   switches: List<Change> = [],
 }
 
-// `rules` are those of the day on which the lot ends.
-fn Run.end(edit self, key: (Int, Int), day: Int, rules: Rules) {
+// `edition` is that of the day on which the lot ends.
+fn Run.end(edit self, key: (Int, Int), result: Result, day: Int, edition: Edition) {
   edit bench = @benches[key]
   edit history = @histories[key.0]
-  grade = bench.rank.map(rank => "g{rank}") else "none"
-  bench.is_done = true
-  for defect in bench.rules.ranking + rules.ranking { _ = bench.columns.push_unique(defect) }
+  bench.result = result
+  for defect in bench.edition.ranking + edition.ranking { _ = bench.columns.push_unique(defect) }
   @ended.push(key)
   before = copy history.level
-  history.note(grade, bench.level, rules)
+  history.note(result, bench.level, edition)
   if history.level != before {
     @switches.push(Change { day, depot: key.0, lot: key.1, level: history.level })
   }
 
-  levels = "{level_names[bench.level]} {level_names[history.level]}"
-  @lines.push("{day} {key.0} {key.1} {grade} {bench.cut} {levels}")
+  levels = "{bench.level} {history.level}"
+  @lines.push("{day} {key.0} {key.1} {result} {bench.cut} {levels}")
 }
 
-fn rules_on(day: Int, editions: [Rules]) -> Rules {
+fn edition_on(day: Int, editions: [Edition]) -> Edition {
   editions.last_where(edition => edition.since <= day) else panic("there's an original")
 }
 
 // If there's a `today`, it stops after that day's samples.
-fn model(editions: [Rules], start: Int, deliveries: [Delivery], today: Int? = none) -> Run {
+fn model(editions: [Edition], start: Level, deliveries: [Delivery], today: Int? = none) -> Run {
   var run = Run { histories: List.filled(2, History { level: start }) }
 
   // Samples come for 20 days, and the last lots close up to 14 days later.
   for day in 1..=34 {
-    rules = rules_on(day, editions)
+    edition = edition_on(day, editions)
     for delivery in deliveries.filter(delivery => delivery.day == day) {
       key = (delivery.depot, delivery.lot)
       level = run.histories[delivery.depot].level
-      closes = day + (rules.days_open else 14)
-      edit bench = run.benches.get_or_insert(key, Bench { rules, level, began: day, closes })
+      closes = day + (edition.days_open else 14)
+      edit bench = run.benches.get_or_insert(key, Bench { edition, level, began: day, closes })
       bench.supplied += delivery.beans.size
       if day > bench.closes { bench.late += delivery.beans.size }
-      if bench.is_done { continue }
+      if bench.result is not none { continue }
       bench.last_cut = day
-      for bean in delivery.beans {
-        if bench.rank is none { bench.rank = bench.cut_open(bean) }
+      if bench.cut_until_settled(delivery.beans) is some(grade) {
+        run.end(key, grade, day, edition)
       }
-
-      if bench.rank is not none { run.end(key, day, rules) }
     }
 
     if today == day { break }
     for key in run.benches.keys() {
-      if not run.benches[key].is_done and run.benches[key].closes == day {
-        run.end(key, day, rules)
+      if run.benches[key].result is none and run.benches[key].closes == day {
+        run.end(key, :undecided, day, edition)
       }
     }
   }
@@ -385,8 +408,8 @@ fn day_of_season(date: Day) -> Int {
   date.number - first.number + 1
 }
 
-fn rank_of(inspection: Inspection) -> Int? {
-  if inspection.decision is :graded(rank, _) { rank } else { none }
+fn result_of(inspection: Inspection) -> Result {
+  if inspection.decision is :graded(rank, _) { Result.all[rank] } else { :undecided }
 }
 
 fn real(source: Str, samples: Str) -> List<Text> {
@@ -397,28 +420,29 @@ fn real(source: Str, samples: Str) -> List<Text> {
     outcome = grading.outcomes[ending.lot]
     edit level = levels.get_or_insert(lot.depot, "{procedure.start}")
     if ending.switch is some(switch) { level = "{switch.rule.counted.switches_to}" }
-    grade = rank_of(outcome.inspection).map(rank => "g{rank}") else "none"
-    result = "{grade} {outcome.inspection.cut} {outcome.level} {level}"
+    result = "{result_of(outcome.inspection)} {outcome.inspection.cut} {outcome.level} {level}"
     lines.push("{day_of_season(ending.date)} {lot.depot} {lot.name} {result}")
   }
 
   lines
 }
 
-data Scheme { start: Int, editions: List<Rules> }
+data Scheme { start: Level, editions: List<Edition> }
 
 fn random_scheme(edit rng: Rng) -> Scheme {
-  start = rng.below(2)
-  var editions = List<Rules>(), since = 0
+  start = Level.all[rng.below(2)]
+  var editions = List<Edition>(), since = 0
   for _ in 0..=rng.below(3) {
-    editions.push(random_rules(edit rng, since, editions.last() else Rules {}))
+    editions.push(random_edition(edit rng, since, editions.last() else Edition {}))
     since += 1 + rng.below(10)
   }
 
   Scheme { start, editions }
 }
 
-fn Scheme.source(self) -> Text { @editions.map(rules => rules_text(rules, @start)).join("") }
+fn Scheme.source(self) -> Text {
+  @editions.map(edition => edition_text(edition, @start)).join("")
+}
 
 fn random_deliveries(edit rng: Rng, schemes: [Scheme]) -> List<Delivery> {
   var deliveries = List<Delivery>()
@@ -452,7 +476,7 @@ fn known_by(day: Int, scheme: Scheme, deliveries: [Delivery]) -> List<Text> {
   for ending in grading.endings.filter(ending => day_of_season(ending.date) <= day) {
     lot = season.lots[ending.lot]
     inspection = grading.outcomes[ending.lot].inspection
-    result = "{outcome_words(rank_of(inspection))} on {inspection.cut} beans"
+    result = "{result_of(inspection)} on {inspection.cut} beans"
     switch = ending.switch.map(switch => "{switch.rule} {switch.lots}") else "no switch"
     lines.push("{lot.depot} {lot.name} ended {ending.date}, {result}, {switch}")
   }
@@ -470,18 +494,12 @@ test "samples from after a day change nothing that was known by that day" {
   }
 }
 
-table outcome_words(rank: Int?) -> Str {
-  none    => "undecided"
-  some(0) => "grade g0, passed"
-  some(1) => "grade g1, passed"
-  else    => "grade g2, failed"
-}
-
 // Returns the lines that say which limits a graded lot missed and met.
 fn Bench.reasons(self) -> List<Text> {
-  awarded = @rank else return []
+  if @final_result() is :undecided { return [] }
+  awarded = Int(@final_result())
   var lines = List<Text>()
-  for rank, limits in @rules.limits.first_items(awarded + 1) {
+  for rank, limits in @edition.limits.first_items(awarded + 1) {
     var shown = List<Text>()
     var limited: List<(Text, Int, Int)> = [
       ("mouldy", @mouldy, limits.mouldy),
@@ -515,18 +533,18 @@ fn beans_text(beans: Int) -> Text {
 
 // Returns the lines that say when a lot's beans came, and when any that it lacked were due.
 fn Bench.dates(self) -> List<Text> {
-  var under = "Under {level_names[@level]} inspection"
-  if @rules.since > 0 { under.add(" as revised {date_text(@rules.since)}") }
+  var under = "Under {@level} inspection"
+  if @edition.since > 0 { under.add(" as revised {date_text(@edition.since)}") }
   under.add(if @last_cut == @began { ", on " } else { ", {date_text(@began)} to " })
   var lines: List<Text> = ["{under}{date_text(@last_cut)}. Cut {@cut} of {@supplied} beans."]
   if @late > 0 {
     lines.push("{beans_text(@late)} came after {date_text(@closes)}, too late to count.")
   }
 
-  if @rank is not none { return lines }
+  if @final_result() is not :undecided { return lines }
   var drawn = 0, draws = 0
   while drawn <= @cut {
-    drawn += @rules.steps[@level][draws].beans
+    drawn += @edition.steps[@level][draws].beans
     draws += 1
   }
 
@@ -534,13 +552,17 @@ fn Bench.dates(self) -> List<Text> {
   lines + ["The samples ran out {short}, due by {date_text(@closes)}."]
 }
 
+// Returns how many of the lots have ended with each verdict.
+fn verdict_counts(benches: [Bench]) -> Text {
+  ["passed", "failed", "undecided"]
+    .map(verdict => "{benches.count(bench => bench.result?.verdict == verdict)}")
+    .join(" ")
+}
+
 // These seasons are too small for a total to have a comma.
 fn totals(benches: [Bench]) -> Text {
-  passed = benches.count(bench => bench.rank == 0 or bench.rank == 1)
-  failed = benches.count(bench => bench.rank == 2)
-  undecided = benches.count(bench => bench.rank is none)
-  strict = benches.count(bench => bench.level == 1)
-  "{passed} {failed} {undecided} {strict} {benches.sum(bench => bench.cut)}"
+  strict = benches.count(bench => bench.level is :strict)
+  "{verdict_counts(benches)} {strict} {benches.sum(bench => bench.cut)}"
 }
 
 // Returns the lines that aren't blank, with one space between words.
@@ -556,15 +578,13 @@ test "a random season's report has each lot's grade, dates and reasons, and each
   var lots = List<Text>(), table = List<Text>()
   for (depot, lot) in run.ended {
     bench = run.benches[(depot, lot)]
-    lots.push("{depot} lot {lot}: {outcome_words(bench.rank)}")
+    lots.push("{depot} lot {lot}: {bench.final_result().words}")
     lots += bench.dates() + bench.reasons()
   }
 
   for depot, history in run.histories {
     own = run.ended.filter(key => key.0 == depot).map(key => run.benches[key])
-    if not own.is_empty() {
-      table.push("{depot} {totals(own)} {level_names[history.level]}")
-    }
+    if not own.is_empty() { table.push("{depot} {totals(own)} {history.level}") }
   }
 
   table.push("total {totals(run.benches.values())}")
@@ -584,7 +604,7 @@ test "a random season's report has each lot's grade, dates and reasons, and each
 // Returns the lot's table of draws, without the words beside each row.
 fn Bench.table(self) -> List<Text> {
   var sizes = List<Int>(), drawn = 0
-  for step in @rules.steps[@level] {
+  for step in @edition.steps[@level] {
     drawn += step.beans
     _ = sizes.push_unique(min(drawn, @cut))
   }
@@ -630,16 +650,16 @@ test "a random season's tables count every flawed bean that's cut, and each just
 
 test "lots that begin under a revised ranking are counted as if it had been there from the start" {
   var rng = random.new(u64(each(1400..1500)))
-  original = random_rules(edit rng, 0, Rules {})
+  original = random_edition(edit rng, 0, Edition {})
   var ranking = defect_names + added_names
   rng.shuffle(edit ranking)
   since = 1 + rng.below(20)
-  revision = with_sound_limits(edit rng, Rules { ..original, since, stated: [:ranking], ranking })
-  revised = Scheme { start: 0, editions: [original, revision] }
+  revision = with_sound_limits(edit rng, Edition { ..original, since, stated: [:ranking], ranking })
+  revised = Scheme { start: :light, editions: [original, revision] }
   deliveries = random_deliveries(edit rng, [revised]).filter(delivery => delivery.day >= since)
-  from_the_start = Rules { ..original, ranking, limits: revision.limits }
+  from_the_start = Edition { ..original, ranking, limits: revision.limits }
   expect printed_tables(revised, deliveries)
-    == printed_tables(Scheme { start: 0, editions: [from_the_start] }, deliveries)
+    == printed_tables(Scheme { start: :light, editions: [from_the_start] }, deliveries)
 }
 
 test "a random revision is refused just if it leaves a mistake in the grades" {
@@ -659,11 +679,11 @@ test "samples that were written for another procedure are refused at the first u
   scheme = random_scheme(edit rng)
   deliveries = random_deliveries(edit rng, [random_scheme(edit rng)])
   for at, delivery in deliveries {
-    ranking = rules_on(delivery.day, scheme.editions).ranking
+    ranking = edition_on(delivery.day, scheme.editions).ranking
     unranked = delivery.beans.flat_map(bean => bean.filter(name => not ranking.has(name)))
     defect = unranked.first() else continue
     var message = "the procedure has no defect named \"{defect}\""
-    if scheme.editions.first_where(rules => rules.ranking.has(defect)) is some(adding) {
+    if scheme.editions.first_where(edition => edition.ranking.has(defect)) is some(adding) {
       message.add(" before {date_text(adding.since)}")
     }
 
@@ -680,13 +700,13 @@ fn Run.need(self) -> (Int, Int) {
   var least = 0, most = 0
   for _, bench in @benches {
     var drawn = 0, enough = 0
-    for step in bench.rules.steps[bench.level] {
+    for step in bench.edition.steps[bench.level] {
       drawn += step.beans
       if enough <= bench.cut { enough = drawn }
     }
 
-    least += if bench.rank is none { enough } else { bench.cut }
-    most += if bench.rank is none { drawn } else { bench.cut }
+    least += if bench.result == :undecided { enough } else { bench.cut }
+    most += if bench.result == :undecided { drawn } else { bench.cut }
   }
 
   (least, most)
@@ -723,9 +743,9 @@ test "a random comparison has each procedure's own need, and the lots that diffe
   }
 
   for key, bench in runs[0].benches {
-    ranks = runs.map(run => run.benches[key].rank)
-    if ranks.any(rank => rank != bench.rank) {
-      differing.push("{key.0} {key.1} {ranks.map(rank => outcome_words(rank)).join(" ")}")
+    results = runs.map(run => run.benches[key].final_result())
+    if results.any(result => result != bench.result) {
+      differing.push("{key.0} {key.1} {results.map(result => result.words).join(" ")}")
     }
   }
 
@@ -742,48 +762,45 @@ test "a random comparison has each procedure's own need, and the lots that diffe
 
 fn Bench.status_cells(self) -> Text {
   var drawn = 0, send = 0
-  for step in @rules.steps[@level] {
+  for step in @edition.steps[@level] {
     drawn += step.beans
     if send <= 0 { send = drawn - @supplied }
   }
 
-  "{level_names[@level]} {@supplied} {send} {drawn - @supplied} {date_text(@closes)} {@so_far}"
+  "{@level} {@supplied} {send} {drawn - @supplied} {date_text(@closes)} {@so_far}"
 }
 
 // Tries lots of each result one at a time. No random rule asks for more than three.
-fn History.switches_after(self, rules: Rules) -> Text {
+fn History.switches_after(self, edition: Edition) -> Text {
   var ways = List<Text>()
-  for (grade, word) in [("g0", "passed"), ("g2", "failed"), ("none", "undecided")] {
+  for result in [Result.g0, :g2, :undecided] {
     var tried = copy self, lots = 0
     while tried.level == @level and lots < 10 {
-      tried.note(grade, @level, rules)
+      tried.note(result, @level, edition)
       lots += 1
     }
 
-    if tried.level != @level { ways.push("{lots} {word}") }
+    if tried.level != @level { ways.push("{lots} {result.verdict}") }
   }
 
   if ways.is_empty() { "never" } else { ways.join(" or ") }
 }
 
-fn Run.depot_row(self, depot: Int, rules: Rules) -> Text? {
+fn Run.depot_row(self, depot: Int, edition: Edition) -> Text? {
   own = @benches.keys().filter(key => key.0 == depot).map(key => @benches[key])
   if own.is_empty() { return none }
-  passed = own.count(bench => bench.rank == 0 or bench.rank == 1)
-  failed = own.count(bench => bench.rank == 2)
-  open = own.count(bench => not bench.is_done)
-  counts = "{passed} {failed} {own.size - passed - failed - open} {open}"
+  counts = "{verdict_counts(own)} {own.count(bench => bench.result is none)}"
   history = @histories[depot]
   last_switch = @switches.last_where(change => change.depot == depot)
   since = last_switch.map(change => date_text(change.day)) else "start"
-  next = "{rules.steps[history.level][0].beans} {history.switches_after(rules)}"
-  "{depot} {counts} {level_names[history.level]} {since} {next}"
+  next = "{edition.steps[history.level][0].beans} {history.switches_after(edition)}"
+  "{depot} {counts} {history.level} {since} {next}"
 }
 
 fn model_status(today: Int, scheme: Scheme, deliveries: [Delivery]) -> List<Text> {
   run = model(scheme.editions, scheme.start, deliveries, today)
   open = run.benches.keys()
-    .filter(key => not run.benches[key].is_done)
+    .filter(key => run.benches[key].result is none)
     .sorted_by(key => run.benches[key].closes)
   count: Text = match open.size {
     0 => "No lots are"
@@ -800,14 +817,14 @@ fn model_status(today: Int, scheme: Scheme, deliveries: [Delivery]) -> List<Text
     lines.push("{key.0} {key.1} {run.benches[key].status_cells()}")
   }
 
-  depots = [0, 1].filter_map(depot => run.depot_row(depot, rules_on(today, scheme.editions)))
+  depots = [0, 1].filter_map(depot => run.depot_row(depot, edition_on(today, scheme.editions)))
   if not depots.is_empty() {
     lines += ["depot passed failed undecided open level since first draw switches after"] + depots
   }
 
   finished = model(scheme.editions, scheme.start, deliveries.filter(each => each.day <= today))
   for change in finished.switches[run.switches.size..] {
-    switch = "{change.depot} switches to {level_names[change.level]} on {date_text(change.day)}"
+    switch = "{change.depot} switches to {change.level} on {date_text(change.day)}"
     lines.push("If no more samples come, {switch}, when {change.lot} closes.")
   }
 
