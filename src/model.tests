@@ -28,10 +28,14 @@ table Result | verdict: Str | words: Str {
   undecided  | "undecided"  | "undecided"
 }
 
-// Percentages are in hundredths. The limits are on mouldy, on slaty and flat together, and perhaps
-// on added defects.
+// Slaty and flat beans share a limit, and every other defect has its own.
+fn tally_of(defect: Str) -> Text {
+  if defect is "slaty" | "flat" { "other" } else { defect }
+}
+
+// Percentages are in hundredths.
+data Limit { tally: Text, most: Int }
 data Step { beans: Int, under: Int, over: Int }
-data Limits { mouldy: Int, other: Int, added: List<(Text, Int)> }
 data Trigger { at_least: Int, window: Int, words: Text }
 
 // The parts that a revision can restate.
@@ -51,7 +55,7 @@ data Edition {
   since: Int = 0,
   stated: List<Part> = [],
   ranking: List<Text> = defect_names,
-  limits: List<Limits> = [],  // for the grades g0 and g1, which pass. g2 fails.
+  limits: List<List<Limit>> = [],  // for the grades g0 and g1, which pass. g2 fails.
   steps: Map<Level, List<Step>> = Map(),
   days_open: Int? = none,                       // if any edition has given them
   triggers: Map<Level, List<Trigger>> = Map(),  // by the level that they switch to
@@ -87,32 +91,36 @@ fn random_triggers(edit rng: Rng, level: Level) -> List<Trigger> {
   triggers
 }
 
-fn random_limits(edit rng: Rng, ranking: [Text]) -> List<Limits> {
+fn random_limits(edit rng: Rng, ranking: [Text]) -> List<List<Limit>> {
   List.filled_by(2, _ => {
     names = added_names.filter(name => ranking.has(name) and rng.below(3) > 0)
-    Limits {
-      mouldy: random_percent(edit rng, 8),
-      other: random_percent(edit rng, 11),
-      added: names.map(name => (name, random_percent(edit rng, 8))),
+    var limits: List<Limit> = [
+      Limit { tally: "mouldy", most: random_percent(edit rng, 8) },
+      Limit { tally: "other", most: random_percent(edit rng, 11) },
+    ]
+    for tally in names {
+      limits.push(Limit { tally, most: random_percent(edit rng, 8) })
     }
+
+    limits
   })
 }
 
 // Returns what's wrong with the grades, in the words of the mistake.
 fn Edition.mistake(self) -> Text? {
   for rank, limits in @limits {
-    limited = defect_names + limits.added.map(((name, _)) => name)
+    is_limited = @ranking.map(defect => limits.any(limit => limit.tally == tally_of(defect)))
     for at, defect in @ranking {
-      if not limited.has(defect) and @ranking[at..].any(lower => limited.has(lower)) {
+      if not is_limited[at] and is_limited[at..].has(true) {
         return "grade g{rank} has to limit {defect}, which is ranked above a defect that it limits"
       }
     }
   }
 
-  (first, second) = (@limits[0], @limits[1])
-  is_repeat = second.mouldy <= first.mouldy
-    and second.other <= first.other
-    and first.added.all(((name, most)) => second.added.any(own => own.0 == name and own.1 <= most))
+  is_repeat = @limits[0].all(better => {
+    @limits[1].any(own => own.tally == better.tally and own.most <= better.most)
+  })
+
   if is_repeat {
     "no lot can get grade g1, since any that meets it gets g0 or better"
   } else {
@@ -197,9 +205,8 @@ fn part_text(edition: Edition, part: Part) -> Text {
     :limits => {
       var text = ""
       for rank, limits in edition.limits {
-        text.add("grade g{rank} passes if mouldy <= {percent_text(limits.mouldy)}")
-        text.add(" and other <= {percent_text(limits.other)}\n")
-        for (name, most) in limits.added { text.add("and {name} <= {percent_text(most)}\n") }
+        written = limits.map(limit => "{limit.tally} <= {percent_text(limit.most)}\n")
+        text.add("grade g{rank} passes if {written.join("and ")}")
       }
 
       text + "grade g2 fails otherwise\n"
@@ -249,9 +256,7 @@ data Bench {
   supplied: Int = 0,
   late: Int = 0,
   cut: Int = 0,
-  mouldy: Int = 0,
-  other: Int = 0,
-  added: Map<Text, Int> = Map.of(added_names, name => (name, 0)),
+  found: Map<Text, Int> = Map(),  // by tally
   opened: List<List<Text>> = [],  // the beans that were cut
   columns: List<Text> = [],       // the defects in its table, once it has ended
   so_far: Text = "no full draw",
@@ -260,51 +265,52 @@ data Bench {
 
 fn Bench.final_result(self) -> Result { @result else panic("the lot has ended") }
 
-fn Bench.grade(self, shift: Int) -> Result {
-  for rank, limits in @edition.limits {
-    if @mouldy * 10_000 <= (limits.mouldy + shift) * @cut
-        and @other * 10_000 <= (limits.other + shift) * @cut
-        and limits.added.all(((name, most)) => @added[name] * 10_000 <= (most + shift) * @cut) {
-      return Result.all[rank]
-    }
-  }
+fn Bench.count(self, tally: Str) -> Int { @found.get(tally) else 0 }
 
-  :g2
+// Whether the cut beans would meet the limit if it were moved by `shift`.
+fn Bench.meets(self, limit: Limit, shift: Int) -> Bool {
+  @count(limit.tally) * 10_000 <= (limit.most + shift) * @cut
+}
+
+fn Bench.grade(self, shift: Int) -> Result {
+  rank =
+    @edition.limits.find_where(limits => limits.all(limit => @meets(limit, shift))) else return :g2
+  Result.all[rank]
 }
 
 // Says what a draw that didn't settle the grade left in doubt.
 fn Bench.doubts(self, step: Step) -> Text {
   grade = @grade(step.over)
-  limits = @edition.limits[Int(grade)]
-  var near = List<Text>()
-  if @mouldy * 10_000 > (limits.mouldy - step.under) * @cut { near.push("mouldy") }
-  if @other * 10_000 > (limits.other - step.under) * @cut { near.push("other") }
-  for (name, most) in limits.added {
-    if @added[name] * 10_000 > (most - step.under) * @cut { near.push(name) }
-  }
-
-  "borderline for {grade} on {near.join(", ")}"
+  near = @edition.limits[Int(grade)].filter(limit => not @meets(limit, -step.under))
+  "borderline for {grade} on {near.map(limit => limit.tally).join(", ")}"
 }
+
+// Returns how many beans have been cut by the end of each of the lot's draws.
+fn Bench.draw_totals(self) -> List<Int> {
+  steps = @edition.steps[@level]
+  List.filled_by(steps.size, at => steps[..at + 1].sum(step => step.beans))
+}
+
+// Returns the number of a lot's first draw that isn't complete, and how many more beans it needs.
+fn Bench.next_draw(self) -> (Int, Int) {
+  totals = @draw_totals()
+  at = totals.find_where(total => total > @cut) else panic("the last draw settles every lot")
+  (at + 1, totals[at] - @cut)
+}
+
+fn Bench.all_draws(self) -> Int { @edition.steps[@level].sum(step => step.beans) }
 
 // Returns the grade, if this bean completes a draw that settles it.
 fn Bench.cut_open(edit self, bean: [Text]) -> Result? {
   @cut += 1
   @opened.push(copy bean)
-  for defect in @edition.ranking {
-    if not bean.has(defect) { continue }
-    if defect == "mouldy" { @mouldy += 1 }
-    if defect == "slaty" or defect == "flat" { @other += 1 }
-    if added_names.has(defect) { @added[defect] += 1 }
-    break
+  if @edition.ranking.first_where(defect => bean.has(defect)) is some(highest) {
+    @found.get_or_insert(tally_of(highest), 0) += 1
   }
 
-  var drawn = 0
-  for step in @edition.steps[@level] {
-    drawn += step.beans
-    if drawn == @cut and @grade(-step.under) == @grade(step.over) { return @grade(0) }
-    if drawn == @cut { @so_far = @doubts(step) }
-  }
-
+  step = @edition.steps[@level][try @draw_totals().find(@cut)]
+  if @grade(-step.under) == @grade(step.over) { return @grade(0) }
+  @so_far = @doubts(step)
   none
 }
 
@@ -501,20 +507,12 @@ fn Bench.reasons(self) -> List<Text> {
   var lines = List<Text>()
   for rank, limits in @edition.limits.first_items(awarded + 1) {
     var shown = List<Text>()
-    var limited: List<(Text, Int, Int)> = [
-      ("mouldy", @mouldy, limits.mouldy),
-      ("other", @other, limits.other),
-    ]
-    for (name, most) in limits.added { limited.push((name, @added[name], most)) }
-    for (name, found, percent) in limited {
-      allowed = @cut * percent / 10_000
-      if rank == awarded {
-        shown.push("{name} {found} <= {allowed} ({percent_text(percent)})")
-      }
-
-      if found > allowed {
-        shown.push("{name} {found} > {allowed} ({percent_text(percent)})")
-      }
+    for limit in limits {
+      found = @count(limit.tally)
+      allowed = @cut * limit.most / 10_000
+      bound = "{allowed} ({percent_text(limit.most)})"
+      if rank == awarded { shown.push("{limit.tally} {found} <= {bound}") }
+      if found > allowed { shown.push("{limit.tally} {found} > {bound}") }
     }
 
     lines.push("{if rank == awarded { "Meets" } else { "Misses" }} g{rank}: {shown.join(", ")}")
@@ -542,13 +540,8 @@ fn Bench.dates(self) -> List<Text> {
   }
 
   if @final_result() is not :undecided { return lines }
-  var drawn = 0, draws = 0
-  while drawn <= @cut {
-    drawn += @edition.steps[@level][draws].beans
-    draws += 1
-  }
-
-  short = "{beans_text(drawn - @cut)} short of draw {draws}"
+  (draw, missing) = @next_draw()
+  short = "{beans_text(missing)} short of draw {draw}"
   lines + ["The samples ran out {short}, due by {date_text(@closes)}."]
 }
 
@@ -603,19 +596,15 @@ test "a random season's report has each lot's grade, dates and reasons, and each
 
 // Returns the lot's table of draws, without the words beside each row.
 fn Bench.table(self) -> List<Text> {
-  var sizes = List<Int>(), drawn = 0
-  for step in @edition.steps[@level] {
-    drawn += step.beans
-    _ = sizes.push_unique(min(drawn, @cut))
-  }
-
+  var sizes = @draw_totals().map(total => min(total, @cut))
+  sizes.dedup()
   rows = sizes.map(size => {
     found = @opened[..size].filter(bean => not bean.is_empty()).map(bean => {
       @columns[@columns.find_where(name => bean.has(name)) else panic("no flawed bean is sound")]
     })
 
     counts = @columns.map(name => "{found.count(defect => defect == name)}")
-    "{size} {counts.join(" ")} {found.count(defect => defect == "slaty" or defect == "flat")}"
+    "{size} {counts.join(" ")} {found.count(defect => tally_of(defect) == "other")}"
   })
 
   ["beans {@columns.join(" ")} other"] + rows
@@ -699,14 +688,9 @@ test "samples that were written for another procedure are refused at the first u
 fn Run.need(self) -> (Int, Int) {
   var least = 0, most = 0
   for _, bench in @benches {
-    var drawn = 0, enough = 0
-    for step in bench.edition.steps[bench.level] {
-      drawn += step.beans
-      if enough <= bench.cut { enough = drawn }
-    }
-
-    least += if bench.result == :undecided { enough } else { bench.cut }
-    most += if bench.result == :undecided { drawn } else { bench.cut }
+    is_undecided = bench.result == :undecided
+    least += bench.cut + if is_undecided { bench.next_draw().1 } else { 0 }
+    most += if is_undecided { bench.all_draws() } else { bench.cut }
   }
 
   (least, most)
@@ -761,13 +745,8 @@ test "a random comparison has each procedure's own need, and the lots that diffe
 }
 
 fn Bench.status_cells(self) -> Text {
-  var drawn = 0, send = 0
-  for step in @edition.steps[@level] {
-    drawn += step.beans
-    if send <= 0 { send = drawn - @supplied }
-  }
-
-  "{@level} {@supplied} {send} {drawn - @supplied} {date_text(@closes)} {@so_far}"
+  (_, send) = @next_draw()
+  "{@level} {@supplied} {send} {@all_draws() - @supplied} {date_text(@closes)} {@so_far}"
 }
 
 // Tries lots of each result one at a time. No random rule asks for more than three.
