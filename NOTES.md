@@ -62,11 +62,7 @@
 
 **Samples**
 
-- One mistake in a file stops the run, and nothing is graded. A bean that's listed twice is one.
 - Of several rows with a defect that's unknown or too early, the first in the file is reported.
-- Two depots may use the same lot number.
-- The columns may come in any order and case. One with no name has to be empty if it's to the right
-  of `defects`, since defects may have spilled into it.
 
 **Reports**
 
