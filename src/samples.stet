@@ -83,7 +83,7 @@ fn positive(text: Str) -> BeanCount? {
 // A name is printed in reports, where a line break or an escape code could forge a result.
 fn read_name(record: Record, column: Str) -> Text {
   name = record.cell(column)
-  if spelling.key(name).is_empty() or name.char_list().any(char => char.is_unsafe_to_print()) {
+  if spelling.key(name).is_empty() or name.chars.any(char => char.is_unsafe_to_print()) {
     fail Mistake { line: record.line, message: "the {column} needs a name that can be printed" }
   }
 
